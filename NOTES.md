@@ -1,0 +1,18 @@
+# Notes
+
+## Open questions about the spec
+- **What is a sharp edge?** The spec doesn't say how one is declared. Here it either runs along the
+  hull, like a chine, with a height at each station, or across it, like a step, at one position.
+- **What is a single-digit slip?** Here it's one digit changed, dropped or added. Two figures that
+  were swapped, as in 2-4-3 for 2-3-4, can be found as a bump, but aren't suggested.
+- **Should a value such as 2-3-8 stop the run?** It can't be a measurement, but it's just the kind of
+  slip that the tool is for. So it's listed as a suspect, and has no metric value.
+
+## Rules that must always hold
+1. A measurement is never rounded: the millimeters are exactly what the feet, inches and eighths say.
+2. A dash never becomes zero, or any other number, in the metric table or in a curve.
+3. A suggestion never replaces a value until I accept it, and accepting one changes no other value.
+4. No curve is drawn across a sharp edge that I declared.
+5. Every suggestion is one digit away from what's written, and fits the curves.
+6. A value that couldn't be compared with any curve is never passed off as checked.
+7. My table file is never lost or left half written.
