@@ -1,0 +1,19 @@
+// A hull, as its table of offsets describes it.
+import ./lengths { Length, Reading }
+
+// A dash means that there's no hull at that height, which isn't the same as a half-width of zero.
+pub type Cell = dash | written(Reading)
+
+// Returns none for a dash, and for impossible figures.
+pub fn Cell.half_width(self) -> Length? {
+  claim if self is :dash { result is none }
+  claim if self is :written(reading) { result == reading.length() }
+
+  :written(reading) = self else return none
+  reading.length()
+}
+
+pub data Station { name: Text, position: Length, cells: List<Cell> }
+
+pub data Hull { heights: List<Length>, stations: List<Station> }
+  where every station in stations { station.cells.size == heights.size }

@@ -1,0 +1,106 @@
+// Reads the text of a table of offsets. README.md describes the format.
+import ./hulls { Cell, Hull, Station }
+import ./lengths { Length, Reading }
+
+pub data Unreadable { line: Int?, problem: Text }
+
+pub Unreadable is Shown {
+  fn text(self) -> Text {
+    if @line is some(line) { "line {line}: {@problem}" } else { @problem }
+  }
+}
+
+// What's wrong with a line, before its number is added.
+data BadLine { problem: Text }
+
+// The records that have been read so far.
+type Draft {
+  heights: List<Length> = [],
+  stations: List<Station> = [],
+  station_numbers: Map<Text, Size> = Map(),
+}
+
+pub fn read_hull(text: Str) -> Hull {
+  var draft = Draft {}
+  for index, line in text.trim_prefix("\u{feff}").lines() {
+    (record, _) = line.cut('#')
+    draft.add(record.words().list()) catch e {
+      fail Unreadable { line: index + 1, problem: e.problem }
+    }
+  }
+
+  if draft.stations.is_empty() {
+    fail Unreadable { line: none, problem: "there are no stations" }
+  }
+
+  Hull { heights: draft.heights, stations: draft.stations }
+}
+
+fn Draft.add(edit self, words: [Str]) {
+  match words {
+    [] => {}
+    ["heights", ..] => @add_heights(words[1..])
+    ["station", name, position, ..] => @add_station(name, position, words[3..])
+    ["station", ..] => fail BadLine { problem: "expected station NAME POSITION HALF-WIDTH..." }
+    [word, ..] => fail BadLine { problem: "expected heights or station, but found {word}" }
+  }
+}
+
+fn Draft.add_heights(edit self, words: [Str]) {
+  if not @heights.is_empty() { fail BadLine { problem: "the heights were already given" } }
+  if words.is_empty() { fail BadLine { problem: "expected heights HEIGHT..." } }
+
+  for word in words {
+    height = read_length(word)
+    if not continues(@heights.last_items(2), height) {
+      fail BadLine { problem: "the height {word} is repeated or out of order" }
+    }
+
+    @heights.push(height)
+  }
+}
+
+fn Draft.add_station(edit self, name: Str, position_word: Str, words: [Str]) {
+  if @heights.is_empty() { fail BadLine { problem: "the heights have to come first" } }
+  if name.char_list().any(c => c.is_unsafe_to_print()) {
+    fail BadLine { problem: "the station's name has a control character" }
+  }
+
+  if @station_numbers.has(name) { fail BadLine { problem: "there's already a station {name}" } }
+  if words.size != @heights.size {
+    expected = @heights.size.with_noun("half-width", "half-widths")
+    fail BadLine { problem: "expected {expected} after the position, but found {words.size}" }
+  }
+
+  position = read_length(position_word)
+  if not continues(@stations.last_items(2).map(station => station.position), position) {
+    fail BadLine { problem: "the position {position_word} is repeated or out of order" }
+  }
+
+  @station_numbers[name] = @stations.size
+  @stations.push(Station { name, position, cells: words.map(read_cell) })
+}
+
+// Heights and positions may rise or fall, but can't stop or turn back.
+fn continues(earlier: [Length], next: Length) -> Bool {
+  last = earlier.last() else return true
+  step = next.sixteenths - last.sixteenths
+  step != 0
+    and (earlier.size == 1 or step.sign() == (last.sixteenths - earlier[0].sixteenths).sign())
+}
+
+fn read_length(word: Str) -> Length {
+  Length.read(word)
+    else fail BadLine { problem: "{word} isn't a length in feet-inches-eighths, such as 2-3-4" }
+}
+
+// A hyphen, an en dash or an em dash, or a run of them.
+fn is_dash(word: Str) -> Bool { word.char_list().all(c => c is '-' | '–' | '—') }
+
+fn read_cell(word: Str) -> Cell {
+  claim if is_dash(word) { succeeds and result is :dash }
+
+  if is_dash(word) { return :dash }
+  :written(Reading.read(word)
+    else fail BadLine { problem: "{word} isn't a dash, or feet-inches-eighths such as 2-3-4" })
+}

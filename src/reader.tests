@@ -1,0 +1,59 @@
+fn problem(text: Str) -> Text {
+  _ = read_hull(text) catch e { return "{e}" }
+  "none"
+}
+
+test "a table has its heights, and a record for each station" {
+  hull = read_hull(
+    "\u{feff}# A skiff\r\nheights 1-0-0 -0-6-0\r\n\r\nstation bow\t0-0-0  0-0-0 -  # stem\r\nstation 1/2 1-6-0  2-3-4+ 2-3-8"
+  )
+  expect hull.heights == [Length { sixteenths: 192 }, Length { sixteenths: -96 }]
+  expect hull.stations.map(station => station.name) == ["bow", "1/2"]
+  expect hull.stations.map(station => station.position.sixteenths) == [0, 288]
+  expect hull.stations[0].cells == [:written(Reading { feet: 0, inches: 0, eighths: 0 }), :dash]
+  expect hull.stations[1].cells[0].half_width() == Length { sixteenths: 441 }
+  expect hull.stations[1].cells[1] == :written(Reading { feet: 2, inches: 3, eighths: 8 })
+}
+
+test "any kind of dash is a dash" {
+  hull = read_hull("heights 1-0-0\nstation 0 0-0-0 {each("-", "---", "–", "—")}")
+  expect hull.stations[0].cells == [:dash]
+}
+
+test "bad heights are refused" {
+  expect problem("heights") == "line 1: expected heights HEIGHT..."
+  expect problem("heights 1-0-0\nheights 2-0-0") == "line 2: the heights were already given"
+  expect problem("heights 1-0-0 1-0-0") == "line 1: the height 1-0-0 is repeated or out of order"
+  expect problem("heights 1-0-0 3-0-0 2-0-0")
+    == "line 1: the height 2-0-0 is repeated or out of order"
+  expect problem("heights 1-0-8")
+    == "line 1: 1-0-8 isn't a length in feet-inches-eighths, such as 2-3-4"
+  expect problem("station 0 0-0-0 1-0-0") == "line 1: the heights have to come first"
+}
+
+fn station_problem(line: Str) -> Text {
+  problem("heights 1-0-0\nstation a 4-0-0 -\nstation b 2-0-0 -\n{line}")
+}
+
+test "bad stations are refused" {
+  expect station_problem("station c 0-0-0 -") == "none"
+  expect station_problem("station c") == "line 4: expected station NAME POSITION HALF-WIDTH..."
+  expect station_problem("station a 0-0-0 -") == "line 4: there's already a station a"
+  expect station_problem("station \u{1b} 0-0-0 -")
+    == "line 4: the station's name has a control character"
+  expect station_problem("station c 0-0-0")
+    == "line 4: expected 1 half-width after the position, but found 0"
+  expect station_problem("station c 0-0-0 - -")
+    == "line 4: expected 1 half-width after the position, but found 2"
+  expect station_problem("station c 2-0-0 -")
+    == "line 4: the position 2-0-0 is repeated or out of order"
+  expect station_problem("station c 3-0-0 -")
+    == "line 4: the position 3-0-0 is repeated or out of order"
+  expect station_problem("station c 0-0-0 -1-0-0")
+    == "line 4: -1-0-0 isn't a dash, or feet-inches-eighths such as 2-3-4"
+}
+
+test "a table needs a station, and has no other records" {
+  expect problem(each("", "heights 1-0-0")) == "there are no stations"
+  expect problem("sheer 1-0-0") == "line 1: expected heights or station, but found sheer"
+}
