@@ -17,3 +17,8 @@ pub data Station { name: Text, position: Length, cells: List<Cell> }
 
 pub data Hull { heights: List<Length>, stations: List<Station> }
   where every station in stations { station.cells.size == heights.size }
+
+// Where a cell is: the indexes of its station and of its height.
+pub data Place { station: Size, level: Size }
+
+pub fn Hull.cell(self, place: Place) -> Cell { @stations[place.station].cells[place.level] }

@@ -1,0 +1,88 @@
+// Chooses the neighbors that a smooth curve may be drawn through.
+import ./hulls { Hull, Place }
+import ./lengths { Length }
+
+// Four neighbors make a cubic. With only two, a bend in the hull can't be told from a mistake.
+const min_neighbors = 3
+const max_neighbors = 4
+
+// How many cells away a neighbor may be.
+pub const reach = 4
+
+// A waterline runs along the hull at one height, and a section runs up one station.
+pub type Direction = waterline | section
+
+// The row or column of the table that passes through the cell that's being checked.
+pub data Line { through: Place, direction: Direction }
+
+// The index in the line of the cell that's being checked.
+pub fn Line.origin(self) -> Size {
+  match @direction {
+    :waterline => @through.station
+    :section => @through.level
+  }
+}
+
+pub fn Line.size(self, hull: Hull) -> Size {
+  match @direction {
+    :waterline => hull.stations.size
+    :section => hull.heights.size
+  }
+}
+
+pub fn Line.place(self, at: Size) -> Place {
+  match @direction {
+    :waterline => Place { station: at, level: @through.level }
+    :section => Place { station: @through.station, level: at }
+  }
+}
+
+// The position or the height of a cell in the line.
+pub fn Line.coordinate(self, hull: Hull, at: Size) -> Length {
+  match @direction {
+    :waterline => hull.stations[at].position
+    :section => hull.heights[at]
+  }
+}
+
+pub data Neighbor { at: Size, half_width: Length }
+
+// A curve covers the cells from `first` to `last` of its line. Its nearest neighbors come first.
+pub data Curve { first: Size, last: Size, neighbors: List<Neighbor> }
+
+// Returns true if one curve may cover the cells from `first` to `last`.
+fn is_smooth(hull: Hull, line: Line, first: Size, last: Size) -> Bool {
+  for at in first..last + 1 {
+    if hull.cell(line.place(at)) is :dash { return false }
+  }
+
+  true
+}
+
+// Returns the curve that the line's cell is compared with, or none if it has too few neighbors.
+// The curve passes over values that are set aside or impossible, without using them.
+pub fn curve(hull: Hull, line: Line, set_aside: Set<Place>) -> Curve? {
+  origin = line.origin()
+  var found = Curve { first: origin, last: origin, neighbors: [] }
+  for distance in 1..=reach {
+    for step in [-distance, distance] {
+      at = Size.of(origin + step) else continue
+      if at < line.size(hull) and not set_aside.has(line.place(at)) { found.offer(hull, line, at) }
+    }
+  }
+
+  if found.neighbors.size >= min_neighbors { found } else { none }
+}
+
+// Extends the curve through the cell `at`, if it needs another neighbor and may use that one.
+fn Curve.offer(edit self, hull: Hull, line: Line, at: Size) {
+  if @neighbors.size >= max_neighbors { return }
+  half_width = hull.cell(line.place(at)).half_width() else return
+  first = min(@first, at)
+  last = max(@last, at)
+  if not is_smooth(hull, line, first, last) { return }
+
+  @first = first
+  @last = last
+  @neighbors.push(Neighbor { at, half_width })
+}
