@@ -1,5 +1,5 @@
 // Chooses the neighbors that a smooth curve may be drawn through.
-import ./hulls { Hull, Place }
+import ./hulls { Edge, Hull, Place }
 import ./lengths { Length }
 
 // Four neighbors make a cubic. With only two, a bend in the hull can't be told from a mistake.
@@ -45,6 +45,8 @@ pub fn Line.coordinate(self, hull: Hull, at: Size) -> Length {
   }
 }
 
+type Step = Int where it == -1 or it == 1
+
 pub data Neighbor { at: Size, half_width: Length }
 
 // A curve covers the cells from `first` to `last` of its line. Its nearest neighbors come first.
@@ -56,22 +58,43 @@ fn is_smooth(hull: Hull, line: Line, first: Size, last: Size) -> Bool {
     if hull.cell(line.place(at)) is :dash { return false }
   }
 
-  true
+  not hull.edges.any(edge => crosses(hull, edge, line, first, last))
+}
+
+// Looks at every cell and not just the ends, since an edge may dip through a waterline and back.
+fn crosses(hull: Hull, edge: Edge, line: Line, first: Size, last: Size) -> Bool {
+  var has_one_side = false, has_other_side = false
+  for at in first..last + 1 {
+    side = hull.side(edge, line.place(at))
+    if side < 0 { has_one_side = true }
+    if side > 0 { has_other_side = true }
+  }
+
+  has_one_side and has_other_side
 }
 
 // Returns the curve that the line's cell is compared with, or none if it has too few neighbors.
 // The curve passes over values that are set aside or impossible, without using them.
 pub fn curve(hull: Hull, line: Line, set_aside: Set<Place>) -> Curve? {
+  // A cell that's right on an edge can have a curve on either side of it, but not on both.
+  backward = gather(hull, line, set_aside, first_step: -1)
+  if backward.neighbors.size == max_neighbors { return backward }
+  forward = gather(hull, line, set_aside, first_step: 1)
+  best = if forward.neighbors.size > backward.neighbors.size { forward } else { backward }
+  if best.neighbors.size >= min_neighbors { best } else { none }
+}
+
+fn gather(hull: Hull, line: Line, set_aside: Set<Place>, first_step: Step) -> Curve {
   origin = line.origin()
   var found = Curve { first: origin, last: origin, neighbors: [] }
   for distance in 1..=reach {
-    for step in [-distance, distance] {
+    for step in [first_step * distance, -first_step * distance] {
       at = Size.of(origin + step) else continue
       if at < line.size(hull) and not set_aside.has(line.place(at)) { found.offer(hull, line, at) }
     }
   }
 
-  if found.neighbors.size >= min_neighbors { found } else { none }
+  found
 }
 
 // Extends the curve through the cell `at`, if it needs another neighbor and may use that one.

@@ -15,10 +15,29 @@ pub fn Cell.half_width(self) -> Length? {
 
 pub data Station { name: Text, position: Length, cells: List<Cell> }
 
-pub data Hull { heights: List<Length>, stations: List<Station> }
-  where every station in stations { station.cells.size == heights.size }
+// A sharp edge. One that runs along the hull, such as a chine, has a height at each station that
+// it reaches. One that runs across it, such as a step, has a position.
+pub type Edge = along(List<Length?>) | across(Length)
+
+pub data Hull { heights: List<Length>, stations: List<Station>, edges: List<Edge> }
+  where every station in stations { station.cells.size == heights.size },
+    every edge in edges {
+      if edge is :along(edge_heights) { edge_heights.size == stations.size }
+    }
 
 // Where a cell is: the indexes of its station and of its height.
 pub data Place { station: Size, level: Size }
 
 pub fn Hull.cell(self, place: Place) -> Cell { @stations[place.station].cells[place.level] }
+
+// Returns -1 or 1 for the two sides of an edge. Returns 0 on the edge, which belongs to both sides,
+// and at a station that it doesn't reach.
+pub fn Hull.side(self, edge: Edge, place: Place) -> Int {
+  match edge {
+    :along(edge_heights) => {
+      edge_height = edge_heights[place.station] else return 0
+      (@heights[place.level].sixteenths - edge_height.sixteenths).sign()
+    }
+    :across(position) => (@stations[place.station].position.sixteenths - position.sixteenths).sign()
+  }
+}

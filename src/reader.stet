@@ -1,5 +1,5 @@
 // Reads the text of a table of offsets. README.md describes the format.
-import ./hulls { Cell, Hull, Station }
+import ./hulls { Cell, Edge, Hull, Station }
 import ./lengths { Length, Reading }
 
 pub data Unreadable { line: Int?, problem: Text }
@@ -18,6 +18,7 @@ type Draft {
   heights: List<Length> = [],
   stations: List<Station> = [],
   station_numbers: Map<Text, Size> = Map(),
+  edges: List<Edge> = [],
 }
 
 pub fn read_hull(text: Str) -> Hull {
@@ -33,7 +34,7 @@ pub fn read_hull(text: Str) -> Hull {
     fail Unreadable { line: none, problem: "there are no stations" }
   }
 
-  Hull { heights: draft.heights, stations: draft.stations }
+  Hull { heights: draft.heights, stations: draft.stations, edges: draft.edges }
 }
 
 fn Draft.add(edit self, words: [Str]) {
@@ -42,7 +43,8 @@ fn Draft.add(edit self, words: [Str]) {
     ["heights", ..] => @add_heights(words[1..])
     ["station", name, position, ..] => @add_station(name, position, words[3..])
     ["station", ..] => fail BadLine { problem: "expected station NAME POSITION HALF-WIDTH..." }
-    [word, ..] => fail BadLine { problem: "expected heights or station, but found {word}" }
+    ["edge", ..] => @add_edge(words[1..])
+    [word, ..] => fail BadLine { problem: "expected heights, station or edge, but found {word}" }
   }
 }
 
@@ -62,6 +64,10 @@ fn Draft.add_heights(edit self, words: [Str]) {
 
 fn Draft.add_station(edit self, name: Str, position_word: Str, words: [Str]) {
   if @heights.is_empty() { fail BadLine { problem: "the heights have to come first" } }
+  if not @edges.is_empty() {
+    fail BadLine { problem: "the stations have to come before any edge" }
+  }
+
   if name.char_list().any(c => c.is_unsafe_to_print()) {
     fail BadLine { problem: "the station's name has a control character" }
   }
@@ -79,6 +85,29 @@ fn Draft.add_station(edit self, name: Str, position_word: Str, words: [Str]) {
 
   @station_numbers[name] = @stations.size
   @stations.push(Station { name, position, cells: words.map(read_cell) })
+}
+
+fn Draft.add_edge(edit self, words: [Str]) {
+  count = @stations.size
+  if count == 0 {
+    fail BadLine { problem: "the stations have to come before any edge" }
+  }
+
+  edge: Edge = match words {
+    ["across", position] => :across(read_length(position))
+    ["along", height] => :along(List.filled(count, read_edge_height(height)))
+    ["along", ..] if words.size - 1 == count => :along(words[1..].map(read_edge_height))
+    ["along", ..] => fail BadLine {
+      problem: "expected one height, or one for each station, but found {words.size - 1}",
+    }
+    else => fail BadLine { problem: "expected edge along HEIGHT..., or edge across POSITION" }
+  }
+
+  @edges.push(edge)
+}
+
+fn read_edge_height(word: Str) -> Length? {
+  if is_dash(word) { none } else { read_length(word) }
 }
 
 // Heights and positions may rise or fall, but can't stop or turn back.

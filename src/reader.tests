@@ -55,5 +55,29 @@ test "bad stations are refused" {
 
 test "a table needs a station, and has no other records" {
   expect problem(each("", "heights 1-0-0")) == "there are no stations"
-  expect problem("sheer 1-0-0") == "line 1: expected heights or station, but found sheer"
+  expect problem("sheer 1-0-0") == "line 1: expected heights, station or edge, but found sheer"
+}
+
+const three_stations: Str =
+  "heights 1-0-0\nstation a 0-0-0 -\nstation b 2-0-0 -\nstation c 4-0-0 -\n"
+
+test "an edge is level, or has a height at each station, or runs across the hull" {
+  foot = Length { sixteenths: 192 }
+  inch = Length { sixteenths: 16 }
+  hull = read_hull("{three_stations}edge along 1-0-0\nedge along - 0-1-0 1-0-0\nedge across 1-0-0")
+  expect hull.edges == [:along([foot, foot, foot]), :along([none, inch, foot]), :across(foot)]
+}
+
+test "bad edges are refused" {
+  expect problem("{three_stations}edge along 1-0-0 1-0-0")
+    == "line 5: expected one height, or one for each station, but found 2"
+  expect problem(
+    three_stations + each("edge", "edge 1-0-0", "edge across", "edge across 1-0-0 2-0-0")
+  ) == "line 5: expected edge along HEIGHT..., or edge across POSITION"
+  expect problem("{three_stations}edge across -")
+    == "line 5: - isn't a length in feet-inches-eighths, such as 2-3-4"
+  expect problem("{three_stations}edge along 1-0-0\nstation d 6-0-0 -")
+    == "line 6: the stations have to come before any edge"
+  expect problem("heights 1-0-0\nedge along 1-0-0")
+    == "line 2: the stations have to come before any edge"
 }
