@@ -52,8 +52,43 @@ pub data Neighbor { at: Size, half_width: Length }
 // A curve covers the cells from `first` to `last` of its line. Its nearest neighbors come first.
 pub data Curve { first: Size, last: Size, neighbors: List<Neighbor> }
 
+// Whether `a` is below or ahead of the edge, and `b` is above or behind it.
+spec fn separates(hull: Hull, edge: Edge, a: Place, b: Place) -> Bool {
+  match edge {
+    :along(edge_heights) => edge_heights[a.station] is some(edge_at_a)
+      and edge_heights[b.station] is some(edge_at_b)
+      and hull.heights[a.level].sixteenths < edge_at_a.sixteenths
+      and hull.heights[b.level].sixteenths > edge_at_b.sixteenths
+    :across(position) => hull.stations[a.station].position.sixteenths < position.sixteenths
+      and hull.stations[b.station].position.sixteenths > position.sixteenths
+  }
+}
+
+// The curve covers the cell that's being checked, and goes through other cells' true values.
+spec fn is_anchored(hull: Hull, line: Line, curve: Curve) -> Bool {
+  curve.first <= line.origin() <= curve.last < line.size(hull)
+    and every neighbor in curve.neighbors {
+      curve.first <= neighbor.at <= curve.last
+        and neighbor.at != line.origin()
+        and hull.cell(line.place(neighbor.at)).half_width() == neighbor.half_width
+    }
+}
+
+// There's no dash from `first` to `last`, and no edge between any two of those cells.
+spec fn is_unbroken(hull: Hull, line: Line, first: Size, last: Size) -> Bool {
+  (every at in first..last + 1 { hull.cell(line.place(at)) is not :dash })
+    and every edge in hull.edges {
+      every a in first..last + 1 {
+        every b in first..last + 1 { not separates(hull, edge, line.place(a), line.place(b)) }
+      }
+    }
+}
+
 // Returns true if one curve may cover the cells from `first` to `last`.
 fn is_smooth(hull: Hull, line: Line, first: Size, last: Size) -> Bool {
+  require hull.has(line.through), last < line.size(hull)
+  claim result == is_unbroken(hull, line, first, last)
+
   for at in first..last + 1 {
     if hull.cell(line.place(at)) is :dash { return false }
   }
@@ -63,8 +98,16 @@ fn is_smooth(hull: Hull, line: Line, first: Size, last: Size) -> Bool {
 
 // Looks at every cell and not just the ends, since an edge may dip through a waterline and back.
 fn crosses(hull: Hull, edge: Edge, line: Line, first: Size, last: Size) -> Bool {
+  require hull.has(line.through), last < line.size(hull)
+  claim result
+    == ((any a in first..last + 1 { hull.side(edge, line.place(a)) < 0 })
+      and any b in first..last + 1 { hull.side(edge, line.place(b)) > 0 })
+
   var has_one_side = false, has_other_side = false
   for at in first..last + 1 {
+    invariant has_one_side == any a in first..at { hull.side(edge, line.place(a)) < 0 }
+    invariant has_other_side == any b in first..at { hull.side(edge, line.place(b)) > 0 }
+
     side = hull.side(edge, line.place(at))
     if side < 0 { has_one_side = true }
     if side > 0 { has_other_side = true }
@@ -76,6 +119,11 @@ fn crosses(hull: Hull, edge: Edge, line: Line, first: Size, last: Size) -> Bool 
 // Returns the curve that the line's cell is compared with, or none if it has too few neighbors.
 // The curve passes over values that are set aside or impossible, without using them.
 pub fn curve(hull: Hull, line: Line, set_aside: Set<Place>) -> Curve? {
+  require hull.has(line.through)
+  claim if result is some(found) {
+    is_anchored(hull, line, found) and is_unbroken(hull, line, found.first, found.last)
+  }
+
   // A cell that's right on an edge can have a curve on either side of it, but not on both.
   backward = gather(hull, line, set_aside, first_step: -1)
   if backward.neighbors.size == max_neighbors { return backward }
@@ -85,6 +133,10 @@ pub fn curve(hull: Hull, line: Line, set_aside: Set<Place>) -> Curve? {
 }
 
 fn gather(hull: Hull, line: Line, set_aside: Set<Place>, first_step: Step) -> Curve {
+  require hull.has(line.through)
+  claim is_anchored(hull, line, result)
+  claim result.neighbors.is_empty() or is_unbroken(hull, line, result.first, result.last)
+
   origin = line.origin()
   var found = Curve { first: origin, last: origin, neighbors: [] }
   for distance in 1..=reach {

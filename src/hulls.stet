@@ -28,6 +28,10 @@ pub data Hull { heights: List<Length>, stations: List<Station>, edges: List<Edge
 // Where a cell is: the indexes of its station and of its height.
 pub data Place { station: Size, level: Size }
 
+pub fn Hull.has(self, place: Place) -> Bool {
+  place.station < @stations.size and place.level < @heights.size
+}
+
 pub fn Hull.cell(self, place: Place) -> Cell { @stations[place.station].cells[place.level] }
 
 // Returns -1 or 1 for the two sides of an edge. Returns 0 on the edge, which belongs to both sides,
