@@ -1,0 +1,108 @@
+// Works out what a half-width would be on a fair hull, from the curves through its neighbors.
+// These are estimates in sixteenths of an inch, so they're floats. No measurement is made from one.
+import ./curves { Curve, Line }
+import ./hulls { Hull, Place }
+import ./lengths { Length }
+
+// How far a correctly copied value may be from the true shape, through rounding and lofting.
+pub type Tolerance = Length where it.sixteenths > 0, "must be more than 0-0-0"
+pub const default_tolerance: Tolerance = Length { sixteenths: 3 }
+
+// A value is fair if it's within `allowance` of `center`.
+pub data Estimate { center: F64, allowance: F64 }
+
+// Returns the distance from the center, in allowances.
+pub fn Estimate.strain(self, half_width: Length) -> F64 {
+  (F64(half_width.sixteenths) - @center).abs() / @allowance
+}
+
+pub fn Estimate.admits(self, half_width: Length) -> Bool { @strain(half_width) <= 1.0 }
+
+// What each direction gives for one cell, and the two together.
+pub data Fit { waterline: Estimate?, section: Estimate?, combined: Estimate }
+
+// Returns none if there's no curve in either direction. The cell's own value plays no part.
+pub fn fit(hull: Hull, place: Place, set_aside: Set<Place>, tolerance: Tolerance) -> Fit? {
+  waterline = estimate(hull, Line { through: place, direction: :waterline }, set_aside, tolerance)
+  section = estimate(hull, Line { through: place, direction: :section }, set_aside, tolerance)
+  combined = if waterline is some(first) and section is some(second) {
+    combine(first, second)
+  } else {
+    // One curve has nothing to confirm it, so it gets twice the room.
+    only = try (waterline else section)
+    Estimate { ..only, allowance: 2.0 * only.allowance }
+  }
+
+  Fit { waterline, section, combined }
+}
+
+// Takes a weighted mean, which leans toward the surer curve. A copying mistake leaves both curves
+// pointing to one value, so if they disagree, that's likelier to be the hull's own shape, and the
+// allowance grows to match.
+fn combine(a: Estimate, b: Estimate) -> Estimate {
+  spread = a.allowance.hypot(b.allowance)
+  share_of_b = (a.allowance / spread).powi(2)
+  disagreement = 3.0 * (a.center - b.center).abs() / spread
+  Estimate {
+    center: a.center + share_of_b * (b.center - a.center),
+    allowance: a.allowance * b.allowance / spread * max(1.0, disagreement),
+  }
+}
+
+// A neighbor's half-width, and its distance from the cell that's being checked.
+data Point { distance: F64, half_width: F64 }
+
+// A curve is trusted less where the hull bends hard. The steps from a straight line to a parabola,
+// and from that to a cubic, show how hard. The factors here and in `combine` come from trials on
+// made-up hulls, and suspects.tests holds them to what they catch.
+fn estimate(hull: Hull, line: Line, set_aside: Set<Place>, tolerance: Tolerance) -> Estimate? {
+  curve = try curves.curve(hull, line, set_aside)
+  points = points_of(hull, line, curve)
+  is_at_end = curve.first == line.origin() or curve.last == line.origin()
+  slack = F64(tolerance.sixteenths)
+
+  parabola = interpolate(points[..3], slack)
+  bend = (parabola.center - interpolate(points[..2], slack).center).abs()
+  if points.size == 3 {
+    return parabola.widened(if is_at_end { 2.0 * bend } else { bend })
+  }
+
+  // A cubic swings wildly beyond its last point, so there it only says how far to trust the
+  // parabola.
+  cubic = interpolate(points, slack)
+  twist = (cubic.center - parabola.center).abs()
+  if is_at_end {
+    parabola.widened(bend + 2.0 * twist)
+  } else {
+    cubic.widened(0.2 * bend + 2.0 * twist)
+  }
+}
+
+fn Estimate.widened(self, more: F64) -> Estimate {
+  Estimate { ..self, allowance: @allowance + more }
+}
+
+fn points_of(hull: Hull, line: Line, curve: Curve) -> List<Point> {
+  origin = line.coordinate(hull, line.origin())
+  curve.neighbors.map(neighbor => Point {
+    distance: F64(line.coordinate(hull, neighbor.at).sixteenths - origin.sixteenths),
+    half_width: F64(neighbor.half_width.sixteenths),
+  })
+}
+
+// Returns the value at distance 0 of the polynomial through the points, by Lagrange's formula. The
+// allowance is how far that could move if each point were off by `slack`.
+fn interpolate(points: [Point], slack: F64) -> Estimate {
+  var center = 0.0, allowance = 0.0
+  for index, point in points {
+    var weight = 1.0
+    for other_index, other in points {
+      if other_index != index { weight *= other.distance / (other.distance - point.distance) }
+    }
+
+    center += weight * point.half_width
+    allowance += weight.abs() * slack
+  }
+
+  Estimate { center, allowance }
+}
