@@ -45,3 +45,13 @@ pub fn Hull.side(self, edge: Edge, place: Place) -> Int {
     :across(position) => (@stations[place.station].position.sixteenths - position.sixteenths).sign()
   }
 }
+
+// Returns every place, station by station.
+pub fn Hull.places(self) -> List<Place> {
+  var places = List<Place>()
+  for station in 0..@stations.size {
+    for level in 0..@heights.size { places.push(Place { station, level }) }
+  }
+
+  places
+}

@@ -1,0 +1,110 @@
+import ./fairing { default_tolerance }
+import ./samples { inches, measure, round_bilge, shifted, with_cell }
+
+fn at(station: Size, level: Size) -> Place { Place { station, level } }
+
+fn suspected(hull: Hull) -> List<Place> {
+  find(hull, default_tolerance).suspects.map(suspect => suspect.place)
+}
+
+fn with_shifts(take hull: Hull, shifts: [(Place, Int)]) -> Hull {
+  for (place, count) in shifts {
+    hull = shifted(hull, place, count) else panic("it has a value")
+  }
+
+  hull
+}
+
+test "a fair hull has no suspects" {
+  expect find(round_bilge(), default_tolerance) == Findings { suspects: [], unchecked: [] }
+}
+
+// Puts the mistake in each cell in turn, in both directions. Returns how many were tried, how many
+// were found, and how many good values were blamed.
+fn trial(count: Int) -> (Int, Int, Int) {
+  hull = round_bilge()
+  var tried = 0, found = 0, blamed = 0
+  for place in hull.places() {
+    for shift in [-count, count] {
+      places = suspected(shifted(hull, place, shift) else continue)
+      tried += 1
+      found += places.count(other => other == place)
+      blamed += places.count(other => other != place)
+    }
+  }
+
+  (tried, found, blamed)
+}
+
+// These counts were measured, and README.md quotes them.
+test "larger mistakes are found more often, and good values are seldom blamed" {
+  expect trial(12) == (127, 127, 0)
+  expect trial(3) == (137, 133, 0)
+  expect trial(1) == (137, 111, 3)
+}
+
+test "mistakes that are side by side are each found" {
+  second = each(at(5, 5), at(6, 4), at(6, 5), at(7, 4))
+  hull = with_shifts(round_bilge(), [(at(5, 4), 5), (second, each(-12, -3, 5))])
+  expect suspected(hull) == [at(5, 4), second]
+}
+
+test "a wider tolerance lets a small bump pass" {
+  hull = with_shifts(round_bilge(), [(at(5, 4), 1)])
+  expect suspected(hull) == [at(5, 4)]
+  expect find(hull, inches(1)).suspects.is_empty()
+}
+
+test "impossible figures are suspect, and bend no curve" {
+  hull = with_cell(round_bilge(), at(5, 4), :written(samples.reading("9-3-8")))
+  expect suspected(hull) == [at(5, 4)]
+}
+
+test "a dash among large values is no bump, though a zero is" {
+  expect suspected(with_cell(round_bilge(), at(5, 4), :dash)) == []
+  expect suspected(with_cell(round_bilge(), at(5, 4), samples.written(inches(0)))) == [at(5, 4)]
+}
+
+test "a chine is a bump until it's declared" {
+  hull = measure([0], [0, 3, 6, 9, 12, 15, 18, 21], (_, z) => min(3.0 * z, 27.0))
+  expect suspected(hull) != []
+  expect find(Hull { ..hull, edges: [:along([inches(9)])] }, default_tolerance)
+    == Findings { suspects: [], unchecked: [] }
+}
+
+test "values that no curve reaches are listed" {
+  hull = with_cell(measure([0], [0, 1, 2, 3, 4, 5, 6], (_, _) => 9.0), at(0, 2), :dash)
+  expect find(hull, default_tolerance) == Findings { suspects: [], unchecked: [at(0, 0), at(0, 1)] }
+}
+
+// Looks at the whole table again after each bump, with no heap.
+fn set_aside_slowly(hull: Hull) -> Set<Place> {
+  var set_aside = Set<Place>()
+  loop {
+    var worst: Place? = none, worst_strain = 1.0
+    for place in hull.places().filter(place => not set_aside.has(place)) {
+      half_width = hull.cell(place).half_width() else continue
+      fit = fairing.fit(hull, place, set_aside, default_tolerance) else continue
+      if fit.combined.strain(half_width) > worst_strain {
+        worst = place
+        worst_strain = fit.combined.strain(half_width)
+      }
+    }
+
+    set_aside.add(worst else return set_aside)
+  }
+}
+
+type Station = Size where it < 11
+type Level = Size where it < 7
+
+test "the search sets aside what a slow one does" (shifts: List<(Station, Level, i8)>) {
+  var hull = round_bilge()
+  for (station, level, count) in shifts {
+    hull = shifted(hull, at(station, level), count) else continue
+  }
+
+  var search = Search { tolerance: default_tolerance }
+  search.set_bumps_aside(hull)
+  expect search.set_aside == set_aside_slowly(hull)
+}
