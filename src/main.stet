@@ -2,32 +2,42 @@
 import cli
 import io
 import system
+import ./fairing { Tolerance }
 import ./metric
 import ./reader
+import ./report
+import ./suspects
 
 // Finds likely copying mistakes in a hull's table of offsets.
-type Command =
-  | check(table_file: cli.File)  // print the metric table
-
-Command is cli.Cli
-
-const exit_failed: u8 = 2
-
-fn check(table_file: Path) -> u8 {
-  hull = reader.read_hull(io.read_text(table_file))
-  io.write_stdout(metric.aligned(hull))
-  0
+data Options {
+  tolerance: Tolerance = fairing.default_tolerance,  // how far off a good value may be
+  command: Command,
 }
 
-fn run(command: Command) -> u8 {
-  match command {
-    :check(table_file) => check(table_file.path())
+type Command =
+  | check(offsets: cli.File)  // print the metric table and the suspects
+
+Options is cli.Cli { tolerance as "--tolerance LENGTH", command as "COMMAND" }
+
+const exit_suspects: u8 = 1
+const exit_failed: u8 = 2
+
+fn check(offsets: Path, tolerance: Tolerance) -> u8 {
+  hull = reader.read_hull(io.read_text(offsets))
+  findings = suspects.find(hull, tolerance)
+  io.write_stdout("{metric.aligned(hull)}\n{report.describe(hull, findings)}")
+  if findings.suspects.is_empty() { 0 } else { exit_suspects }
+}
+
+fn run(options: Options) -> u8 {
+  match options.command {
+    :check(offsets) => check(offsets.path(), options.tolerance)
   }
 }
 
 fn main() -> u8 {
-  command = cli.read<Command>("hull") catch e { return cli.report(e) }
-  run(command) catch e {
+  options = cli.read<Options>("hull") catch e { return cli.report(e) }
+  run(options) catch e {
     io.report(exit_failed, "hull: {system.unquoted_line("{e}")}")
   }
 }

@@ -1,5 +1,5 @@
 // These tests run the real main on a simulated machine.
-import server/scenarios { CommandResult, run_command }
+import server/scenarios { CommandResult, read_file, run_command }
 
 // Runs a test's commands on a machine that has this table in the file `boat`.
 fn with_table(text: Str, scene: fn()) {
@@ -36,4 +36,89 @@ test "a table that can't be read is refused" with scenarios {
     expect run_command("check raft") == refused("\"raft\": no such file or folder")
     expect run_command("check").exit_code == 2
   })
+}
+
+// Runs `check`, and keeps only what follows the metric table.
+fn checked(arguments: Str = "") -> CommandResult {
+  outcome = run_command("check boat {arguments}")
+  (_, findings) = outcome.stdout.cut_text("\n\n")
+  CommandResult { ..outcome, stdout: findings else "" }
+}
+
+// One waterline, which is straight but for its middle value.
+fn plank(middle: Str) -> Text {
+  """
+    heights 1-0-0
+    station a 0-0-0 2-1-4
+    station b 2-0-0 2-2-4
+    station c 4-0-0 {middle}
+    station d 6-0-0 2-4-4
+    station e 8-0-0 2-5-4
+    """
+}
+
+test "a fair table has no suspects" with scenarios {
+  with_table(plank("2-3-4"), () => {
+    expect checked() == CommandResult { stdout: "No suspects.\n" }
+  })
+}
+
+test "a suspect is listed with its slip, and keeps its value in the metric table" with scenarios {
+  with_table(plank("2-8-4"), () => {
+    expect checked() == CommandResult {
+      exit_code: 1,
+      stdout: """
+        1 suspect:
+        station c, height 1-0-0: 2-8-4 makes a bump
+          the waterline gives 2-3-4, and the section has no curve
+          perhaps 2-3-4, with 3 copied as 8 in the inches
+
+        """,
+    }
+
+    expect run_command("check boat").stdout.contains("1219.2000  825.5000\n")
+    expect read_file("boat") == plank("2-8-4")
+  })
+}
+
+test "a bump may have no slip to explain it" with scenarios {
+  with_table(plank("3-8-4"), () => {
+    expect checked().stdout.ends_with("\n  no single-digit slip explains it\n")
+  })
+}
+
+test "the tolerance can be set, but not to zero" with scenarios {
+  with_table(plank("2-8-4"), () => {
+    expect checked("--tolerance 0-2-0") == CommandResult { stdout: "No suspects.\n" }
+    expect checked("--tolerance 0-0-0")
+      == refused("--tolerance: must be more than 0-0-0 (see --help)")
+  })
+}
+
+test "values that no curve reaches aren't passed off as checked" with scenarios {
+  with_table(tiny, () => {
+    expect checked() == CommandResult {
+      exit_code: 1,
+      stdout: """
+        1 suspect:
+        station 1, height 1-0-0: 2-3-8 is impossible
+          it has too few neighbors to suggest a value
+
+        2 values with too few neighbors to check:
+        station bow, height 1-0-0
+        station 1, height -0-6-0
+
+        """,
+    }
+  })
+}
+
+test "a curve that runs far beyond any length is called off the scale" with scenarios {
+  with_table(
+    "heights 0-0-0 0-0-1 0-0-2 {each("900-0-0", "4000000000-0-0")}\nstation a 0-0-0 0-0-0 4000000000-0-0 0-0-0 0-0-8",
+    () => {
+      expect checked().stdout
+        .contains("the waterline has no curve, and the section is off the scale\n")
+    },
+  )
 }

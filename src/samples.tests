@@ -27,13 +27,17 @@ pub fn measure(positions: [Int], heights: [Int], shape: fn(F64, F64) -> F64?) ->
 
 // A round-bilged boat, 20 feet long, with a transom and with a keel that rises toward both ends.
 pub fn round_bilge() -> Hull {
-  measure([0, 24, 48, 72, 96, 120, 144, 168, 192, 216, 240], [5, 10, 15, 20, 25, 30, 35], (x, z) => {
-    keel = 12.0 * (x / 120.0 - 1.0).powi(2)
-    if z < keel { return none }
-    fullness = if x < 132.0 { 1.0 } else { 0.55 }
-    beam = 36.0 * (1.0 - fullness * (x / 132.0 - 1.0).powi(2))
-    0.75 + beam * (1.0 - (1.0 - (z - keel) / (36.0 - keel)).pow(2.5)).pow(0.7)
-  })
+  measure(
+    [0, 24, 48, 72, 96, 120, 144, 168, 192, 216, 240],
+    [5, 10, 15, 20, 25, 30, 35],
+    (x, z) => {
+      keel = 12.0 * (x / 120.0 - 1.0).powi(2)
+      if z < keel { return none }
+      fullness = if x < 132.0 { 1.0 } else { 0.55 }
+      beam = 36.0 * (1.0 - fullness * (x / 132.0 - 1.0).powi(2))
+      0.75 + beam * (1.0 - (1.0 - (z - keel) / (36.0 - keel)).pow(2.5)).pow(0.7)
+    },
+  )
 }
 
 // Returns the hull with one value off by a number of inches, or none if it can't be.

@@ -3,9 +3,15 @@ import ./curves { reach }
 import ./fairing { Fit, Tolerance }
 import ./hulls { Hull, Place }
 import ./lengths { Reading }
+import ./slips { Suggestion }
 
 // Impossible figures are suspect even if no curve reaches them, and then there's no fit.
 pub data Suspect { place: Place, reading: Reading, fit: Fit? }
+
+pub fn Suspect.suggestions(self) -> List<Suggestion> {
+  fit = @fit else return []
+  slips.suggest(@reading, fit.combined)
+}
 
 // `unchecked` has the values that no curve reaches. Both lists are in the table's order.
 pub data Findings { suspects: List<Suspect>, unchecked: List<Place> }

@@ -21,6 +21,7 @@ expect_text() {
 printf 'heights 1-0-0\nstation 0 0-0-0 2-3-4\n' > boat
 expect_exit 0 "$PROGRAM" check boat
 expect_text out 698.5000
+expect_text out "No suspects."
 
 expect_exit 2 "$PROGRAM" check missing
 expect_text err 'no such file or folder'
