@@ -28,9 +28,7 @@ pub fn fit(hull: Hull, place: Place, set_aside: Set<Place>, tolerance: Tolerance
   combined = if waterline is some(first) and section is some(second) {
     combine(first, second)
   } else {
-    // One curve has nothing to confirm it, so it gets twice the room.
-    only = try (waterline else section)
-    Estimate { ..only, allowance: 2.0 * only.allowance }
+    (try (waterline else section)).unconfirmed()
   }
 
   Fit { waterline, section, combined }
@@ -63,9 +61,7 @@ fn estimate(hull: Hull, line: Line, set_aside: Set<Place>, tolerance: Tolerance)
 
   parabola = interpolate(points[..3], slack)
   bend = (parabola.center - interpolate(points[..2], slack).center).abs()
-  if points.size == 3 {
-    return parabola.widened(if is_at_end { 2.0 * bend } else { bend })
-  }
+  if points.size == 3 { return parabola.widened(bend).unconfirmed() }
 
   // A cubic swings wildly beyond its last point, so there it only says how far to trust the
   // parabola.
@@ -81,6 +77,9 @@ fn estimate(hull: Hull, line: Line, set_aside: Set<Place>, tolerance: Tolerance)
 fn Estimate.widened(self, more: F64) -> Estimate {
   Estimate { ..self, allowance: @allowance + more }
 }
+
+// An estimate gets twice the room if there's no fourth neighbor, or no second curve, to confirm it.
+fn Estimate.unconfirmed(self) -> Estimate { @widened(@allowance) }
 
 fn points_of(hull: Hull, line: Line, curve: Curve) -> List<Point> {
   origin = line.coordinate(hull, line.origin())

@@ -29,10 +29,12 @@ test "a bend widens the allowance, most of all at the end of a curve" {
   five = measure([0, 1, 2, 3, 4], [0], (x, _) => x * x)
   expect is_near(fit_at(five, 2, 0).waterline, 64.0, 5.0 + 0.2 * 16.0)
   expect is_near(fit_at(five, 4, 0).waterline, 256.0, 21.0 + 32.0)
+}
 
+test "a curve with only three neighbors gets twice the room" {
   four = measure([0, 1, 2, 3], [0], (x, _) => x * x)
-  expect is_near(fit_at(four, 2, 0).waterline, 64.0, 5.0 + 16.0)
-  expect is_near(fit_at(four, 3, 0).waterline, 144.0, 21.0 + 2.0 * 32.0)
+  expect is_near(fit_at(four, 2, 0).waterline, 64.0, 2.0 * (5.0 + 16.0))
+  expect is_near(fit_at(four, 3, 0).waterline, 144.0, 2.0 * (21.0 + 32.0))
 }
 
 test "a curve that's alone gets twice the room" {

@@ -122,3 +122,17 @@ test "a curve that runs far beyond any length is called off the scale" with scen
     },
   )
 }
+
+const launch: Str = embed "../examples/launch.txt"
+
+test "the example's three mistakes are found, and nothing else" with scenarios {
+  with_table(launch, () => {
+    lines = checked().stdout.lines()
+    expect lines.filter(line => line.starts_with("station")) == [
+      "station 3, height 2-0-0: 2-1-4 makes a bump",
+      "station 6, height 0-8-0: 7-5-2 makes a bump",
+      "station 7, height 2-4-0: 2-11-8 is impossible",
+      "station 0, height 1-8-0",  // The chine leaves this one with too few neighbors.
+    ]
+  })
+}
