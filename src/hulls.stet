@@ -55,3 +55,34 @@ pub fn Hull.places(self) -> List<Place> {
 
   places
 }
+
+// A value that the designer has accepted in place of the one that was copied.
+pub data Correction { place: Place, copied: Reading, meant: Reading }
+
+// Returns false, and changes nothing, unless the cell holds the value that's being corrected.
+pub fn Hull.correct(edit self, correction: Correction) -> Bool {
+  require @has(correction.place)
+  claim result == ((old self).cell(correction.place) == :written(correction.copied))
+  claim if result {
+    @cell(correction.place) == :written(correction.meant)
+  } else {
+    self == old self
+  }
+
+  claim @heights == old @heights and @edges == old @edges and @stations.size == old @stations.size
+  claim every place: Place {
+    if @has(place) and place != correction.place { @cell(place) == (old self).cell(place) }
+  }
+
+  place = correction.place
+  if @cell(place) != :written(correction.copied) { return false }
+  @stations[place.station].cells[place.level] = :written(correction.meant)
+  true
+}
+
+pub fn Hull.find_place(self, station_name: Str, height: Length) -> Place? {
+  Place {
+    station: try @stations.find_where(station => station.name == station_name),
+    level: try @heights.find(height),
+  }
+}

@@ -1,5 +1,5 @@
 // Reads the text of a table of offsets. README.md describes the format.
-import ./hulls { Cell, Edge, Hull, Station }
+import ./hulls { Cell, Correction, Edge, Hull, Station }
 import ./lengths { Length, Reading }
 
 pub data Unreadable { line: Int?, problem: Text }
@@ -17,34 +17,45 @@ data BadLine { problem: Text }
 type Draft {
   heights: List<Length> = [],
   stations: List<Station> = [],
-  station_numbers: Map<Text, Size> = Map(),
+  station_names: Set<Text> = Set(),
   edges: List<Edge> = [],
 }
 
+// Returns the hull with its accepted corrections in place.
 pub fn read_hull(text: Str) -> Hull {
   var draft = Draft {}
-  for index, line in text.trim_prefix("\u{feff}").lines() {
-    (record, _) = line.cut('#')
-    draft.add(record.words().list()) catch e {
-      fail Unreadable { line: index + 1, problem: e.problem }
-    }
-  }
-
+  for_each_record(text, words => draft.add(words))
   if draft.stations.is_empty() {
     fail Unreadable { line: none, problem: "there are no stations" }
   }
 
-  Hull { heights: draft.heights, stations: draft.stations, edges: draft.edges }
+  var hull = Hull { heights: draft.heights, stations: draft.stations, edges: draft.edges }
+  for_each_record(text, words => {
+    if words is ["accept", ..] { apply_correction(edit hull, words[1..]) }
+  })
+
+  hull
+}
+
+fn for_each_record(text: Str, handle: fn([Str]) fails BadLine) {
+  for index, line in text.trim_prefix("\u{feff}").lines() {
+    (record, _) = line.cut('#')
+    handle(record.words().list()) catch e {
+      fail Unreadable { line: index + 1, problem: e.problem }
+    }
+  }
 }
 
 fn Draft.add(edit self, words: [Str]) {
   match words {
-    [] => {}
+    [] | ["accept", ..] => {}  // Corrections wait until the whole hull has been read.
     ["heights", ..] => @add_heights(words[1..])
     ["station", name, position, ..] => @add_station(name, position, words[3..])
     ["station", ..] => fail BadLine { problem: "expected station NAME POSITION HALF-WIDTH..." }
     ["edge", ..] => @add_edge(words[1..])
-    [word, ..] => fail BadLine { problem: "expected heights, station or edge, but found {word}" }
+    [word, ..] => fail BadLine {
+      problem: "expected heights, station, edge or accept, but found {word}",
+    }
   }
 }
 
@@ -72,7 +83,7 @@ fn Draft.add_station(edit self, name: Str, position_word: Str, words: [Str]) {
     fail BadLine { problem: "the station's name has a control character" }
   }
 
-  if @station_numbers.has(name) { fail BadLine { problem: "there's already a station {name}" } }
+  if @station_names.has(name) { fail BadLine { problem: "there's already a station {name}" } }
   if words.size != @heights.size {
     expected = @heights.size.with_noun("half-width", "half-widths")
     fail BadLine { problem: "expected {expected} after the position, but found {words.size}" }
@@ -83,7 +94,7 @@ fn Draft.add_station(edit self, name: Str, position_word: Str, words: [Str]) {
     fail BadLine { problem: "the position {position_word} is repeated or out of order" }
   }
 
-  @station_numbers[name] = @stations.size
+  @station_names.add(name)
   @stations.push(Station { name, position, cells: words.map(read_cell) })
 }
 
@@ -132,4 +143,22 @@ fn read_cell(word: Str) -> Cell {
   if is_dash(word) { return :dash }
   :written(Reading.read(word)
     else fail BadLine { problem: "{word} isn't a dash, or feet-inches-eighths such as 2-3-4" })
+}
+
+// The line repeats the value that it replaces, so that it can't undo a later edit to the table.
+fn apply_correction(edit hull: Hull, words: [Str]) {
+  [name, height, copied, meant] = words
+    else fail BadLine { problem: "expected accept STATION HEIGHT OLD NEW" }
+  place = hull.find_place(name, read_length(height))
+    else fail BadLine { problem: "the table has no station {name} with a height {height}" }
+  correction = Correction { place, copied: read_figures(copied), meant: read_figures(meant) }
+  if correction.meant.length() is none { fail BadLine { problem: "{meant} is impossible" } }
+  if not hull.correct(correction) {
+    fail BadLine { problem: "station {name} doesn't have {copied} at height {height}" }
+  }
+}
+
+fn read_figures(word: Str) -> Reading {
+  Reading.read(word)
+    else fail BadLine { problem: "{word} isn't feet-inches-eighths, such as 2-3-4" }
 }

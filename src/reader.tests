@@ -55,7 +55,8 @@ test "bad stations are refused" {
 
 test "a table needs a station, and has no other records" {
   expect problem(each("", "heights 1-0-0")) == "there are no stations"
-  expect problem("sheer 1-0-0") == "line 1: expected heights, station or edge, but found sheer"
+  expect problem("sheer 1-0-0")
+    == "line 1: expected heights, station, edge or accept, but found sheer"
 }
 
 const three_stations: Str =
@@ -80,4 +81,34 @@ test "bad edges are refused" {
     == "line 6: the stations have to come before any edge"
   expect problem("heights 1-0-0\nedge along 1-0-0")
     == "line 2: the stations have to come before any edge"
+}
+
+const two_stations: Str =
+  "heights 1-0-0 2-0-0\nstation a 0-0-0 - 2-8-4\nstation b 2-0-0 2-8-4 2-8-4\n"
+
+test "an accept line replaces one value, and a later one builds on it" {
+  expect read_hull("{two_stations}accept b 1-0-0 2-8-4 2-3-4")
+    == read_hull(two_stations.replace("2-8-4 2-8-4", "2-3-4 2-8-4"))
+  expect read_hull("{two_stations}accept b 2-0-0 2-8-4 2-3-4\naccept b 2-0-0 2-3-4 2-3-5")
+    == read_hull(two_stations.replace("2-8-4 2-8-4", "2-8-4 2-3-5"))
+}
+
+fn accept_problem(words: Str) -> Text { problem("{two_stations}accept {words}") }
+
+test "bad accept lines are refused" {
+  expect accept_problem("b 1-0-0 2-3-4") == "line 4: expected accept STATION HEIGHT OLD NEW"
+  expect accept_problem("c 1-0-0 2-8-4 2-3-4")
+    == "line 4: the table has no station c with a height 1-0-0"
+  expect accept_problem("b 3-0-0 2-8-4 2-3-4")
+    == "line 4: the table has no station b with a height 3-0-0"
+  expect accept_problem("b 1-0-0 2-8-5 2-3-4")
+    == "line 4: station b doesn't have 2-8-5 at height 1-0-0"
+  expect accept_problem("b 1-0-0 2-8-4 2-3-8") == "line 4: 2-3-8 is impossible"
+}
+
+test "a dash can't be corrected to a number, or a number to a dash" {
+  expect accept_problem("a 1-0-0 0-0-0 2-3-4")
+    == "line 4: station a doesn't have 0-0-0 at height 1-0-0"
+  expect accept_problem(each("a 1-0-0 - 0-0-0", "b 1-0-0 2-8-4 -"))
+    == "line 4: - isn't feet-inches-eighths, such as 2-3-4"
 }
