@@ -2,7 +2,9 @@
 import cli
 import io
 import system
+import ./accepting { Request }
 import ./fairing { Tolerance }
+import ./lengths { Length }
 import ./metric
 import ./reader
 import ./report
@@ -16,6 +18,7 @@ data Options {
 
 type Command =
   | check(offsets: cli.File)  // print the metric table and the suspects
+  | accept(offsets: cli.File, station: Text, height: Length, value: Length)  // accept a suggestion
 
 Options is cli.Cli { tolerance as "--tolerance LENGTH", command as "COMMAND" }
 
@@ -29,9 +32,22 @@ fn check(offsets: Path, tolerance: Tolerance) -> u8 {
   if findings.suspects.is_empty() { 0 } else { exit_suspects }
 }
 
+// `update` replaces the file all at once, and makes other runs wait their turn.
+fn accept(offsets: Path, request: Request, tolerance: Tolerance) -> u8 {
+  io.update(offsets, contents => {
+    bytes = contents else fail io.error(offsets, :missing)
+    text = bytes.utf8() else fail io.error(offsets, :not_utf8)
+    accepting.accept(text, request, tolerance).into_bytes()
+  })
+
+  0
+}
+
 fn run(options: Options) -> u8 {
   match options.command {
     :check(offsets) => check(offsets.path(), options.tolerance)
+    :accept(offsets, station, height, half_width) =>
+      accept(offsets.path(), Request { station, height, half_width }, options.tolerance)
   }
 }
 

@@ -1,5 +1,7 @@
 // These tests run the real main on a simulated machine.
-import server/scenarios { CommandResult, read_file, run_command }
+import server/scenarios {
+  CommandResult, check_all_or_nothing, check_concurrent, read_file, run_command, write_file,
+}
 
 // Runs a test's commands on a machine that has this table in the file `boat`.
 fn with_table(text: Str, scene: fn()) {
@@ -135,4 +137,59 @@ test "the example's three mistakes are found, and nothing else" with scenarios {
       "station 0, height 1-8-0",  // The chine leaves this one with too few neighbors.
     ]
   })
+}
+
+test "an accepted suggestion reaches the metric table, and the others don't" with scenarios {
+  with_table(launch, () => {
+    (before, _) = run_command("check boat").stdout.cut_text("\n\n")
+    expect run_command("accept boat 3 2-0-0 2-5-4") == CommandResult {}
+    expect read_file("boat") == "{launch}accept 3 2-0-0 2-1-4 2-5-4\n"
+    expect run_command("check boat").stdout
+      .starts_with("{before.replace("647.7000", "749.3000")}\n\n2 suspects:\n")
+
+    expect run_command("accept boat 6 0-8-0 1-5-2") == CommandResult {}
+    expect run_command("accept boat 7 2-4-0 2-11-5") == CommandResult {}
+    expect checked().exit_code == 0
+  })
+}
+
+test "a station and a height may be negative" with scenarios {
+  with_table(plank("2-8-4").replace("1-0-0", "-1-0-0").replace("station c", "station -1"), () => {
+    expect run_command("accept boat -1 -1-0-0 2-3-4") == CommandResult {}
+    expect checked().exit_code == 0
+  })
+}
+
+test "a refused accept changes nothing" with scenarios {
+  with_table(launch, () => {
+    expect run_command("accept boat 3 2-0-0 2-6-4")
+      == refused("2-6-4 isn't a suggestion for station 3, height 2-0-0")
+    expect run_command("accept boat 3 2-0-0 2-5-4 --tolerance 1-0-0")
+      == refused("station 3, height 2-0-0 isn't a suspect")
+    expect read_file("boat") == launch
+
+    expect run_command("accept raft 3 2-0-0 2-5-4") == refused("\"raft\": no such file or folder")
+    expect read_file("raft") is none
+
+    write_file("raft", [0xff])
+    expect run_command("accept raft 3 2-0-0 2-5-4") == run_command("check raft")
+  })
+}
+
+test "whatever fails during an accept, the table is the old one or the new one" with scenarios {
+  with_table(plank("2-8-4"), () => check_all_or_nothing("accept boat c 1-0-0 2-3-4"))
+}
+
+table Concurrent   | arguments: Str {
+  check            | "check boat"
+  accept           | "accept boat 7 2-4-0 2-11-5"
+  accept_rival     | "accept boat 7 2-4-0 2-11-6"
+  accept_elsewhere | "accept boat 3 2-0-0 2-5-4"
+}
+
+test "two commands at once act as if one ran after the other" (
+  first: Concurrent,
+  second: Concurrent,
+) with scenarios {
+  with_table(launch, () => check_concurrent(first.arguments, second.arguments))
 }
