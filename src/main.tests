@@ -193,3 +193,19 @@ test "two commands at once act as if one ran after the other" (
 ) with scenarios {
   with_table(launch, () => check_concurrent(first.arguments, second.arguments))
 }
+
+test "the metric table can be saved as CSV" with scenarios {
+  with_table(tiny, () => {
+    expect run_command("check boat --csv metric") == run_command("check boat")
+    expect read_file("metric")
+      == "station,position,-152.4000,304.8000\r\nbow,0.0000,-,0.0000\r\n1,609.6000,26.9875,?\r\n"
+  })
+}
+
+test "the CSV never overwrites the table" with scenarios {
+  with_table(tiny, () => {
+    expect run_command("check boat --csv {each("boat", "./boat")}")
+      == refused("--csv would overwrite the table")
+    expect read_file("boat") == tiny
+  })
+}

@@ -1,4 +1,5 @@
 // The metric table. It's made from the hull alone, so no curve or suggestion can get into it.
+import csv
 import unicode
 import ./hulls { Cell, Hull, Station }
 
@@ -36,3 +37,24 @@ pub fn aligned(hull: Hull) -> Text {
   alignments[0] = :left
   "Half-widths in millimeters, with a column for each height:\n{unicode.format_table(rows(hull), alignments)}"
 }
+
+// A dash stays a dash here too, since a spreadsheet takes an empty cell for zero.
+pub fn as_csv(hull: Hull) -> Text {
+  var writer = csv.Writer.for_programs(','), all_rows = rows(hull)
+  for edit cells in all_rows {
+    cells[0] = without_formula(cells[0])
+    writer.write_row(cells)
+  }
+
+  writer.take_text()
+}
+
+// Keeps a spreadsheet from running a station's name. `csv.Writer.for_people` would do that too, but
+// it also marks every dash.
+fn without_formula(name: Str) -> Text {
+  is_formula = name.get(0) is some('=' | '+' | '-' | '@') and name.to_float() is none
+  if is_formula { "'{name}" } else { name }
+}
+
+expect ["=A1", "-1+A1", "@x", "+x", "-1", "1/2"].map(without_formula)
+  == ["'=A1", "'-1+A1", "'@x", "'+x", "-1", "1/2"]
