@@ -108,3 +108,57 @@ test "the search sets aside what a slow one does" (shifts: List<(Station, Level,
   search.set_bumps_aside(hull)
   expect search.set_aside == set_aside_slowly(hull)
 }
+
+// The stations from 6 on are behind the step, and the heights from level 4 up are above the chine.
+test "no mistake beyond an edge changes what's found before it" (
+  shifts: List<(Station, Level, i8)>,
+) {
+  fair = Hull {
+    ..round_bilge(),
+    edges: [:across(inches(130)), :along(List.filled(11, inches(22)))],
+  }
+
+  var with_all = fair, with_near = fair
+  for (station, level, count) in shifts {
+    place = at(station, level)
+    with_all = shifted(with_all, place, count) else continue
+    if is_near(place) {
+      with_near = shifted(with_near, place, count) else panic("it's the same cell")
+    }
+  }
+
+  expect find(with_all, default_tolerance).suspects.filter(suspect => is_near(suspect.place))
+    == find(with_near, default_tolerance).suspects.filter(suspect => is_near(suspect.place))
+}
+
+fn is_near(place: Place) -> Bool { place.station < 6 and place.level < 4 }
+
+// Counts the cells in a row, on both sides of a place, before a dash or the table's end.
+fn run_length(hull: Hull, place: Place, station_step: Int, level_step: Int) -> Int {
+  var count = 0
+  for sign in [-1, 1] {
+    for distance in 1..11 {
+      station = Size.of(place.station + sign * distance * station_step) else break
+      level = Size.of(place.level + sign * distance * level_step) else break
+      if not hull.has(at(station, level)) or hull.cell(at(station, level)) is :dash { break }
+      count += 1
+    }
+  }
+
+  count
+}
+
+test "among dashes, just the values with under three neighbors each way are unchecked" (
+  dashes: List<(Station, Level)>,
+) {
+  var hull =
+    measure([0, 1, 2, 3, 4, 5, 6, 7, 8, 9, 10], [0, 1, 2, 3, 4, 5, 6], (x, z) => 20.0 + x + z)
+  for (station, level) in dashes { hull = with_cell(hull, at(station, level), :dash) }
+
+  unchecked = hull.places().filter(
+    place => hull.cell(place) is not :dash
+      and run_length(hull, place, 1, 0) < 3
+      and run_length(hull, place, 0, 1) < 3
+  )
+  expect find(hull, default_tolerance) == Findings { suspects: [], unchecked }
+}

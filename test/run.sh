@@ -28,3 +28,27 @@ expect_text err 'no such file or folder'
 
 expect_exit 0 "$PROGRAM" --help
 expect_text out usage
+
+# A link to the table is still the table.
+ln -s boat link
+expect_exit 2 "$PROGRAM" check boat --csv link
+expect_text err 'would overwrite the table'
+
+# A table far larger than any real one: 1,000 stations by 100 heights, with one slip.
+awk 'BEGIN {
+  printf "heights"
+  for (level = 0; level < 100; level++) printf " %d-0-0", level
+  for (station = 0; station < 1000; station++) {
+    printf "\nstation %d %d-0-0", station, station
+    for (level = 0; level < 100; level++) {
+      eighths = 3 * station + 8 * level + (station == 500 && level == 50 ? 10 * 96 : 0)
+      printf " %d-%d-%d", eighths / 96, eighths / 8 % 12, eighths % 8
+    }
+  }
+}' > ship
+expect_exit 1 "$PROGRAM" check ship
+expect_text out '1 suspect:'
+expect_text out 'perhaps 19-9-4, with 19 copied as 29 in the feet'
+expect_exit 0 "$PROGRAM" accept ship 500 50-0-0 19-9-4
+expect_exit 0 "$PROGRAM" check ship --csv ship.csv
+[ "$(wc -l < ship.csv)" -eq 1001 ]
