@@ -16,3 +16,16 @@
 5. Every suggestion is one digit away from what's written, and fits the curves.
 6. A value that couldn't be compared with any curve is never passed off as checked.
 7. My table file is never lost or left half written.
+
+## Other rules
+- A value that's right on an edge belongs to both sides, and is compared with the side that has more
+  neighbors.
+- A neighbor is at most four cells away. Curves pass over suspects without using them.
+- Suspects are listed in the table's order, and each one's suggestions with the closest first.
+- Leading zeros mean nothing, and a suggestion keeps the value's `+` or `-`.
+- A dash may be a hyphen, an en dash, an em dash or a run of them. A dash is never a suspect.
+- The first line that can't be read stops the run, and nothing is written. That includes an `accept`
+  line whose old value is no longer in the table, and a figure above 4,294,967,295.
+- Edges come after the stations. Station names can't repeat.
+- Accepting the value that a cell already has succeeds, and changes nothing.
+- In the CSV, a station name that a spreadsheet would run as a formula gets a `'` in front.
