@@ -52,16 +52,17 @@ it for a roughly measured hull.
 
 A suspect is a hint, and so is the lack of one. On the made-up 20-foot hull in the tests, a mistake
 was tried in every cell. Those of a foot were all found, as were 97% of those of three inches and 81%
-of those of an inch. A good value was blamed 3 times in 401. Heights and positions are taken on trust.
+of those of an inch. A good value was blamed 3 times in 401. Heights and positions are taken on trust,
+so if suspects crowd around one height or station, check that as well.
 
 ## What's proved
 
 - Feet, inches and eighths become an exact count of sixteenths, and those become exact millimeters.
-- A word of dashes is read as a dash. Each cell of the metric table is a dash for a dash, `?` for
+- A `-` is read as a dash. Each cell of the metric table is a dash for a dash, `?` for
   impossible figures, and otherwise that cell's own value.
 - The stretch of a row or column that a curve is drawn over has no dash, and no two cells on opposite
   sides of a declared edge. The neighbors that are chosen for it are other cells' own values.
-- Every suggestion is a possible length, within the room that the curves allow.
+- Every suggestion is a possible length, and passes the same test for a bump as the table's values.
 - A correction changes one cell, and only if that holds the old value, so never a dash.
 - The text that `accept` makes begins with all of the old table. `check` writes no file but the CSV,
   and only after finding that that isn't the table.

@@ -139,6 +139,7 @@ fn is_dash(word: Str) -> Bool { word.char_list().all(c => c is '-' | 'â€“' | 'â€
 
 fn read_cell(word: Str) -> Cell {
   claim if is_dash(word) { succeeds and result is :dash }
+  claim if word == "-" { succeeds and result is :dash }  // This one doesn't rest on `is_dash`.
 
   if is_dash(word) { return :dash }
   :written(Reading.read(word)
