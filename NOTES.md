@@ -4,7 +4,8 @@
 - **What is a sharp edge?** The spec doesn't say how one is declared. Here it either runs along the
   hull, like a chine, with a height at each station, or across it, like a step, at one position.
 - **What is a single-digit slip?** Here it's one digit changed, dropped or added. Two figures that
-  were swapped, as in 2-4-3 for 2-3-4, can be found as a bump, but aren't suggested.
+  were swapped, as in 2-4-3 for 2-3-4, can be found as a bump, but aren't suggested. Digits are
+  counted without leading zeros, so 3 isn't suggested for 103, even in a table that writes it as 03.
 - **Should a value such as 2-3-8 stop the run?** It can't be a measurement, but it's just the kind of
   slip that the tool is for. So it's listed as a suspect, and has no metric value.
 

@@ -34,6 +34,8 @@ fn one_digit_away(number: u32) -> List<u32> {
     spellings.push("{digits[..at]}{digits[at + 1..]}")
   }
 
+  // Without the 1, 102 is 02. That's two digits away from the 2 that would be suggested.
+  spellings.retain(spelling => spelling.size == 1 or not spelling.starts_with("0"))
   var numbers = spellings.filter_map(spelling => u32.of(try spelling.parse_digits(10))).sorted()
   numbers.dedup()
   numbers.filter(other => other != number)

@@ -73,3 +73,51 @@ test "the suggestions are just the fair values that are one edit away" (
   found = suggest(written, fair).map(suggestion => "{suggestion.reading}")
   expect Set.of(found) == expected and found.size == expected.size
 }
+
+test "the zeros behind a first digit don't vanish with it" {
+  expect suggested(each("102-3-4", "1002-3-4", "2-103-4", "2-3-104"), "2-3-4", 4.0) == []
+  expect suggested("100-3-4", "0-3-4", 4.0) == []
+  expect suggested("10-3-4", "0-3-4", 4.0) == ["0-3-4"]
+  expect suggested("102-3-4", "12-3-4", 4.0) == ["12-3-4"]
+}
+
+// Returns every text that's made by changing, dropping or adding one digit anywhere in this one.
+fn digit_edits(text: Str) -> Set<Text> {
+  var edits = Set<Text>()
+  for at in 0..=text.size {
+    for digit in 0..=9 { edits.add("{text[..at]}{digit}{text[at..]}") }
+    if text.get(at) is some('0'..='9') {
+      edits.add(without(text, at))
+      for digit in 0..=9 { edits.add("{text[..at]}{digit}{text[at + 1..]}") }
+    }
+  }
+
+  edits
+}
+
+// Its digits are often zeros, as those of a drawn number seldom are.
+type Digits = List<Digit> where it.size <= 10
+type Digit = zero | other(u8)
+
+test "where every value is fair, a figure of any size gets just the values one edit away" (
+  figure: Figure,
+  digits: Digits,
+  mark: Mark,
+) {
+  var number = 0
+  for digit in digits {
+    number = 10 * number + if digit is :other(n) { Int(n) % 10 } else { 0 }
+  }
+
+  plain = Reading { feet: 2, inches: 3, eighths: 4, mark }
+  written = with_figure(plain, figure, u32.of(number) else u32.max_value())
+
+  // Printing a value again shows whether it was spelled with a leading zero.
+  expected = digit_edits("{written}").keys().filter(text => {
+    meant = Reading.read(text) else return false
+    "{meant}" == text and meant != written and meant.length() is not none
+  })
+
+  found = suggest(written, Estimate { center: 0.0, allowance: 1e15 })
+  expect found.map(suggestion => "{suggestion.reading}").sorted() == expected.sorted()
+}
