@@ -45,8 +45,6 @@ pub fn Line.coordinate(self, hull: Hull, at: Size) -> Length {
   }
 }
 
-type Step = Int where it == -1 or it == 1
-
 pub data Neighbor { at: Size, half_width: Length }
 
 // A curve covers the cells from `first` to `last` of its line. Its nearest neighbors come first.
@@ -124,25 +122,37 @@ pub fn curve(hull: Hull, line: Line, set_aside: Set<Place>) -> Curve? {
     is_anchored(hull, line, found) and is_unbroken(hull, line, found.first, found.last)
   }
 
-  // A cell that's right on an edge can have a curve on either side of it, but not on both.
-  backward = gather(hull, line, set_aside, first_step: -1)
-  if backward.neighbors.size == max_neighbors { return backward }
-  forward = gather(hull, line, set_aside, first_step: 1)
-  best = if forward.neighbors.size > backward.neighbors.size { forward } else { backward }
+  origin = line.origin()
+  lowest = max(origin - reach, 0)
+  highest = min(origin + reach, line.size(hull) - 1)
+  var best = gather(hull, line, set_aside, lowest, highest)
+
+  // A cell that's right on an edge can have a curve on either side of it, but not on both. Its
+  // nearest neighbor may have been on the poorer side, so this tries each stretch by itself.
+  var last = origin
+  for first in lowest..=origin {
+    if best.neighbors.size == max_neighbors or hull.edges.is_empty() { break }
+    while last < highest and is_smooth(hull, line, first, last + 1) { last += 1 }
+    other = gather(hull, line, set_aside, first, last)
+    if other.neighbors.size > best.neighbors.size { best = other }
+  }
+
   if best.neighbors.size >= min_neighbors { best } else { none }
 }
 
-fn gather(hull: Hull, line: Line, set_aside: Set<Place>, first_step: Step) -> Curve {
-  require hull.has(line.through)
+// Takes the nearest neighbors that it can, from among the cells `lowest` to `highest`.
+fn gather(hull: Hull, line: Line, set_aside: Set<Place>, lowest: Size, highest: Size) -> Curve {
+  require hull.has(line.through), highest < line.size(hull)
   claim is_anchored(hull, line, result)
   claim result.neighbors.is_empty() or is_unbroken(hull, line, result.first, result.last)
 
   origin = line.origin()
   var found = Curve { first: origin, last: origin, neighbors: [] }
   for distance in 1..=reach {
-    for step in [first_step * distance, -first_step * distance] {
-      at = Size.of(origin + step) else continue
-      if at < line.size(hull) and not set_aside.has(line.place(at)) { found.offer(hull, line, at) }
+    for at in [origin - distance, origin + distance] {
+      if lowest <= at <= highest and not set_aside.has(line.place(at)) {
+        found.offer(hull, line, at)
+      }
     }
   }
 

@@ -1,4 +1,5 @@
 import ./reader
+import ./samples { Damage, Index, damaged, most_neighbors_in }
 
 // Makes a hull from a picture, which has a word for each station and a letter for each height: `o`
 // for a value, `-` for a dash and `x` for impossible figures. Both are a foot apart, from zero.
@@ -90,4 +91,26 @@ test "an edge doesn't stop a section that it doesn't reach" {
   hull = sketch("oooo oooo", "edge along - 1-6-0")
   expect neighbors(hull, :section, 0, 1) == [0, 2, 3]
   expect neighbors(hull, :section, 1, 1) == []
+}
+
+test "a value on an edge is compared with the side that has more, even if its nearest is passed over" {
+  expect neighbors(sketch("oooxooo", "edge along 4-0-0"), :section, 0, 4) == [2, 1, 0]
+  expect neighbors(sketch("oooxooo", "edge along 2-0-0"), :section, 0, 2) == [4, 5, 6]
+}
+
+test "a curve has as many neighbors as any stretch without a dash or an edge" (
+  damages: List<Damage>,
+  passed_over: List<(Index, Index)>,
+) {
+  hull = damaged(7, damages)
+  set_aside = Set.of(passed_over.map(((station, level)) => Place { station, level }))
+  for place in hull.places() {
+    for direction in Direction.all {
+      line = Line { through: place, direction }
+      most =
+        most_neighbors_in(hull, List.filled_by(7, at => line.place(at)), line.origin(), set_aside)
+      count = curve(hull, line, set_aside)?.neighbors.size
+      expect count == if most < 3 { none } else { some(min(most, 4)) }
+    }
+  }
 }

@@ -1,5 +1,5 @@
 // Made-up hulls for the tests.
-import ./hulls { Cell, Hull, Place, Station }
+import ./hulls { Cell, Edge, Hull, Place, Station }
 import ./lengths { Length, Reading }
 
 pub fn inches(count: Int) -> Length { Length { sixteenths: 16 * count } }
@@ -51,4 +51,84 @@ pub fn with_cell(hull: Hull, place: Place, cell: Cell) -> Hull {
   var stations = hull.stations
   stations[place.station].cells[place.level] = cell
   Hull { ..hull, stations }
+}
+
+// What a drawn test can do to the hull that `damaged` starts from. An edge is placed in half steps,
+// so that it falls on cells as often as between them.
+pub type Damage =
+  | dash(Index, Index)
+  | impossible(Index, Index)
+  | shift(Index, Index, i8)
+  | step(HalfSteps)
+  | chine([HalfSteps?; 7])
+
+pub type Index = Size where it < 7
+pub type HalfSteps = Int where 0 <= it <= 12
+
+// Starts from flat sides, with seven stations and `level_count` heights that are 2 inches apart.
+pub fn damaged(level_count: Int, damages: [Damage]) -> Hull {
+  spacing = [0, 2, 4, 6, 8, 10, 12]
+  var hull = measure(spacing, spacing[..level_count], (x, z) => 130.0 + x + z)
+  for damage in damages {
+    hull = match damage {
+      :dash(station, level) => with_cell(hull, Place { station, level: level % level_count }, :dash)
+      :impossible(station, level) =>
+        with_cell(hull, Place { station, level: level % level_count }, :written(reading("11-3-8")))
+      :shift(station, level, count) =>
+        shifted(hull, Place { station, level: level % level_count }, count) else continue
+      :step(position) => with_edge(hull, :across(inches(position)))
+      :chine(heights) => with_edge(hull, :along(heights.map(height => height.map(inches))))
+    }
+  }
+
+  hull
+}
+
+fn with_edge(hull: Hull, edge: Edge) -> Hull {
+  var edges = hull.edges
+  edges.push(edge)
+  Hull { ..hull, edges }
+}
+
+// A slow model of how many neighbors a curve could have, in the better direction. It tries every
+// stretch of the place's row and column.
+pub fn most_neighbors(hull: Hull, place: Place, set_aside: Set<Place>) -> Int {
+  row = List.filled_by(hull.stations.size, station => Place { ..place, station })
+  column = List.filled_by(hull.heights.size, level => Place { ..place, level })
+  max(
+    most_neighbors_in(hull, row, place.station, set_aside),
+    most_neighbors_in(hull, column, place.level, set_aside),
+  )
+}
+
+pub fn most_neighbors_in(hull: Hull, line: [Place], origin: Int, set_aside: Set<Place>) -> Int {
+  var most = 0
+  for first in max(0, origin - 4)..=origin {
+    for last in origin..=min(line.size - 1, origin + 4) {
+      stretch = line[first..last + 1]
+      if stretch.any(place => hull.cell(place) is :dash) { continue }
+      if hull.edges.any(edge => straddles(hull, edge, stretch)) { continue }
+      most = max(
+        most,
+        stretch.count(
+          place => place != line[origin]
+            and not set_aside.has(place)
+            and hull.cell(place).half_width() is not none
+        ),
+      )
+    }
+  }
+
+  most
+}
+
+fn straddles(hull: Hull, edge: Edge, stretch: [Place]) -> Bool {
+  offsets = stretch.filter_map(place => match edge {
+    :along(heights) =>
+      some(hull.heights[place.level].sixteenths - (try heights[place.station]).sixteenths)
+    :across(position) =>
+      some(hull.stations[place.station].position.sixteenths - position.sixteenths)
+  })
+
+  offsets.any(offset => offset < 0) and offsets.any(offset => offset > 0)
 }
