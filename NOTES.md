@@ -22,6 +22,8 @@
 - A value that's right on an edge belongs to both sides, and is compared with the side that has more
   neighbors.
 - A neighbor is at most four cells away. Curves pass over suspects without using them.
+- A bump that has no curve left, once its neighbors are found to be bumps too, stays a suspect. It
+  gets no suggestions until they're corrected.
 - Suspects are listed in the table's order, and each one's suggestions with the closest first.
 - Leading zeros mean nothing, and a suggestion keeps the value's `+` or `-`.
 - A dash may be a hyphen, an en dash, an em dash or a run of them. A dash is never a suspect.

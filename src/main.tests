@@ -115,6 +115,32 @@ test "values that no curve reaches aren't passed off as checked" with scenarios 
   })
 }
 
+// Station c has two slips. The only curve that reaches the lower one goes through the upper.
+const two_slips: Str = """
+  heights         1-0-0 2-0-0 3-0-0 4-0-0
+  station a 0-0-0 2-3-4 -     2-3-4 2-3-4
+  station b 2-0-0 2-3-4 -     2-3-4 2-3-4
+  station c 4-0-0 2-3-4 2-9-4 2-4-4 2-3-4
+  station d 6-0-0 2-3-4 -     2-3-4 2-3-4
+  station e 8-0-0 2-3-4 -     2-3-4 2-3-4
+  """
+
+test "no suggestion comes from a curve through another suspect" with scenarios {
+  with_table(two_slips, () => {
+    expect checked().stdout.starts_with("""
+      2 suspects:
+      station c, height 2-0-0: 2-9-4 makes a bump
+        it has too few neighbors to suggest a value
+      station c, height 3-0-0: 2-4-4 makes a bump
+      """)
+    expect run_command("accept boat c 2-0-0 2-4-4")
+      == refused("2-4-4 isn't a suggestion for station c, height 2-0-0")
+
+    expect run_command("accept boat c 3-0-0 2-3-4") == CommandResult {}
+    expect checked().stdout.contains("the section gives 2-3-4\n  perhaps 2-3-4, with 3 copied as 9")
+  })
+}
+
 test "a curve that runs far beyond any length is called off the scale" with scenarios {
   with_table(
     "heights 0-0-0 0-0-1 0-0-2 {each("900-0-0", "4000000000-0-0")}\nstation a 0-0-0 0-0-0 4000000000-0-0 0-0-0 0-0-8",

@@ -5,7 +5,8 @@ import ./hulls { Hull, Place }
 import ./lengths { Reading }
 import ./slips { Suggestion }
 
-// Impossible figures are suspect even if no curve reaches them, and then there's no fit.
+// There's no fit if no curve reaches the place. Impossible figures are suspect even then, and so is
+// a bump whose neighbors turned out to be bumps too.
 pub data Suspect { place: Place, reading: Reading, fit: Fit? }
 
 pub fn Suspect.suggestions(self) -> List<Suggestion> {
@@ -18,10 +19,10 @@ pub data Findings { suspects: List<Suspect>, unchecked: List<Place> }
 
 type Verdict = no_hull | fair | unchecked | suspect(Suspect)
 
-data Bump { place: Place, fit: Fit, strain: F64 }
+data Bump { place: Place, strain: F64 }
 
-// The bumps that have been found, which later curves leave out, and the fit that gave each away.
-type Search { tolerance: Tolerance, set_aside: Set<Place> = Set(), fits: Map<Place, Fit> = Map() }
+// The bumps that have been found, which later curves leave out.
+type Search { tolerance: Tolerance, set_aside: Set<Place> = Set() }
 
 pub fn find(hull: Hull, tolerance: Tolerance) -> Findings {
   var search = Search { tolerance }
@@ -48,7 +49,6 @@ fn Search.set_bumps_aside(edit self, hull: Hull) {
     if @bump(hull, worst.place) != worst { continue }
 
     @set_aside.add(worst.place)
-    @fits[worst.place] = worst.fit
     for place in within_reach(hull, worst.place) {
       if @bump(hull, place) is some(bump) { bumps.push(bump, is_worse) }
     }
@@ -67,7 +67,7 @@ fn Search.bump(self, hull: Hull, place: Place) -> Bump? {
   half_width = try hull.cell(place).half_width()
   fit = try fairing.fit(hull, place, @set_aside, @tolerance)
   if fit.combined.admits(half_width) { return none }
-  Bump { place, fit, strain: fit.combined.strain(half_width) }
+  Bump { place, strain: fit.combined.strain(half_width) }
 }
 
 // Returns every place whose curves could pass through this one.
@@ -84,8 +84,15 @@ fn within_reach(hull: Hull, place: Place) -> List<Place> {
 // A value that was set aside early is cleared here, if it fits now that all the bumps are out.
 fn Search.verdict(self, hull: Hull, place: Place) -> Verdict {
   :written(reading) = hull.cell(place) else return :no_hull
-  fit = fairing.fit(hull, place, @set_aside, @tolerance) else @fits.get(place)
+  fit = fairing.fit(hull, place, @set_aside, @tolerance)
   half_width = reading.length() else return :suspect(Suspect { place, reading, fit })
-  found = fit else return :unchecked
+  found = fit else {
+    return if @set_aside.has(place) {
+      :suspect(Suspect { place, reading, fit })
+    } else {
+      :unchecked
+    }
+  }
+
   if found.combined.admits(half_width) { :fair } else { :suspect(Suspect { place, reading, fit }) }
 }

@@ -1,5 +1,7 @@
 import ./fairing { default_tolerance }
-import ./samples { inches, measure, round_bilge, shifted, with_cell }
+import ./samples {
+  Damage, Index, damaged, inches, measure, most_neighbors, round_bilge, shifted, with_cell,
+}
 
 fn at(station: Size, level: Size) -> Place { Place { station, level } }
 
@@ -161,4 +163,42 @@ test "among dashes, just the values with under three neighbors each way are unch
       and run_length(hull, place, 0, 1) < 3
   )
   expect find(hull, default_tolerance) == Findings { suspects: [], unchecked }
+}
+
+// A low hull has no sections, so its values soon run out of neighbors.
+test "whatever the damage, each value is judged by curves that avoid the suspects, or is listed" (
+  top_level: Index,
+  damages: List<Damage>,
+) {
+  hull = damaged(top_level + 1, damages)
+  set_aside = set_aside_slowly(hull)
+  findings = find(hull, default_tolerance)
+
+  // No curve can go through a suspect here, whatever was set aside.
+  var without_suspects = hull
+  for suspect in findings.suspects {
+    without_suspects =
+      with_cell(without_suspects, suspect.place, :written(samples.reading("0-0-8")))
+  }
+
+  var expected = Findings { suspects: [], unchecked: [] }
+  for place in hull.places() {
+    :written(reading) = hull.cell(place) else continue
+    fit = fairing.fit(without_suspects, place, set_aside, default_tolerance)
+    expect (fit is not none) == (most_neighbors(hull, place, set_aside) >= 3)
+
+    is_suspect = match (reading.length(), fit) {
+      (none, _) => true
+      (some(_), none) => set_aside.has(place)
+      (some(half_width), some(found)) => not found.combined.admits(half_width)
+    }
+
+    if is_suspect {
+      expected.suspects.push(Suspect { place, reading, fit })
+    } else if fit is none {
+      expected.unchecked.push(place)
+    }
+  }
+
+  expect findings == expected
 }
