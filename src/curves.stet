@@ -62,12 +62,17 @@ spec fn separates(hull: Hull, edge: Edge, a: Place, b: Place) -> Bool {
   }
 }
 
-// The curve covers the cell that's being checked, and goes through other cells' true values.
-spec fn is_anchored(hull: Hull, line: Line, curve: Curve) -> Bool {
+// The curve covers the cell that's being checked, and goes through other cells' true values. It
+// uses none of them twice, and none that's set aside.
+spec fn is_anchored(hull: Hull, line: Line, set_aside: Set<Place>, curve: Curve) -> Bool {
   curve.first <= line.origin() <= curve.last < line.size(hull)
-    and every neighbor in curve.neighbors {
+    and line.origin() - 4 <= curve.first
+    and curve.last <= line.origin() + 4
+    and every index, neighbor in curve.neighbors {
       curve.first <= neighbor.at <= curve.last
         and neighbor.at != line.origin()
+        and (every earlier in 0..index { curve.neighbors[earlier].at != neighbor.at })
+        and not set_aside.has(line.place(neighbor.at))
         and hull.cell(line.place(neighbor.at)).half_width() == neighbor.half_width
     }
 }
@@ -80,6 +85,13 @@ spec fn is_unbroken(hull: Hull, line: Line, first: Size, last: Size) -> Bool {
         every b in first..last + 1 { not separates(hull, edge, line.place(a), line.place(b)) }
       }
     }
+}
+
+// All that a curve has to be, before a value is compared with it.
+pub spec fn is_sound(hull: Hull, line: Line, set_aside: Set<Place>, curve: Curve) -> Bool {
+  3 <= curve.neighbors.size <= 4
+    and is_anchored(hull, line, set_aside, curve)
+    and is_unbroken(hull, line, curve.first, curve.last)
 }
 
 // Returns true if one curve may cover the cells from `first` to `last`.
@@ -118,9 +130,7 @@ fn crosses(hull: Hull, edge: Edge, line: Line, first: Size, last: Size) -> Bool 
 // The curve passes over values that are set aside or impossible, without using them.
 pub fn curve(hull: Hull, line: Line, set_aside: Set<Place>) -> Curve? {
   require hull.has(line.through)
-  claim if result is some(found) {
-    is_anchored(hull, line, found) and is_unbroken(hull, line, found.first, found.last)
-  }
+  claim if result is some(found) { is_sound(hull, line, set_aside, found) }
 
   origin = line.origin()
   lowest = max(origin - reach, 0)
@@ -143,13 +153,20 @@ pub fn curve(hull: Hull, line: Line, set_aside: Set<Place>) -> Curve? {
 // Takes the nearest neighbors that it can, from among the cells `lowest` to `highest`.
 fn gather(hull: Hull, line: Line, set_aside: Set<Place>, lowest: Size, highest: Size) -> Curve {
   require hull.has(line.through), highest < line.size(hull)
-  claim is_anchored(hull, line, result)
+  claim is_anchored(hull, line, set_aside, result) and result.neighbors.size <= 4
   claim result.neighbors.is_empty() or is_unbroken(hull, line, result.first, result.last)
 
   origin = line.origin()
   var found = Curve { first: origin, last: origin, neighbors: [] }
   for distance in 1..=reach {
-    for at in [origin - distance, origin + distance] {
+    invariant origin - distance < found.first and found.last < origin + distance
+    invariant is_anchored(hull, line, set_aside, found)
+
+    for side, at in [origin - distance, origin + distance] {
+      invariant origin - distance < found.first or (side > 0 and origin - distance == found.first)
+      invariant found.last < origin + distance or (side > 1 and found.last == origin + distance)
+      invariant is_anchored(hull, line, set_aside, found)
+
       if lowest <= at <= highest and not set_aside.has(line.place(at)) {
         found.offer(hull, line, at)
       }

@@ -1,6 +1,6 @@
 // Works out what a half-width would be on a fair hull, from the curves through its neighbors.
 // These are estimates in sixteenths of an inch, so they're floats. No measurement is made from one.
-import ./curves { Curve, Line }
+import ./curves { Curve, Direction, Line }
 import ./hulls { Hull, Place }
 import ./lengths { Length }
 
@@ -23,6 +23,12 @@ pub data Fit { waterline: Estimate?, section: Estimate?, combined: Estimate }
 
 // Returns none if there's no curve in either direction. The cell's own value plays no part.
 pub fn fit(hull: Hull, place: Place, set_aside: Set<Place>, tolerance: Tolerance) -> Fit? {
+  require hull.has(place)
+  claim (result?.waterline is not none)
+    == (curve_at(hull, place, :waterline, set_aside) is not none)
+  claim (result?.section is not none) == (curve_at(hull, place, :section, set_aside) is not none)
+  claim if result is some(found) { found.waterline is not none or found.section is not none }
+
   waterline = estimate(hull, Line { through: place, direction: :waterline }, set_aside, tolerance)
   section = estimate(hull, Line { through: place, direction: :section }, set_aside, tolerance)
   combined = if waterline is some(first) and section is some(second) {
@@ -32,6 +38,55 @@ pub fn fit(hull: Hull, place: Place, set_aside: Set<Place>, tolerance: Tolerance
   }
 
   Fit { waterline, section, combined }
+}
+
+pub spec fn curve_at(
+  hull: Hull,
+  place: Place,
+  direction: Direction,
+  set_aside: Set<Place>,
+) -> Curve? {
+  require hull.has(place)
+
+  curves.curve(hull, Line { through: place, direction }, set_aside)
+}
+
+// A fit rests on its curves' neighbors alone. Two hulls on one grid that give a place the same
+// curves give it the same fit, whatever their other cells hold.
+pub proof fn only_neighbors_count(
+  a: Hull,
+  b: Hull,
+  place: Place,
+  set_aside: Set<Place>,
+  tolerance: Tolerance,
+) {
+  require a.has(place), a.heights == b.heights, a.stations.size == b.stations.size
+  require every number, station in a.stations { station.position == b.stations[number].position }
+  require curve_at(a, place, :waterline, set_aside) == curve_at(b, place, :waterline, set_aside)
+  require curve_at(a, place, :section, set_aside) == curve_at(b, place, :section, set_aside)
+  claim if fit(a, place, set_aside, tolerance) returns fit_a {
+    if fit(b, place, set_aside, tolerance) returns fit_b { identical(fit_a, fit_b) }
+  }
+
+  estimates_agree(a, b, Line { through: place, direction: :waterline }, set_aside, tolerance)
+  estimates_agree(a, b, Line { through: place, direction: :section }, set_aside, tolerance)
+}
+
+proof fn estimates_agree(
+  a: Hull,
+  b: Hull,
+  line: Line,
+  set_aside: Set<Place>,
+  tolerance: Tolerance,
+) {
+  require a.has(line.through), a.heights == b.heights, a.stations.size == b.stations.size
+  require every number, station in a.stations { station.position == b.stations[number].position }
+  require curves.curve(a, line, set_aside) == curves.curve(b, line, set_aside)
+  claim if estimate(a, line, set_aside, tolerance) returns estimate_a {
+    if estimate(b, line, set_aside, tolerance) returns estimate_b {
+      identical(estimate_a, estimate_b)
+    }
+  }
 }
 
 // Takes a weighted mean, which leans toward the surer curve. A copying mistake leaves both curves
@@ -50,15 +105,17 @@ fn combine(a: Estimate, b: Estimate) -> Estimate {
 // A neighbor's half-width, and its distance from the cell that's being checked.
 data Point { distance: F64, half_width: F64 }
 
+fn estimate(hull: Hull, line: Line, set_aside: Set<Place>, tolerance: Tolerance) -> Estimate? {
+  curve = try curves.curve(hull, line, set_aside)
+  is_at_end = curve.first == line.origin() or curve.last == line.origin()
+  estimate_from(points_of(hull, line, curve), is_at_end, tolerance)
+}
+
 // A curve is trusted less where the hull bends hard. The steps from a straight line to a parabola,
 // and from that to a cubic, show how hard. The factors here and in `combine` come from trials on
 // made-up hulls, and suspects.tests holds them to what they catch.
-fn estimate(hull: Hull, line: Line, set_aside: Set<Place>, tolerance: Tolerance) -> Estimate? {
-  curve = try curves.curve(hull, line, set_aside)
-  points = points_of(hull, line, curve)
-  is_at_end = curve.first == line.origin() or curve.last == line.origin()
+fn estimate_from(points: [Point], is_at_end: Bool, tolerance: Tolerance) -> Estimate {
   slack = F64(tolerance.sixteenths)
-
   parabola = interpolate(points[..3], slack)
   bend = (parabola.center - interpolate(points[..2], slack).center).abs()
   if points.size == 3 { return parabola.widened(bend).unconfirmed() }

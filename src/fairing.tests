@@ -1,4 +1,5 @@
-import ./samples { inches, measure }
+import ./samples { Damage, Index, damaged, inches, measure, straddles, with_cell }
+import ./hulls { Cell }
 
 fn fit_at(hull: Hull, station: Size, level: Size) -> Fit {
   fit(hull, Place { station, level }, Set(), default_tolerance) else panic("it has a curve")
@@ -53,4 +54,22 @@ test "the surer curve counts for more, and disagreement widens the allowance" {
 test "a cell with too few neighbors has no fit" {
   hull = measure([0, 1, 2], [0, 1, 2], (_, _) => 10.0)
   expect fit(hull, Place { station: 1, level: 1 }, Set(), inches(1)) is none
+}
+
+test "a fit is the same whatever is written beyond an edge, or in the cell itself" (
+  damages: List<Damage>,
+  station: Index,
+  level: Index,
+  replacement: Cell,
+) {
+  hull = damaged(7, damages)
+  place = Place { station, level }
+  var changed = hull
+  for other in hull.places() {
+    is_beyond = hull.edges.any(edge => straddles(hull, edge, [place, other]))
+    is_own_value = other == place and replacement is not :dash and hull.cell(place) is not :dash
+    if is_beyond or is_own_value { changed = with_cell(changed, other, replacement) }
+  }
+
+  expect fit(changed, place, Set(), default_tolerance) == fit(hull, place, Set(), default_tolerance)
 }

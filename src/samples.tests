@@ -122,7 +122,7 @@ pub fn most_neighbors_in(hull: Hull, line: [Place], origin: Int, set_aside: Set<
   most
 }
 
-fn straddles(hull: Hull, edge: Edge, stretch: [Place]) -> Bool {
+pub fn straddles(hull: Hull, edge: Edge, stretch: [Place]) -> Bool {
   offsets = stretch.filter_map(place => match edge {
     :along(heights) =>
       some(hull.heights[place.level].sixteenths - (try heights[place.station]).sixteenths)
