@@ -48,6 +48,8 @@ pub fn Hull.side(self, edge: Edge, place: Place) -> Int {
 
 // Returns every place, station by station.
 pub fn Hull.places(self) -> List<Place> {
+  claim every place: Place { result.has(place) == @has(place) }
+
   var places = List<Place>()
   for station in 0..@stations.size {
     for level in 0..@heights.size { places.push(Place { station, level }) }

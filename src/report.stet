@@ -6,21 +6,55 @@ import ./slips { Suggestion }
 import ./suspects { Findings, Suspect }
 
 pub fn describe(hull: Hull, findings: Findings) -> Text {
-  count = findings.suspects.size
-  var text = if count == 0 {
-    "No suspects.\n"
-  } else {
-    "{count.with_noun("suspect", "suspects")}:\n"
+  claim every suspect in findings.suspects { result.contains(opening(hull, suspect)) }
+  claim every place in findings.unchecked { result.contains("{label(hull, place)}\n") }
+
+  first = describe_suspects(hull, findings.suspects)
+  second = describe_unchecked(hull, findings.unchecked)
+  prove every suspect in findings.suspects {
+    (first + second).contains(opening(hull, suspect))
+  } by {
+    joining_keeps(first, second, opening(hull, suspect))
   }
 
-  for suspect in findings.suspects { text.add(describe_suspect(hull, suspect)) }
-
-  if not findings.unchecked.is_empty() {
-    values = findings.unchecked.size.with_noun("value", "values")
-    text.add("\n{values} with too few neighbors to check:\n")
-    for place in findings.unchecked { text.add("{label(hull, place)}\n") }
+  prove every place in findings.unchecked {
+    (first + second).contains("{label(hull, place)}\n")
+  } by {
+    joining_keeps(first, second, "{label(hull, place)}\n")
   }
 
+  first + second
+}
+
+proof fn joining_keeps(a: [u8], b: [u8], part: [u8]) {
+  claim if a.contains(part) or b.contains(part) { (a + b).contains(part) }
+
+  prove every at in 0..b.size + 1 {
+    if appears_at(b, part, at) { appears_at(a + b, part, a.size + at) }
+  }
+}
+
+fn describe_suspects(hull: Hull, found: [Suspect]) -> Text {
+  claim every suspect in found { result.contains(opening(hull, suspect)) }
+
+  if found.is_empty() { return "No suspects.\n" }
+  var text = "{found.size.with_noun("suspect", "suspects")}:\n"
+  for done, suspect in found {
+    invariant every earlier in found[..done] { text.contains(opening(hull, earlier)) }
+
+    text.add(opening(hull, suspect))
+    text.add(advice(suspect))
+  }
+
+  text
+}
+
+fn describe_unchecked(hull: Hull, places: [Place]) -> Text {
+  claim every place in places { result.contains("{label(hull, place)}\n") }
+
+  if places.is_empty() { return "" }
+  var text = "\n{places.size.with_noun("value", "values")} with too few neighbors to check:\n"
+  for place in places { text.add("{label(hull, place)}\n") }
   text
 }
 
@@ -28,12 +62,15 @@ pub fn label(hull: Hull, place: Place) -> Text {
   "station {hull.stations[place.station].name}, height {hull.heights[place.level]}"
 }
 
-fn describe_suspect(hull: Hull, suspect: Suspect) -> Text {
+fn opening(hull: Hull, suspect: Suspect) -> Text {
   fault = if suspect.reading.length() is none { "is impossible" } else { "makes a bump" }
-  var text = "{label(hull, suspect.place)}: {suspect.reading} {fault}\n"
-  fit = suspect.fit else return text + "  it has too few neighbors to suggest a value\n"
+  "{label(hull, suspect.place)}: {suspect.reading} {fault}\n"
+}
 
-  text.add("  {curve_says("waterline", fit.waterline)}, and {curve_says("section", fit.section)}\n")
+fn advice(suspect: Suspect) -> Text {
+  fit = suspect.fit else return "  it has too few neighbors to suggest a value\n"
+  var text =
+    "  {curve_says("waterline", fit.waterline)}, and {curve_says("section", fit.section)}\n"
   suggestions = suspect.suggestions()
   if suggestions.is_empty() { text.add("  no single-digit slip explains it\n") }
   for suggestion in suggestions {

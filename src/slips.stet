@@ -39,7 +39,7 @@ spec fn differ_by_a_digit(a: Int, b: Int) -> Bool {
 }
 
 // The figure that the suggestion names is one digit away, and all the rest is as it was written.
-spec fn is_one_slip(written: Reading, suggestion: Suggestion) -> Bool {
+pub spec fn is_one_slip(written: Reading, suggestion: Suggestion) -> Bool {
   meant = suggestion.reading
   match suggestion.figure {
     :feet => differ_by_a_digit(written.feet, meant.feet)

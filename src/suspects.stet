@@ -1,5 +1,5 @@
 // Decides which values are suspect.
-import ./curves { reach }
+import ./curves { Curve, Direction, Line, reach }
 import ./fairing { Fit, Tolerance }
 import ./hulls { Hull, Place }
 import ./lengths { Reading }
@@ -10,6 +10,13 @@ import ./slips { Suggestion }
 pub data Suspect { place: Place, reading: Reading, fit: Fit? }
 
 pub fn Suspect.suggestions(self) -> List<Suggestion> {
+  claim every suggestion in result {
+    slips.is_one_slip(@reading, suggestion)
+      and suggestion.reading.length() == suggestion.half_width
+      and @fit is some(fit)
+      and fit.combined.admits(suggestion.half_width)
+  }
+
   fit = @fit else return []
   slips.suggest(@reading, fit.combined)
 }
@@ -24,13 +31,98 @@ data Bump { place: Place, strain: F64 }
 // The bumps that have been found, which later curves leave out.
 type Search { tolerance: Tolerance, set_aside: Set<Place> = Set() }
 
+// Whether the value is within the allowance of the curves that leave out `set_aside`.
+spec fn fits_a_curve(
+  hull: Hull,
+  place: Place,
+  set_aside: Set<Place>,
+  tolerance: Tolerance,
+) -> Bool {
+  require hull.has(place)
+
+  hull.cell(place).half_width() is some(half_width)
+    and fairing.fit(hull, place, set_aside, tolerance) is some(fit)
+    and fit.combined.admits(half_width)
+}
+
+// The suspect has the table's own figures, and the fit of the curves that leave out `set_aside`,
+// which it doesn't meet. None of those curves goes through it, as it's set aside or impossible.
+spec fn is_justified(
+  hull: Hull,
+  suspect: Suspect,
+  set_aside: Set<Place>,
+  tolerance: Tolerance,
+) -> Bool {
+  hull.has(suspect.place)
+    and hull.cell(suspect.place) == :written(suspect.reading)
+    and identical(suspect.fit, fairing.fit(hull, suspect.place, set_aside, tolerance))
+    and not fits_a_curve(hull, suspect.place, set_aside, tolerance)
+    and (set_aside.has(suspect.place) or suspect.reading.length() is none)
+}
+
+spec fn Findings.lists(self, place: Place) -> Bool {
+  @unchecked.has(place) or any suspect in @suspects { suspect.place == place }
+}
+
+// Every value fits a curve, or else is listed, and for a true reason.
+spec fn accounts_for_all(
+  hull: Hull,
+  findings: Findings,
+  set_aside: Set<Place>,
+  tolerance: Tolerance,
+) -> Bool {
+  (every suspect in findings.suspects { is_justified(hull, suspect, set_aside, tolerance) })
+    and (every place in findings.unchecked {
+      hull.has(place)
+        and hull.cell(place) is not :dash
+        and fairing.fit(hull, place, set_aside, tolerance) is none
+    })
+    and every place: Place {
+      if hull.has(place) and hull.cell(place) is not :dash and not findings.lists(place) {
+        fits_a_curve(hull, place, set_aside, tolerance)
+      }
+    }
+}
+
 pub fn find(hull: Hull, tolerance: Tolerance) -> Findings {
+  spec set_aside = searched(hull, tolerance).set_aside
+  claim accounts_for_all(hull, result, set_aside, tolerance)
+
+  // No value passes in silence unless its row or its column has a sound curve.
+  claim every place: Place {
+    if hull.has(place) and hull.cell(place) is not :dash and not result.lists(place) {
+      any direction: Direction {
+        any curve: Curve {
+          curves.is_sound(hull, Line { through: place, direction }, set_aside, curve)
+        }
+      }
+    }
+  }
+
+  searched(hull, tolerance).findings(hull)
+}
+
+fn searched(hull: Hull, tolerance: Tolerance) -> Search {
+  claim result.tolerance == tolerance
+
   var search = Search { tolerance }
   search.set_bumps_aside(hull)
+  search
+}
 
+fn Search.findings(self, hull: Hull) -> Findings {
+  claim accounts_for_all(hull, result, @set_aside, @tolerance)
+
+  places = hull.places()
   var findings = Findings { suspects: [], unchecked: [] }
-  for place in hull.places() {
-    match search.verdict(hull, place) {
+  for done, place in places {
+    invariant every earlier in places[..done] {
+      hull.cell(earlier) is :dash
+        or findings.lists(earlier)
+        or fits_a_curve(hull, earlier, @set_aside, @tolerance)
+    }
+
+    match @verdict(hull, place) {
       :no_hull | :fair => {}
       :unchecked => findings.unchecked.push(place)
       :suspect(suspect) => findings.suspects.push(suspect)
@@ -83,16 +175,21 @@ fn within_reach(hull: Hull, place: Place) -> List<Place> {
 
 // A value that was set aside early is cleared here, if it fits now that all the bumps are out.
 fn Search.verdict(self, hull: Hull, place: Place) -> Verdict {
+  require hull.has(place)
+  claim match result {
+    :no_hull => hull.cell(place) is :dash
+    :fair => fits_a_curve(hull, place, @set_aside, @tolerance)
+    :unchecked =>
+      hull.cell(place) is not :dash and fairing.fit(hull, place, @set_aside, @tolerance) is none
+    :suspect(suspect) =>
+      suspect.place == place and is_justified(hull, suspect, @set_aside, @tolerance)
+  }
+
   :written(reading) = hull.cell(place) else return :no_hull
   fit = fairing.fit(hull, place, @set_aside, @tolerance)
   half_width = reading.length() else return :suspect(Suspect { place, reading, fit })
-  found = fit else {
-    return if @set_aside.has(place) {
-      :suspect(Suspect { place, reading, fit })
-    } else {
-      :unchecked
-    }
-  }
-
-  if found.combined.admits(half_width) { :fair } else { :suspect(Suspect { place, reading, fit }) }
+  if fit is some(found) and found.combined.admits(half_width) { return :fair }
+  if @set_aside.has(place) { return :suspect(Suspect { place, reading, fit }) }
+  if fit is not none { panic("the search sets every bump aside") }
+  :unchecked
 }
