@@ -1,4 +1,5 @@
 // Lengths, as a table of offsets writes them and as exact amounts.
+part proofs/lengths
 
 // The sixteenth of an inch is the finest unit that the notation has. The range is all that a
 // Reading can say.
@@ -46,6 +47,35 @@ pub fn Reading.length(self) -> Length? {
   if sixteenths < 0 { none } else { Length { sixteenths } }
 }
 
+// The notation, for claims: the figures that a word spells.
+pub spec fn reading_in(word: [u8]) -> Reading? {
+  mark: Mark = match word.last() {
+    some('+') => :plus
+    some('-') => :minus
+    else => :plain
+  }
+
+  figures = (if mark is :plain { word } else { word[..word.size - 1] }).parts('-')
+  if figures.size != 3 { return none }
+  Reading {
+    feet: try figure_in(figures[0]),
+    inches: try figure_in(figures[1]),
+    eighths: try figure_in(figures[2]),
+    mark,
+  }
+}
+
+spec fn figure_in(digits: [u8]) -> u32? {
+  number = try digits.parse_digits(10)
+  if 0 <= number <= 4_294_967_295 { u32(number) } else { none }
+}
+
+// The same for a height or a position.
+pub spec fn length_in(word: [u8]) -> Length? {
+  if word.first() != '-' { return (try reading_in(word)).length() }
+  Length { sixteenths: -(try (try reading_in(word[1..])).length()).sixteenths }
+}
+
 pub Reading is Shown {
   fn text(self) -> Text { "{@feet}-{@inches}-{@eighths}{@mark.sign}" }
 }
@@ -54,6 +84,8 @@ pub Reading is FromText {
   misfit = "must be feet-inches-eighths, such as 2-3-4"
 
   fn read(text: Str) -> Reading? {
+    claim result == reading_in(text)
+
     mark: Mark = if text.ends_with("+") {
       :plus
     } else if text.ends_with("-") {
@@ -88,6 +120,8 @@ pub Length is FromText {
   misfit = "must be feet-inches-eighths, such as 2-3-4"
 
   fn read(text: Str) -> Length? {
+    claim result == length_in(text)
+
     reading = try Reading.read(text.trim_prefix("-"))
     length = try reading.length()
     if text.starts_with("-") { Length { sixteenths: -length.sixteenths } } else { length }
