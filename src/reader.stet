@@ -1,6 +1,10 @@
 // Reads the text of a table of offsets. README.md describes the format.
 import ./hulls { Cell, Correction, Edge, Hull, Station }
-import ./lengths { Length, Reading }
+import ./lengths { Length, Reading, length_in }
+import ./format {
+  are_heights, is_edge, is_station, is_transcript, records_in, spells, spells_edge_height,
+  transcribes,
+}
 
 pub data Unreadable { line: Int?, problem: Text }
 
@@ -23,30 +27,74 @@ type Draft {
 
 // Returns the hull with its accepted corrections in place.
 pub fn read_hull(text: Str) -> Hull {
+  records = records_of(text)
+  var hull = as_written(records)
+  apply_corrections(edit hull, records)
+  hull
+}
+
+// Returns the words of each line.
+fn records_of(text: Str) -> List<List<Str>> {
+  claim result == records_in(text)
+
+  text.trim_prefix("\u{feff}").lines().map(line => line.cut('#').0.words().list())
+}
+
+// Returns the hull as it was copied, before any correction.
+fn as_written(records: [List<Str>]) -> Hull {
+  claim if succeeds { is_transcript(result, records) }
+
   var draft = Draft {}
-  for_each_record(text, words => draft.add(words))
+  for index, words in records {
+    invariant transcribes(draft.heights, draft.stations, draft.edges, records[..index])
+
+    draft.add(words) catch e { fail Unreadable { line: index + 1, problem: e.problem } }
+  }
+
   if draft.stations.is_empty() {
     fail Unreadable { line: none, problem: "there are no stations" }
   }
 
-  var hull = Hull { heights: draft.heights, stations: draft.stations, edges: draft.edges }
-  for_each_record(text, words => {
-    if words is ["accept", ..] { apply_correction(edit hull, words[1..]) }
-  })
-
-  hull
+  Hull { heights: draft.heights, stations: draft.stations, edges: draft.edges }
 }
 
-fn for_each_record(text: Str, handle: fn([Str]) fails BadLine) {
-  for index, line in text.trim_prefix("\u{feff}").lines() {
-    (record, _) = line.cut('#')
-    handle(record.words().list()) catch e {
+fn apply_corrections(edit hull: Hull, records: [List<Str>]) {
+  for index, words in records {
+    if words is not ["accept", ..] { continue }
+    apply_correction(edit hull, words[1..]) catch e {
       fail Unreadable { line: index + 1, problem: e.problem }
     }
   }
 }
 
 fn Draft.add(edit self, words: [Str]) {
+  claim if succeeds {
+    if words is ["heights", ..] {
+      (old @heights).is_empty() and are_heights(@heights, words[1..])
+    } else {
+      @heights == old @heights
+    }
+  }
+
+  claim if succeeds {
+    if words is ["station", ..] {
+      (old @edges).is_empty()
+        and @stations.last() is some(added)
+        and @stations == old @stations + [added]
+        and is_station(added, words[1..])
+    } else {
+      @stations == old @stations
+    }
+  }
+
+  claim if succeeds {
+    if words is ["edge", ..] {
+      @edges.last() is some(added) and @edges == old @edges + [added] and is_edge(added, words[1..])
+    } else {
+      @edges == old @edges
+    }
+  }
+
   match words {
     [] | ["accept", ..] => {}  // Corrections wait until the whole hull has been read.
     ["heights", ..] => @add_heights(words[1..])
@@ -60,10 +108,15 @@ fn Draft.add(edit self, words: [Str]) {
 }
 
 fn Draft.add_heights(edit self, words: [Str]) {
+  claim if succeeds { (old @heights).is_empty() and are_heights(@heights, words) }
+
   if not @heights.is_empty() { fail BadLine { problem: "the heights were already given" } }
   if words.is_empty() { fail BadLine { problem: "expected heights HEIGHT..." } }
 
-  for word in words {
+  for done, word in words {
+    invariant @heights.size == done
+      and every level, height in @heights { length_in(words[level]) == height }
+
     height = read_length(word)
     if not continues(@heights.last_items(2), height) {
       fail BadLine { problem: "the height {word} is repeated or out of order" }
@@ -118,6 +171,8 @@ fn Draft.add_edge(edit self, words: [Str]) {
 }
 
 fn read_edge_height(word: Str) -> Length? {
+  claim if succeeds { spells_edge_height(word, result) }
+
   if is_dash(word) { none } else { read_length(word) }
 }
 
@@ -135,11 +190,16 @@ fn read_length(word: Str) -> Length {
 }
 
 // A hyphen, an en dash or an em dash, or a run of them.
-fn is_dash(word: Str) -> Bool { word.char_list().all(c => c is '-' | '–' | '—') }
+fn is_dash(word: Str) -> Bool {
+  claim result == format.is_dash(word)
+
+  word.char_list().all(c => c is '-' | '–' | '—')
+}
 
 fn read_cell(word: Str) -> Cell {
   claim if is_dash(word) { succeeds and result is :dash }
   claim if word == "-" { succeeds and result is :dash }  // This one doesn't rest on `is_dash`.
+  claim if succeeds { spells(word, result) }
 
   if is_dash(word) { return :dash }
   :written(Reading.read(word)
