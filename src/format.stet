@@ -1,5 +1,5 @@
 // What the text of a table means, for claims. None of this runs: the reader is proved against it.
-import ./hulls { Cell, Edge, Hull, Station }
+import ./hulls { Cell, Correction, Edge, Hull, Place, Station }
 import ./lengths { Length, length_in, reading_in }
 
 // A record is the words of a line, before any comment.
@@ -85,4 +85,74 @@ pub spec fn transcribes(
 // The hull has just what the records say, in their order, leaving the `accept` lines aside.
 pub spec fn is_transcript(hull: Hull, records: [[[u8]]]) -> Bool {
   transcribes(hull.heights, hull.stations, hull.edges, records)
+}
+
+// The two have the same heights, stations and edges, and may differ only in their cells.
+pub spec fn have_same_frame(a: Hull, b: Hull) -> Bool {
+  a.heights == b.heights
+    and a.edges == b.edges
+    and a.stations.size == b.stations.size
+    and every at, station in a.stations {
+      station.name == b.stations[at].name and station.position == b.stations[at].position
+    }
+}
+
+pub spec fn have_same_dashes(a: Hull, b: Hull) -> Bool {
+  every place: Place {
+    if a.has(place) and b.has(place) { (a.cell(place) is :dash) == (b.cell(place) is :dash) }
+  }
+}
+
+// The hull has a dash just where its station's line has one.
+pub spec fn has_dashes(hull: Hull, records: [[[u8]]]) -> Bool {
+  lines = of_kind(records, "station")
+  every place: Place {
+    if hull.has(place) {
+      lines.get(place.station) is some(words)
+        and words.get(3 + place.level) is some(word)
+        and (hull.cell(place) is :dash) == is_dash(word)
+    }
+  }
+}
+
+pub spec fn is_accept(words: [[u8]]) -> Bool { words.size > 0 and words[0] == "accept" }
+
+// What an `accept` line asks for, or none if it's any other line, or a faulty one.
+pub spec fn correction_in(hull: Hull, words: [[u8]]) -> Correction? {
+  claim if result is some(correction) { hull.has(correction.place) }
+
+  if not is_accept(words) or words.size != 5 { return none }
+  station = try hull.stations.find_where(each => each.name == words[1])
+  level = try hull.heights.find(try length_in(words[2]))
+  meant = try reading_in(words[4])
+  if meant.length() is none { return none }
+  Correction { place: Place { station, level }, copied: try reading_in(words[3]), meant }
+}
+
+// A cell has the value of the last `accept` line that names it, or else the one that was written.
+pub spec fn latest_cell(written: Hull, records: [[[u8]]], place: Place) -> Cell {
+  require written.has(place)
+
+  words = records.last() else return written.cell(place)
+  if correction_in(written, words) is some(correction) and correction.place == place {
+    return :written(correction.meant)
+  }
+
+  latest_cell(written, records[..records.size - 1], place)
+}
+
+// Each `accept` line is well formed, and repeats the value that its cell had until then.
+pub spec fn can_be_corrected(written: Hull, records: [[[u8]]]) -> Bool {
+  every at, words in records {
+    if is_accept(words) {
+      correction_in(written, words) is some(correction)
+        and latest_cell(written, records[..at], correction.place) == :written(correction.copied)
+    }
+  }
+}
+
+pub spec fn is_corrected(hull: Hull, written: Hull, records: [[[u8]]]) -> Bool {
+  have_same_frame(hull, written) and every place: Place {
+    if hull.has(place) { hull.cell(place) == latest_cell(written, records, place) }
+  }
 }

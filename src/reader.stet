@@ -1,9 +1,11 @@
 // Reads the text of a table of offsets. README.md describes the format.
-import ./hulls { Cell, Correction, Edge, Hull, Station }
+part proofs/reader
+
+import ./hulls { Cell, Correction, Edge, Hull, Place, Station }
 import ./lengths { Length, Reading, length_in }
 import ./format {
-  are_heights, is_edge, is_station, is_transcript, records_in, spells, spells_edge_height,
-  transcribes,
+  are_heights, can_be_corrected, correction_in, have_same_dashes, have_same_frame, is_corrected,
+  is_edge, is_station, is_transcript, records_in, spells, spells_edge_height, transcribes,
 }
 
 pub data Unreadable { line: Int?, problem: Text }
@@ -27,6 +29,22 @@ type Draft {
 
 // Returns the hull with its accepted corrections in place.
 pub fn read_hull(text: Str) -> Hull {
+  spec lines = records_in(text)
+  claim if succeeds {
+    any written: Hull {
+      is_transcript(written, lines) and is_corrected(result, written, lines)
+    }
+  }
+
+  // These follow from that one, and are what the designer relies on.
+  claim if succeeds {
+    format.has_edges(result.edges, lines) and format.has_dashes(result, lines)
+  }
+
+  claim if succeeds and not lines.any(words => format.is_accept(words)) {
+    is_transcript(result, lines)
+  }
+
   records = records_of(text)
   var hull = as_written(records)
   apply_corrections(edit hull, records)
@@ -59,9 +77,18 @@ fn as_written(records: [List<Str>]) -> Hull {
 }
 
 fn apply_corrections(edit hull: Hull, records: [List<Str>]) {
+  claim succeeds == can_be_corrected(old hull, records)
+  claim if succeeds { is_corrected(hull, old hull, records) }
+  claim have_same_dashes(hull, old hull)
+
   for index, words in records {
+    invariant have_same_dashes(hull, old hull)
+    invariant can_be_corrected(old hull, records[..index])
+    invariant is_corrected(hull, old hull, records[..index])
+
     if words is not ["accept", ..] { continue }
-    apply_correction(edit hull, words[1..]) catch e {
+    proof same_frame_same_correction(hull, old hull, words)
+    apply_correction(edit hull, words) catch e {
       fail Unreadable { line: index + 1, problem: e.problem }
     }
   }
@@ -208,7 +235,21 @@ fn read_cell(word: Str) -> Cell {
 
 // The line repeats the value that it replaces, so that it can't undo a later edit to the table.
 fn apply_correction(edit hull: Hull, words: [Str]) {
-  [name, height, copied, meant] = words
+  require words is ["accept", ..]
+  claim succeeds
+    == (correction_in(old hull, words) is some(asked)
+      and (old hull).cell(asked.place) == :written(asked.copied))
+  claim have_same_frame(hull, old hull) and have_same_dashes(hull, old hull)
+  claim if succeeds and correction_in(old hull, words) is some(asked) {
+    every place: Place {
+      if hull.has(place) {
+        hull.cell(place)
+          == if place == asked.place { :written(asked.meant) } else { (old hull).cell(place) }
+      }
+    }
+  }
+
+  [_, name, height, copied, meant] = words
     else fail BadLine { problem: "expected accept STATION HEIGHT OLD NEW" }
   place = hull.find_place(name, read_length(height))
     else fail BadLine { problem: "the table has no station {name} with a height {height}" }
