@@ -1,11 +1,15 @@
 // What the text of a table means, for claims. None of this runs: the reader is proved against it.
+part proofs/format
+
 import ./hulls { Cell, Correction, Edge, Hull, Place, Station }
-import ./lengths { Length, length_in, reading_in }
+import ./lengths { Length, is_word, length_in, reading_in }
 
 // A record is the words of a line, before any comment.
 pub spec fn records_in(text: Str) -> [[[u8]]] {
-  text.trim_prefix("\u{feff}").lines().map(line => line.cut('#').0.word_list())
+  text.trim_prefix("\u{feff}").lines().map(line => words_in(line))
 }
+
+pub spec fn words_in(line: [u8]) -> [[u8]] { line.cut('#').0.word_list() }
 
 spec fn of_kind(records: [[[u8]]], kind: [u8]) -> [[[u8]]] {
   records.filter(words => words.size > 0 and words[0] == kind)
