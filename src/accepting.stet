@@ -1,9 +1,13 @@
 // Accepts a suggestion, by adding a line to the table's text.
+part proofs/accepting
+
 import ./fairing { Tolerance }
-import ./lengths { Length }
+import ./format
+import ./hulls { Correction, Hull, Place }
+import ./lengths { Length, Reading, is_word }
 import ./reader
 import ./report
-import ./suspects
+import ./suspects { Findings }
 
 pub data Request { station: Text, height: Length, half_width: Length }
 
@@ -13,11 +17,35 @@ pub Refused is Shown {
   fn text(self) -> Text { @reason }
 }
 
+// The cell that the request names has the value that it asks for, and nothing else has changed.
+spec fn grants(request: Request, before: Hull, after: Hull) -> Bool {
+  before.find_place(request.station, request.height) is some(place)
+    and format.differs_only_at(after, before, place)
+    and after.cell(place).half_width() == request.half_width
+}
+
+spec fn is_suggested(request: Request, hull: Hull, findings: Findings) -> Bool {
+  any suspect in findings.suspects {
+    hull.find_place(request.station, request.height) == suspect.place
+      and any suggestion in suspect.suggestions() { suggestion.half_width == request.half_width }
+  }
+}
+
 // Returns the table's new text. It's unchanged if the cell already has that value, so that a
 // command that was interrupted can be run again.
 pub fn accept(text: Str, request: Request, tolerance: Tolerance) -> Text {
   // All that the designer wrote is still there, the miscopied value included.
   claim if succeeds { result.starts_with(text) }
+
+  // The new text can be read, and differs from the old in that one cell alone.
+  claim if succeeds { (reader.read_hull(result) never fails _) }
+  claim if succeeds and reader.read_hull(result) returns after {
+    grants(request, reader.read_hull(text), after)
+  }
+
+  claim if succeeds and result != text {
+    is_suggested(request, reader.read_hull(text), suspects.find(reader.read_hull(text), tolerance))
+  }
 
   hull = reader.read_hull(text)
   place = hull.find_place(request.station, request.height) else fail Refused {
@@ -34,15 +62,34 @@ pub fn accept(text: Str, request: Request, tolerance: Tolerance) -> Text {
   suggestion = suggestions.first_where(each => each.half_width == request.half_width)
     else fail Refused { reason: "{request.half_width} isn't a suggestion for {label}" }
 
-  with_line(
-    text,
-    "accept {request.station} {request.height} {suspect.reading} {suggestion.reading}",
-  )
+  line = accept_line(request.station, request.height, suspect.reading, suggestion.reading)
+  longer = with_line(text, line)
+  spec correction = Correction { place, copied: suspect.reading, meant: suggestion.reading }
+  proof reader.names_are_words(text, hull, place.station)
+  proof line_reads_back(hull, request, correction, line)
+  proof reader.one_more_accept(text, longer, format.words_in(line), hull, correction)
+  longer
+}
+
+fn accept_line(station: Str, height: Length, copied: Reading, meant: Reading) -> Text {
+  "accept {station} {height} {copied} {meant}"
 }
 
 // Adds a line, and ends it as the text's other lines end.
 fn with_line(text: Str, line: Str) -> Text {
+  claim result.starts_with(text)
+  claim if not line.has('\n') and format.records_in(text).size > 0 {
+    format.records_in(result) == format.records_in(text) + [format.words_in(line)]
+  }
+
   ending = if text.contains("\r\n") { "\r\n" } else { "\n" }
   gap = if text.ends_with("\n") { "" } else { ending }
-  text + gap + line + ending
+  longer = text + gap + line + ending
+  prove if not line.has('\n') and format.records_in(text).size > 0 {
+    format.records_in(longer) == format.records_in(text) + [format.words_in(line)]
+  } by {
+    format.one_more_line(text, gap, line, ending, longer)
+  }
+
+  longer
 }

@@ -160,3 +160,9 @@ pub spec fn is_corrected(hull: Hull, written: Hull, records: [[[u8]]]) -> Bool {
     if hull.has(place) { hull.cell(place) == latest_cell(written, records, place) }
   }
 }
+
+pub spec fn differs_only_at(a: Hull, b: Hull, changed: Place) -> Bool {
+  have_same_frame(a, b) and every place: Place {
+    if a.has(place) and place != changed { a.cell(place) == b.cell(place) }
+  }
+}

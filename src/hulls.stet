@@ -83,6 +83,12 @@ pub fn Hull.correct(edit self, correction: Correction) -> Bool {
 }
 
 pub fn Hull.find_place(self, station_name: Str, height: Length) -> Place? {
+  claim if result is some(place) {
+    @has(place)
+      and @stations[place.station].name == station_name
+      and @heights[place.level] == height
+  }
+
   Place {
     station: try @stations.find_where(station => station.name == station_name),
     level: try @heights.find(height),

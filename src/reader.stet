@@ -45,6 +45,12 @@ pub fn read_hull(text: Str) -> Hull {
     is_transcript(result, lines)
   }
 
+  // Once the other lines have been read, only a faulty `accept` line is refused.
+  claim if as_written(records_of(text)) returns written {
+    succeeds == can_be_corrected(written, lines)
+      and if succeeds { is_corrected(result, written, lines) }
+  }
+
   records = records_of(text)
   var hull = as_written(records)
   apply_corrections(edit hull, records)

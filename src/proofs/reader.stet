@@ -5,3 +5,57 @@ proof fn same_frame_same_correction(a: Hull, b: Hull, words: [[u8]]) {
   require have_same_frame(a, b)
   claim correction_in(a, words) == correction_in(b, words)
 }
+
+// A table that can be read can still be read with one more `accept` line, if that repeats its
+// cell's value. The line then changes that cell, and nothing else.
+pub proof fn one_more_accept(
+  text: Str,
+  longer: Str,
+  words: [[u8]],
+  before: Hull,
+  correction: Correction,
+) {
+  require records_in(longer) == records_in(text) + [words]
+  require read_hull(text) returns hull and hull == before
+  require correction_in(before, words) == correction
+  require before.cell(correction.place) == :written(correction.copied)
+  claim not (read_hull(longer) fails _)
+  claim if read_hull(longer) returns after {
+    format.differs_only_at(after, before, correction.place)
+      and after.cell(correction.place) == :written(correction.meant)
+  }
+
+  records = records_of(text)
+  more = records_of(longer)
+  accept_is_not_copied(records, more)
+  written = as_written(records)
+  same_frame_same_correction(before, written, words)
+  prove every at in 0..records.size + 1 { more[..at] == records[..at] }
+  prove can_be_corrected(written, more)
+  prove as_written(more) == written
+  prove can_be_corrected(written, records_in(longer))
+  prove if read_hull(longer) returns after { is_corrected(after, written, more) }
+}
+
+proof fn accept_is_not_copied(records: [List<Str>], more: [List<Str>]) {
+  require more.size == records.size + 1, more[..records.size] == records
+  require format.is_accept(more[records.size])
+  claim if as_written(records) returns written { as_written(more) == written }
+
+  prove every done in 0..records.size + 1 {
+    if as_written.given(records).reaches(done) {
+      as_written.given(more).reaches(done)
+        and identical(
+          as_written.given(more).after(done).draft,
+          as_written.given(records).after(done).draft,
+        )
+    }
+  }
+}
+
+pub proof fn names_are_words(text: Str, hull: Hull, station: Size) {
+  require read_hull(text) returns found and found == hull, station < hull.stations.size
+  claim lengths.is_word(hull.stations[station].name) and records_in(text).size > 0
+
+  format.records_hold_words(text)
+}
