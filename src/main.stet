@@ -30,11 +30,34 @@ Options is cli.Cli { tolerance as "--tolerance LENGTH", command as "COMMAND" }
 const exit_suspects: u8 = 1
 const exit_failed: u8 = 2
 
+// No command, now or later, has any other way to write a file.
+claim never uses files except [files.read, save_csv, accept]
+claim never uses save_csv except [check]
+claim never uses accept except [run]
+
 fn check(offsets: Path, csv: Path?, tolerance: Tolerance) -> u8 {
   // Checking writes to no file but the CSV, and first makes sure that that isn't the table.
-  claim never uses files except [files.read, io.save_or_print]
-  claim before io.save_or_print(saved, _) {
-    saved is some(path) and io.is_same_file(offsets, path) returned false
+  claim never uses files except [files.read, save_csv]
+  claim before save_csv(path, _) { io.is_same_file(offsets, path) returned false }
+
+  // What it saves and prints is made from the table that it read, and it leaves nothing out.
+  claim before save_csv(_, saved) {
+    any io.read_text(from, _) returned text {
+      from == offsets and saved == metric.as_csv(reader.read_hull(text))
+    }
+  }
+
+  claim never uses Stdout except [io.write_stdout, save_csv]
+  claim io.write_stdout.calls.size <= 1
+  claim if succeeds and result != exit_failed {
+    any io.read_text(from, _) returned text {
+      from == offsets
+        and reader.read_hull(text) returns read_back
+        and any io.write_stdout(printed) returned _ {
+          printed
+            == "{metric.aligned(read_back)}\n{report.describe(read_back, suspects.find(read_back, tolerance))}"
+        }
+    }
   }
 
   hull = reader.read_hull(io.read_text(offsets))
@@ -43,7 +66,7 @@ fn check(offsets: Path, csv: Path?, tolerance: Tolerance) -> u8 {
       return io.report(exit_failed, "hull: --csv would overwrite the table")
     }
 
-    io.save_or_print(path, add => add(metric.as_csv(hull)))
+    save_csv(path, metric.as_csv(hull))
   }
 
   findings = suspects.find(hull, tolerance)
@@ -51,9 +74,25 @@ fn check(offsets: Path, csv: Path?, tolerance: Tolerance) -> u8 {
   if findings.suspects.is_empty() { 0 } else { exit_suspects }
 }
 
+fn save_csv(path: Path, text: Str) {
+  claim never uses files except [io.save_or_print]
+  claim before io.save_or_print(saved, _) { saved == path }
+
+  io.save_or_print(path, add => add(text))
+}
+
 // `update` replaces the file all at once, and makes other runs wait their turn.
 fn accept(offsets: Path, request: Request, tolerance: Tolerance) -> u8 {
+  claim never uses files except [io.update]
+
   io.update(offsets, contents => {
+    claim if succeeds {
+      contents is some(had)
+        and had.utf8() is some(before)
+        and result == accepting.accept(before, request, tolerance)
+        and result.starts_with(had)
+    }
+
     bytes = contents else fail io.error(offsets, :missing)
     text = bytes.utf8() else fail io.error(offsets, :not_utf8)
     accepting.accept(text, request, tolerance).into_bytes()
@@ -63,6 +102,12 @@ fn accept(offsets: Path, request: Request, tolerance: Tolerance) -> u8 {
 }
 
 fn run(options: Options) -> u8 {
+  // A value is accepted only when the designer asks, and just as it was asked for.
+  claim before accept(_, request, _) {
+    options.command is :accept(_, station, height, half_width)
+      and request == Request { station, height, half_width }
+  }
+
   match options.command {
     :check(offsets, outputs) => check(offsets.path(), outputs.csv?.path(), options.tolerance)
     :accept(offsets, station, height, half_width) =>

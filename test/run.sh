@@ -33,6 +33,20 @@ expect_text out usage
 ln -s boat link
 expect_exit 2 "$PROGRAM" check boat --csv link
 expect_text err 'would overwrite the table'
+ln boat twin
+expect_exit 2 "$PROGRAM" check boat --csv twin
+expect_text err 'would overwrite the table'
+
+# Accepting through a link changes the table itself, and keeps the link and the table's mode.
+printf 'heights 1-0-0 2-0-0 3-0-0 4-0-0 5-0-0\nstation a 0-0-0 2-1-4 2-2-4 2-8-4 2-4-4 2-5-4\n' > skiff
+chmod 640 skiff
+{ cat skiff; echo 'accept a 3-0-0 2-8-4 2-3-4'; } > accepted
+ln -s skiff shortcut
+expect_exit 0 "$PROGRAM" accept shortcut a 3-0-0 2-3-4
+cmp skiff accepted
+[ -L shortcut ]
+ls -l skiff > out
+expect_text out -rw-r-----
 
 # A table far larger than any real one: 1,000 stations by 100 heights, with one slip.
 awk 'BEGIN {
