@@ -1,4 +1,5 @@
 // These tests run the real main on a simulated machine.
+import csv
 import server/scenarios {
   CommandResult, check_all_or_nothing, check_concurrent, read_file, run_command, write_file,
 }
@@ -233,5 +234,66 @@ test "the CSV never overwrites the table" with scenarios {
     expect run_command("check boat --csv {each("boat", "./boat")}")
       == refused("--csv would overwrite the table")
     expect read_file("boat") == tiny
+  })
+}
+
+// A table for the drawn test. It's written out and converted here, with no help from the program.
+data Figures { feet: u32, inches: Inches, eighths: Eighths, mark: Mark }
+type Inches = Int where 0 <= it <= 12
+type Eighths = Int where 0 <= it <= 8
+type Mark = Int where -1 <= it <= 1
+data DrawnStation { name: Name, cells: [Figures?; 3] }
+
+table Name | written: Str | in_csv: Str {
+  plain    | "st"         | "st"
+  wide     | "船首"       | "船首"
+  quoted   | "\"a,b\""    | "\"a,b\""
+  formula  | "=A"         | "'=A"
+  keyword  | "accept"     | "accept"
+}
+
+fn Figures.written(self) -> Text { "{@feet}-{@inches}-{@eighths}{["-", "", "+"][@mark + 1]}" }
+
+// Works in ten-thousandths of a millimeter.
+fn Figures.converted(self) -> Text {
+  units = Int(@feet) * 3_048_000 + @inches * 254_000 + @eighths * 31_750 + @mark * 15_875
+  if @inches == 12 or @eighths == 8 or units < 0 { return "?" }
+  "{units / 10_000}.{(units % 10_000).zero_pad(4)}"
+}
+
+test "any table is printed and saved cell for cell" (
+  first: DrawnStation,
+  others: List<DrawnStation>,
+  has_returns: Bool,
+) with scenarios {
+  ending = if has_returns { "\r\n" } else { "\n" }
+  var text = "heights -0-0-0+ 0-0-0 100-11-7-"
+  var printed: List<List<Text>> = [["station", "position", "-1.5875", "0.0000", "30780.0375"]]
+  var saved = copy printed
+  for number, station in [first] + others {
+    position = Figures { feet: u32(number), inches: 1, eighths: 7, mark: 1 }
+    text.add("{ending}station {station.name.written}{number}\t{position.written()}")
+    var numbers: List<Text> = [position.converted()]
+    for cell in station.cells {
+      text.add(" {cell?.written() else "—"}")
+      numbers.push(cell?.converted() else "-")
+    }
+
+    printed.push(["{station.name.written}{number}"] + numbers)
+    saved.push(["{station.name.in_csv}{number}"] + numbers)
+  }
+
+  with_table(text, () => {
+    (metric_table, _) = run_command("check boat --csv metric").stdout.cut_text("\n\n")
+    expect metric_table.lines()[1..].map(line => line.words().map(word => "{word}")) == printed
+    expect csv.rows(read_file("metric") else "", ',') == saved
+    expect read_file("boat") == text
+  })
+}
+
+test "whatever fails while the CSV is saved, no file is left half written" with scenarios {
+  with_table(plank("2-3-4"), () => {
+    write_file("metric", "an earlier one")
+    check_all_or_nothing("check boat --csv metric")
   })
 }
