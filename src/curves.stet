@@ -31,6 +31,11 @@ pub fn Line.size(self, hull: Hull) -> Size {
 }
 
 pub fn Line.place(self, at: Size) -> Place {
+  // The claims about curves rest on this: a line keeps to its own row or column.
+  claim if at == @origin() { result == @through }
+  claim if @direction is :waterline { result.level == @through.level and result.station == at }
+  claim if @direction is :section { result.station == @through.station and result.level == at }
+
   match @direction {
     :waterline => Place { station: at, level: @through.level }
     :section => Place { station: @through.station, level: at }
