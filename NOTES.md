@@ -8,6 +8,8 @@
   counted without leading zeros, so 3 isn't suggested for 103, even in a table that writes it as 03.
 - **Should a value such as 2-3-8 stop the run?** It can't be a measurement, but it's just the kind of
   slip that the tool is for. So it's listed as a suspect, and has no metric value.
+- **Is a bump still a suspect if its only curve went through another bump?** Here it is, so that it
+  isn't lost from the list. It gets no suggestions until that neighbor has been corrected.
 
 ## Rules that must always hold
 1. A measurement is never rounded: the millimeters are exactly what the feet, inches and eighths say.
@@ -22,8 +24,6 @@
 - A value that's right on an edge belongs to both sides, and is compared with the side that has more
   neighbors.
 - A neighbor is at most four cells away. Curves pass over suspects without using them.
-- A bump that has no curve left, once its neighbors are found to be bumps too, stays a suspect. It
-  gets no suggestions until they're corrected.
 - Suspects are listed in the table's order, and each one's suggestions with the closest first.
 - Leading zeros mean nothing, and a suggestion keeps the value's `+` or `-`.
 - A dash may be a hyphen, an en dash, an em dash or a run of them. A dash is never a suspect.

@@ -57,19 +57,51 @@ so if suspects crowd around one height or station, check that as well.
 
 ## What's proved
 
-- Feet, inches and eighths become an exact count of sixteenths, and those become exact millimeters.
-- A `-` is read as a dash. Each cell of the metric table is a dash for a dash, `?` for
-  impossible figures, and otherwise that cell's own value.
-- The stretch of a row or column that a curve is drawn over has no dash, and no two cells on opposite
-  sides of a declared edge. The neighbors that are chosen for it are other cells' own values.
-- Every suggestion is a possible length, and passes the same test for a bump as the table's values.
-- A correction changes one cell, and only if that holds the old value, so never a dash.
-- The text that `accept` makes begins with all of the old table. `check` writes no file but the CSV,
-  and only after finding that that isn't the table.
+**Reading.** If a table can be read, the hull has just the heights, stations and edges that its lines
+give, in their order. A cell is a dash just where a dash is written. Any other cell has the figures
+that are written, or those of the last `accept` line that names it. src/format.stet says what the text
+means.
+
+**The metric table.** Feet, inches and eighths become exact millimeters, for heights and positions as
+well as half-widths. A dash is `-`, and impossible figures are `?`. For the CSV, that's proved of its
+text. For the printed table, it's proved of the cells that go to the library that lines them up.
+
+**Curves.** A curve goes through the values of three or four different cells in its row or column,
+none of them set aside or more than four cells away. The stretch that it covers has no dash, and no
+two cells on opposite sides of a declared edge. An estimate depends on the value of no other cell.
+
+**Verdicts.** A value that the report doesn't name has such a curve, and passed the test for a bump.
+A value that's listed as unchecked was given no curve.
+
+**Suggestions.** Each is a possible length, passes the same test for a bump against its suspect's
+curves, and differs from what's written by one changed, dropped or added digit, leading zeros aside.
+
+**Accepting.** The new text begins with all of the old, and can be read. In it, the cell that you
+named has the value that you gave, and every other cell, height, station and edge is as it was. The
+text changes only if that value was a suggestion for that cell.
+
+**The commands.** Unless it fails, `check` prints the metric table and the report for the file that
+it read. It writes no file but the CSV, and only after finding that that isn't the table. The only
+other write is `accept`'s, of that new text, through the library's `io.update`.
+
+These cover the runs that finish. They take it on trust that the program doesn't panic or run out of
+memory.
+
+## What's checked on every run
+
+The search has set every bump aside by the time that it ends, or else the program panics. Given that,
+it's proved that no curve behind a verdict or a suggestion goes through a suspect.
 
 ## What's only tested
 
-Reading the rest of the file and laying out the output; the curves' arithmetic, which is in floating
-point; which values are suspect or unchecked; that the suggestions are just those one digit away;
-that `accept` adds the right line, and only for a suggestion; and that a crash or a second run at the
-same time can't spoil the table.
+- That a valid table is read and a true suggestion is accepted, and the messages when they aren't.
+- The command line and the exit codes.
+- The padding of the printed table, when a name gets a `'` in the CSV, and the report's wording,
+  including how it names a cell and prints its estimates and suggestions.
+- That a curve is found wherever there are enough neighbors. This is compared with a slow model, among
+  drawn dashes, edges, impossible figures and bumps, and so is every verdict.
+- The curves' arithmetic and the test for a bump, which are in floating point, and so which values
+  are suspect.
+- That no fitting value that's one digit away is left out of the suggestions, and their order.
+- That the CSV's text reaches its file, and that a crash, a failing disk or a second run at the same
+  time can't spoil the table.
