@@ -38,7 +38,7 @@ pub fn accept(text: Str, request: Request, tolerance: Tolerance) -> Text {
   claim if succeeds { result.starts_with(text) }
 
   // The new text can be read, and differs from the old in that one cell alone.
-  claim if succeeds { (reader.read_hull(result) never fails _) }
+  claim if succeeds { reader.read_hull(result) never fails }
   claim if succeeds and reader.read_hull(result) returns after {
     grants(request, reader.read_hull(text), after)
   }

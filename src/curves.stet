@@ -164,13 +164,10 @@ fn gather(hull: Hull, line: Line, set_aside: Set<Place>, lowest: Size, highest: 
   origin = line.origin()
   var found = Curve { first: origin, last: origin, neighbors: [] }
   for distance in 1..=reach {
-    invariant origin - distance < found.first and found.last < origin + distance
-    invariant is_anchored(hull, line, set_aside, found)
-
     for side, at in [origin - distance, origin + distance] {
+      // The curve hasn't reached `at` yet, so no neighbor is taken twice.
       invariant origin - distance < found.first or (side > 0 and origin - distance == found.first)
       invariant found.last < origin + distance or (side > 1 and found.last == origin + distance)
-      invariant is_anchored(hull, line, set_aside, found)
 
       if lowest <= at <= highest and not set_aside.has(line.place(at)) {
         found.offer(hull, line, at)

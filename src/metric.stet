@@ -92,7 +92,6 @@ pub fn as_csv(hull: Hull) -> Text {
 
   var table = rows(hull)
   for edit cells in table { cells[0] = without_formula(cells[0]) }
-  prove shows_hull(table, hull)
   written_as_csv(table)
 }
 
@@ -102,6 +101,7 @@ fn written_as_csv(table: [List<Text>]) -> Text {
 
   var writer = csv.Writer.for_programs(',')
   for done, cells in table {
+    // What's been written so far reads back as the rows that are done.
     invariant csv.is_written_table(writer.pending_text(), table[..done], ',', false)
 
     spec before = writer.pending_text()

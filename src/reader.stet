@@ -89,7 +89,6 @@ fn apply_corrections(edit hull: Hull, records: [List<Str>]) {
 
   for index, words in records {
     invariant have_same_dashes(hull, old hull)
-    invariant can_be_corrected(old hull, records[..index])
     invariant is_corrected(hull, old hull, records[..index])
 
     if words is not ["accept", ..] { continue }
@@ -146,10 +145,7 @@ fn Draft.add_heights(edit self, words: [Str]) {
   if not @heights.is_empty() { fail BadLine { problem: "the heights were already given" } }
   if words.is_empty() { fail BadLine { problem: "expected heights HEIGHT..." } }
 
-  for done, word in words {
-    invariant @heights.size == done
-      and every level, height in @heights { length_in(words[level]) == height }
-
+  for word in words {
     height = read_length(word)
     if not continues(@heights.last_items(2), height) {
       fail BadLine { problem: "the height {word} is repeated or out of order" }

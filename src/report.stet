@@ -9,29 +9,7 @@ pub fn describe(hull: Hull, findings: Findings) -> Text {
   claim every suspect in findings.suspects { result.contains(opening(hull, suspect)) }
   claim every place in findings.unchecked { result.contains("{label(hull, place)}\n") }
 
-  first = describe_suspects(hull, findings.suspects)
-  second = describe_unchecked(hull, findings.unchecked)
-  prove every suspect in findings.suspects {
-    (first + second).contains(opening(hull, suspect))
-  } by {
-    joining_keeps(first, second, opening(hull, suspect))
-  }
-
-  prove every place in findings.unchecked {
-    (first + second).contains("{label(hull, place)}\n")
-  } by {
-    joining_keeps(first, second, "{label(hull, place)}\n")
-  }
-
-  first + second
-}
-
-proof fn joining_keeps(a: [u8], b: [u8], part: [u8]) {
-  claim if a.contains(part) or b.contains(part) { (a + b).contains(part) }
-
-  prove every at in 0..b.size + 1 {
-    if appears_at(b, part, at) { appears_at(a + b, part, a.size + at) }
-  }
+  describe_suspects(hull, findings.suspects) + describe_unchecked(hull, findings.unchecked)
 }
 
 fn describe_suspects(hull: Hull, found: [Suspect]) -> Text {
@@ -39,9 +17,7 @@ fn describe_suspects(hull: Hull, found: [Suspect]) -> Text {
 
   if found.is_empty() { return "No suspects.\n" }
   var text = "{found.size.with_noun("suspect", "suspects")}:\n"
-  for done, suspect in found {
-    invariant every earlier in found[..done] { text.contains(opening(hull, earlier)) }
-
+  for suspect in found {
     text.add(opening(hull, suspect))
     text.add(advice(suspect))
   }

@@ -13,10 +13,7 @@ pub proof fn one_more_line(text: Str, gap: Str, line: Str, ending: Str, longer: 
   mark_stays_in_front(text, tail)
   mark_stays_in_front(unmarked(text), tail)
   records_of_body(text)
-  records_of_body(longer)
   spec body = unmarked(unmarked(text))
-  prove unmarked(unmarked(longer)) == body + gap + (line.bytes + ending)
-  prove body.ends_with("\n") == text.ends_with("\n")
   if not text.ends_with("\n") { ending_last_line(body, ending) }
   lines_join(body + gap, line.bytes + ending)
   one_line(line, ending)
@@ -46,8 +43,6 @@ proof fn lines_join(a: [u8], b: [u8]) {
 
   if a.size > 0 {
     end = a.find_or_end('\n')
-    prove (a + b).find_or_end('\n') == end
-    prove (a + b)[end + 1..] == a[end + 1..] + b
     lines_join(a[end + 1..], b)
   }
 }
@@ -87,21 +82,10 @@ proof fn words_join(a: [u8], space: u8, b: [u8]) {
   decreases a.size
   claim (a + [space] + b).word_list() == a.word_list() + b.word_list()
 
-  spec whole = a + [space] + b
   start = a.word_start(0)
   if start < a.size {
     end = a.word_end(start + 1)
-    prove whole.word_start(0) == start and whole.word_end(start + 1) == end
-    prove whole[end..] == a[end..] + [space] + b
     words_join(a[end..], space, b)
-  } else {
-    next = b.word_start(0)
-    prove whole.word_start(0) == a.size + 1 + next
-    if next < b.size {
-      end = b.word_end(next + 1)
-      prove whole.word_end(a.size + 2 + next) == a.size + 1 + end
-      prove whole[a.size + 1 + end..] == b[end..]
-    }
   }
 }
 
@@ -110,28 +94,10 @@ pub proof fn one_more_word(line: [u8], word: [u8]) {
   require not line.has('#'), is_word(word)
   claim words_in(line + " " + word) == words_in(line) + [word]
   claim not (line + " " + word).has('#')
-
-  words_join(line, ' ', word)
-  prove word.word_list() == [word]
 }
 
 pub proof fn records_hold_words(text: Str) {
   claim every words in records_in(text) {
     every word in words { is_word(word) }
   }
-
-  prove every line in text.trim_prefix("\u{feff}").lines() {
-    every word in words_in(line) { is_word(word) }
-  } by {
-    words_are_words(line.cut('#').0)
-  }
-}
-
-proof fn words_are_words(line: [u8]) {
-  require not line.has('#')
-  decreases line.size
-  claim every word in line.word_list() { is_word(word) }
-
-  start = line.word_start(0)
-  if start < line.size { words_are_words(line[line.word_end(start + 1)..]) }
 }

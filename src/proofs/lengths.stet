@@ -22,7 +22,6 @@ proof fn figures_read_back(reading: Reading) {
   number_reads_back(reading.feet, 0)
   number_reads_back(reading.inches, 0)
   number_reads_back(reading.eighths, 0)
-  parts_join(feet, '-', inches)
   parts_join(feet + "-" + inches, '-', eighths)
 }
 

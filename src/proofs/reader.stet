@@ -19,7 +19,7 @@ pub proof fn one_more_accept(
   require read_hull(text) returns hull and hull == before
   require correction_in(before, words) == correction
   require before.cell(correction.place) == :written(correction.copied)
-  claim not (read_hull(longer) fails _)
+  claim read_hull(longer) never fails
   claim if read_hull(longer) returns after {
     format.differs_only_at(after, before, correction.place)
       and after.cell(correction.place) == :written(correction.meant)
@@ -30,8 +30,6 @@ pub proof fn one_more_accept(
   accept_is_not_copied(records, more)
   written = as_written(records)
   same_frame_same_correction(before, written, words)
-  prove every at in 0..records.size + 1 { more[..at] == records[..at] }
-  prove can_be_corrected(written, more)
   prove as_written(more) == written
   prove can_be_corrected(written, records_in(longer))
   prove if read_hull(longer) returns after { is_corrected(after, written, more) }
