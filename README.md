@@ -68,7 +68,8 @@ text. For the printed table, it's proved of the cells that go to the library tha
 
 **Curves.** A curve goes through the values of three or four different cells in its row or column,
 none of them set aside or more than four cells away. The stretch that it covers has no dash, and no
-two cells on opposite sides of a declared edge. An estimate depends on the value of no other cell.
+two cells on opposite sides of a declared edge. Once a cell's curves are chosen, its estimate
+depends on no values but theirs.
 
 **Verdicts.** A value that the report doesn't name has such a curve, and passed the test for a bump.
 A value that's listed as unchecked was given no curve.

@@ -84,6 +84,7 @@ fn save_csv(path: Path, text: Str) {
 // `update` replaces the file all at once, and makes other runs wait their turn.
 fn accept(offsets: Path, request: Request, tolerance: Tolerance) -> u8 {
   claim never uses files except [io.update]
+  claim before io.update(path: updated) { updated == offsets and not io.update called }
 
   io.update(offsets, contents => {
     claim if succeeds {
