@@ -166,6 +166,15 @@ test "the example's three mistakes are found, and nothing else" with scenarios {
   })
 }
 
+test "the same slip at two stations in a row is found at both" with scenarios {
+  with_table(launch.replace("0-8-0   1-5-2", "0-8-0   7-5-2"), () => {
+    findings = checked().stdout
+    expect findings.contains("station {each(5, 6)}, height 0-8-0: 7-5-2 makes a bump\n")
+    expect findings.starts_with("4 suspects:\n")
+    expect findings.count("perhaps 1-5-2, with 1 copied as 7 in the feet") == 2
+  })
+}
+
 test "an accepted suggestion reaches the metric table, and the others don't" with scenarios {
   with_table(launch, () => {
     (before, _) = run_command("check boat").stdout.cut_text("\n\n")
