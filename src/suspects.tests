@@ -51,6 +51,65 @@ test "mistakes that are side by side are each found" {
   expect suspected(hull) == [at(5, 4), second]
 }
 
+// A mistake of two feet or more, in a hull that has 12 cells in each of up to 7 lines.
+data Blunder { along: Along, line: Index, feet: Feet }
+type Along = Size where it < 12
+type Feet = Int where 2 <= it.abs() <= 100
+
+// Makes the mistakes on flat sides, and expects just those to be found. With under four lines, no
+// value has a curve across them.
+fn expect_found(direction: Direction, line_count: Int, blunders: [Blunder]) {
+  long = List.filled_by(12, index => 24 * index)
+  is_waterline = direction is :waterline
+  (positions, heights) = if is_waterline {
+    (long, long[..line_count])
+  } else {
+    (long[..line_count], long)
+  }
+
+  fair = measure(positions, heights, (x, z) => 1500.0 + x / 4.0 + z / 8.0)
+
+  var shifts = Map<Place, Int>()
+  for blunder in blunders {
+    line = blunder.line % line_count
+    shifts[if is_waterline { at(blunder.along, line) } else { at(line, blunder.along) }] =
+      12 * blunder.feet
+  }
+
+  hull = with_shifts(fair, shifts.map((place, count) => (place, count)))
+  expect Set.of(suspected(hull)) == Set.of(shifts.keys())
+}
+
+test "any two large mistakes are both found, and no good value is blamed" (
+  direction: Direction,
+  top_line: Index,
+  first: Blunder,
+  second: Blunder,
+) {
+  expect_found(direction, top_line + 1, [first, second])
+
+  // These are the hardest, and are seldom drawn.
+  twin = Blunder { ..first, along: (first.along + each(1..4)) % 12 }
+  expect_found(direction, top_line + 1, [first, twin])
+}
+
+test "so are three within four cells, in the middle of a line" (
+  direction: Direction,
+  top_line: Index,
+  line: Index,
+  drawn: [Feet; 3],
+  are_alike: Bool,
+) {
+  cells = each([4, 5, 6], [4, 5, 7], [4, 6, 7])
+  blunders = List.filled_by(3, index => Blunder {
+    along: cells[index],
+    line,
+    feet: drawn[if are_alike { 0 } else { index }],
+  })
+
+  expect_found(direction, top_line + 1, blunders)
+}
+
 test "a wider tolerance lets a small bump pass" {
   hull = with_shifts(round_bilge(), [(at(5, 4), 1)])
   expect suspected(hull) == [at(5, 4)]
