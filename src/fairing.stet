@@ -21,6 +21,12 @@ pub fn Estimate.admits(self, half_width: Length) -> Bool { @strain(half_width) <
 // What each direction gives for one cell, and the two together.
 pub data Fit { waterline: Estimate?, section: Estimate?, combined: Estimate }
 
+// Returns none if there's a curve in both directions.
+pub fn Fit.only_direction(self) -> Direction? {
+  if @section is none { return :waterline }
+  if @waterline is none { :section } else { none }
+}
+
 // Returns none if there's no curve in either direction. The cell's own value plays no part.
 pub fn fit(hull: Hull, place: Place, set_aside: Set<Place>, tolerance: Tolerance) -> Fit? {
   require hull.has(place)

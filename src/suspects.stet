@@ -26,7 +26,15 @@ pub data Findings { suspects: List<Suspect>, unchecked: List<Place> }
 
 type Verdict = no_hull | fair | unchecked | suspect(Suspect)
 
-data Bump { place: Place, strain: F64 }
+// One value or a few that don't fit. The strain is the least of theirs.
+data Bump { places: List<Place>, strain: F64 }
+
+// The ways that two or three values can lie within four cells of a line, as steps from the first.
+const group_shapes: List<List<Int>> = [[0, 1], [0, 2], [0, 3], [0, 1, 2], [0, 1, 3], [0, 2, 3]]
+
+// Leaving out a few good values can take a true bend out of their curves, so a group gets twice the
+// room.
+const max_group_strain = 2.0
 
 // The bumps that have been found, which later curves leave out.
 type Search { tolerance: Tolerance, set_aside: Set<Place> = Set() }
@@ -135,31 +143,76 @@ fn Search.findings(self, hull: Hull) -> Findings {
 // One bad value pulls its neighbors' curves out of true as well. So this sets the worst bump aside,
 // and looks at its neighbors again before it blames any of them.
 fn Search.set_bumps_aside(edit self, hull: Hull) {
-  var bumps = Heap.of(hull.places().filter_map(place => @bump(hull, place)), is_worse)
+  var bumps = Heap.of(hull.places().flat_map(place => @bumps_at(hull, place)), is_worse)
   while bumps.pop(is_worse) is some(worst) {
     // An entry is stale if a neighbor has been set aside since, and then it has a newer one.
-    if @bump(hull, worst.place) != worst { continue }
+    if not @bumps_at(hull, worst.places[0]).has(worst) { continue }
 
-    @set_aside.add(worst.place)
-    for place in within_reach(hull, worst.place) {
-      if @bump(hull, place) is some(bump) { bumps.push(bump, is_worse) }
+    @set_aside.extend(worst.places)
+    for place in worst.places.flat_map(place => within_reach(hull, place)) {
+      for bump in @bumps_at(hull, place) { bumps.push(bump, is_worse) }
     }
   }
 }
 
-// A tie goes to the one that comes first in the table.
+// A tie goes to the one with fewer values, and then to the one that comes first in the table.
 fn is_worse(a: Bump, b: Bump) -> Bool {
   if a.strain != b.strain { return a.strain > b.strain }
-  (a.place.station, a.place.level) < (b.place.station, b.place.level)
+  if a.places.size != b.places.size { return a.places.size < b.places.size }
+  a.places.map(place => (place.station, place.level))
+    < b.places.map(place => (place.station, place.level))
 }
 
-// Returns none unless the place has a value that doesn't fit, and that isn't yet set aside.
-fn Search.bump(self, hull: Hull, place: Place) -> Bump? {
-  if @set_aside.has(place) { return none }
-  half_width = try hull.cell(place).half_width()
-  fit = try fairing.fit(hull, place, @set_aside, @tolerance)
-  if fit.combined.admits(half_width) { return none }
-  Bump { place, strain: fit.combined.strain(half_width) }
+// Returns the bumps that the place's value is part of, unless it's already set aside.
+fn Search.bumps_at(self, hull: Hull, place: Place) -> List<Bump> {
+  if @set_aside.has(place) { return [] }
+  half_width = hull.cell(place).half_width() else return []
+  fit = fairing.fit(hull, place, @set_aside, @tolerance) else return []
+
+  var bumps = List<Bump>()
+  if not fit.combined.admits(half_width) {
+    bumps.push(Bump { places: [place], strain: fit.combined.strain(half_width) })
+  }
+
+  // A bad neighbor looks like a hard bend, and so earns a value more room the worse it is. With no
+  // second curve to give them away, mistakes could hide each other, so they're also tried together.
+  if fit.only_direction() is some(direction) {
+    groups = groups_on(hull, Line { through: place, direction })
+    bumps.append(groups.filter_map(group => @group_bump(hull, group, direction)))
+  }
+
+  bumps
+}
+
+// Returns every group of nearby places in the line that includes its own place.
+fn groups_on(hull: Hull, line: Line) -> List<List<Place>> {
+  var groups = List<List<Place>>()
+  for shape in group_shapes {
+    for own_step in shape {
+      indexes = shape.map(step => line.origin() - own_step + step)
+      if indexes.all(at => 0 <= at < line.size(hull)) {
+        groups.push(indexes.map(at => line.place(at)))
+      }
+    }
+  }
+
+  groups
+}
+
+// Returns none unless each value is far off its only curve, once the others are left out.
+fn Search.group_bump(self, hull: Hull, places: [Place], direction: Direction) -> Bump? {
+  if places.any(place => @set_aside.has(place)) { return none }
+
+  var least = F64.infinity()
+  for place in places {
+    half_width = try hull.cell(place).half_width()
+    left_out = within_reach(hull, place).filter(other => places.has(other) or @set_aside.has(other))
+    fit = try fairing.fit(hull, place, Set.of(left_out), @tolerance)
+    least = min(least, fit.combined.strain(half_width))
+    if fit.only_direction() != direction or least <= max_group_strain { return none }
+  }
+
+  Bump { places, strain: least }
 }
 
 // Returns every place whose curves could pass through this one.

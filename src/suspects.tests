@@ -138,21 +138,60 @@ test "values that no curve reaches are listed" {
   expect find(hull, default_tolerance) == Findings { suspects: [], unchecked: [at(0, 0), at(0, 1)] }
 }
 
+// Returns each place alone, then each pair and each three that are within four cells of a line.
+fn candidates(hull: Hull) -> List<List<Place>> {
+  var groups: List<List<Place>> = hull.places().map(place => [place])
+  for size in 2..=3 {
+    for group in groups.filter(group => group.size == size - 1) {
+      for next in hull.places() {
+        if group.all(earlier => follows(next, earlier)) { groups.push(group + [next]) }
+      }
+    }
+  }
+
+  groups
+}
+
+fn follows(place: Place, earlier: Place) -> Bool {
+  (place.level == earlier.level and 1 <= place.station - earlier.station <= 3)
+    or (place.station == earlier.station and 1 <= place.level - earlier.level <= 3)
+}
+
+// Returns none unless the group is a bump.
+fn strain_of(hull: Hull, group: [Place], set_aside: Set<Place>) -> F64? {
+  if set_aside.has_any(Set.of(group)) { return none }
+  var strains = List<F64>()
+  for place in group {
+    fit = try fairing.fit(hull, place, set_aside.union(Set.of(group)), default_tolerance)
+    strain = fit.combined.strain(try hull.cell(place).half_width())
+    crossing = if group.all(other => other.level == place.level) {
+      fit.section
+    } else {
+      fit.waterline
+    }
+
+    if strain <= 1.0 or (group.size > 1 and (strain <= 2.0 or crossing is not none)) { return none }
+    strains.push(strain)
+  }
+
+  strains.min_by(strain => strain)
+}
+
 // Looks at the whole table again after each bump, with no heap.
 fn set_aside_slowly(hull: Hull) -> Set<Place> {
+  groups = candidates(hull)
   var set_aside = Set<Place>()
   loop {
-    var worst: Place? = none, worst_strain = 1.0
-    for place in hull.places().filter(place => not set_aside.has(place)) {
-      half_width = hull.cell(place).half_width() else continue
-      fit = fairing.fit(hull, place, set_aside, default_tolerance) else continue
-      if fit.combined.strain(half_width) > worst_strain {
-        worst = place
-        worst_strain = fit.combined.strain(half_width)
+    var worst = List<Place>(), worst_strain = 0.0
+    for group in groups {
+      if strain_of(hull, group, set_aside) is some(strain) and strain > worst_strain {
+        worst = group
+        worst_strain = strain
       }
     }
 
-    set_aside.add(worst else return set_aside)
+    if worst.is_empty() { return set_aside }
+    set_aside.extend(worst)
   }
 }
 
