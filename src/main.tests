@@ -175,6 +175,13 @@ test "the same slip at two stations in a row is found at both" with scenarios {
   })
 }
 
+test "an edge isn't lost in the comment above it" with scenarios {
+  with_table(launch.replace("each station.\n", "each station.\r"), () => {
+    expect run_command("check boat")
+      == refused("line 14: the comment has a line break that isn't LF or CR LF")
+  })
+}
+
 test "an accepted suggestion reaches the metric table, and the others don't" with scenarios {
   with_table(launch, () => {
     (before, _) = run_command("check boat").stdout.cut_text("\n\n")
