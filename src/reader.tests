@@ -112,3 +112,35 @@ test "a dash can't be corrected to a number, or a number to a dash" {
   expect accept_problem(each("a 1-0-0 - 0-0-0", "b 1-0-0 2-8-4 -"))
     == "line 4: - isn't feet-inches-eighths, such as 2-3-4"
 }
+
+// Unicode's line breaks, all of which some editor shows as a new line.
+table Break           | text: Str {
+  lf                  | "\n"
+  cr_lf               | "\r\n"
+  cr_cr_lf            | "\r\r\n"
+  cr                  | "\r"
+  vertical_tab        | "\u{b}"
+  form_feed           | "\u{c}"
+  next_line           | "\u{85}"
+  line_separator      | "\u{2028}"
+  paragraph_separator | "\u{2029}"
+}
+
+data Ending { has_comment: Bool, line_break: Break }
+
+test "a table is read as an editor shows it, or else refused" (endings: [Ending; 6]) {
+  lines = "{two_stations}edge along 1-6-0\naccept b 1-0-0 2-8-4 2-3-4\nedge across 1-0-0".lines()
+  var text = ""
+  for index, ending in endings {
+    text.add(
+      "{lines[index]}{if ending.has_comment { " # a note" } else { "" }}{ending.line_break.text}"
+    )
+  }
+
+  hull = read_hull(text) catch _ {
+    expect not endings.all(ending => ending.line_break.text.ends_with("\n"))
+    return
+  }
+
+  expect hull == read_hull(lines.join("\n"))
+}
