@@ -27,8 +27,10 @@
 - Suspects are listed in the table's order, and each one's suggestions with the closest first.
 - Leading zeros mean nothing, and a suggestion keeps the value's `+` or `-`.
 - A dash may be a hyphen, an en dash, an em dash or a run of them. A dash is never a suspect.
-- The first line that can't be read stops the run, and nothing is written. That includes an `accept`
-  line whose old value is no longer in the table, and a figure above 4,294,967,295.
+- A line that can't be read stops the run, and nothing is written. That includes an `accept` line
+  whose old value is no longer in the table, and a figure above 4,294,967,295.
+- A line ends at LF or CR LF. A table is refused if a comment has any other kind of line break in it,
+  since the comment would hide what looks like the next line.
 - Edges come after the stations. Station names can't repeat.
 - Accepting the value that a cell already has succeeds, and changes nothing.
 - In the CSV, a station name that a spreadsheet would run as a formula gets a `'` in front.

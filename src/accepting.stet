@@ -80,6 +80,9 @@ fn with_line(text: Str, line: Str) -> Text {
   claim result.starts_with(text)
   claim if not line.has('\n') and format.records_in(text).size > 0 {
     format.records_in(result) == format.records_in(text) + [format.words_in(line)]
+      and if not line.has('#') {
+        format.has_hidden_line(result) == format.has_hidden_line(text)
+      }
   }
 
   ending = if text.contains("\r\n") { "\r\n" } else { "\n" }
@@ -87,6 +90,9 @@ fn with_line(text: Str, line: Str) -> Text {
   longer = text + gap + line + ending
   prove if not line.has('\n') and format.records_in(text).size > 0 {
     format.records_in(longer) == format.records_in(text) + [format.words_in(line)]
+      and if not line.has('#') {
+        format.has_hidden_line(longer) == format.has_hidden_line(text)
+      }
   } by {
     format.one_more_line(text, gap, line, ending, longer)
   }

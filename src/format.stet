@@ -11,6 +11,18 @@ pub spec fn records_in(text: Str) -> [[[u8]]] {
 
 pub spec fn words_in(line: [u8]) -> [[u8]] { line.cut('#').0.word_list() }
 
+// Whether the line's comment runs on past something that an editor may show as a new line.
+pub spec fn hides_a_line(line: [u8]) -> Bool {
+  line.trim_end_chars(ascii_set(" \t\n\r\u{c}")).cut('#').1 is some(comment)
+    and any other in ["\r", "\u{b}", "\u{c}", "\u{85}", "\u{2028}", "\u{2029}"] {
+      comment.contains(other)
+    }
+}
+
+pub spec fn has_hidden_line(text: Str) -> Bool {
+  text.trim_prefix("\u{feff}").lines().any(line => hides_a_line(line))
+}
+
 spec fn of_kind(records: [[[u8]]], kind: [u8]) -> [[[u8]]] {
   records.filter(words => words.size > 0 and words[0] == kind)
 }

@@ -46,7 +46,7 @@ pub fn read_hull(text: Str) -> Hull {
   }
 
   // Once the other lines have been read, only a faulty `accept` line is refused.
-  claim if as_written(records_of(text)) returns written {
+  claim if records_of(text) returns split and as_written(split) returns written {
     succeeds == can_be_corrected(written, lines)
       and if succeeds { is_corrected(result, written, lines) }
   }
@@ -59,9 +59,29 @@ pub fn read_hull(text: Str) -> Hull {
 
 // Returns the words of each line.
 fn records_of(text: Str) -> List<List<Str>> {
-  claim result == records_in(text)
+  claim fails == format.has_hidden_line(text)
+  claim if succeeds { result == records_in(text) }
 
-  text.trim_prefix("\u{feff}").lines().map(line => line.cut('#').0.words().list())
+  lines = text.trim_prefix("\u{feff}").lines()
+  if lines.find_where(hides_a_line) is some(index) {
+    fail Unreadable {
+      line: index + 1,
+      problem: "the comment has a line break that isn't LF or CR LF",
+    }
+  }
+
+  lines.map(line => line.cut('#').0.words().list())
+}
+
+// An editor may show each of these as a new line, though a line only ends at LF or CR LF.
+const other_breaks: List<Text> = ["\r", "\u{b}", "\u{c}", "\u{85}", "\u{2028}", "\u{2029}"]
+
+// What follows such a break would look like a record, but be skipped as part of the comment.
+fn hides_a_line(line: Str) -> Bool {
+  claim result == format.hides_a_line(line)
+
+  comment = line.trim_end().cut('#').1 else return false
+  other_breaks.any(other => comment.contains(other))
 }
 
 // Returns the hull as it was copied, before any correction.

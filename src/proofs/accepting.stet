@@ -5,7 +5,8 @@ proof fn line_reads_back(hull: Hull, request: Request, correction: Correction, l
   require hull.find_place(request.station, request.height) == correction.place
   require is_word(request.station), correction.meant.length() is not none
   require line == accept_line(request.station, request.height, correction.copied, correction.meant)
-  claim format.correction_in(hull, format.words_in(line)) == correction and not line.has('\n')
+  claim format.correction_in(hull, format.words_in(line)) == correction
+  claim not line.has('\n') and not line.has('#')
 
   lengths.length_reads_back(request.height)
   lengths.reading_reads_back(correction.copied)
@@ -17,7 +18,8 @@ proof fn five_words(a: [u8], b: [u8], c: [u8], d: [u8]) {
   require is_word(a), is_word(b), is_word(c), is_word(d)
 
   spec line = "accept ".bytes + a + " " + b + " " + c + " " + d
-  claim format.words_in(line) == ["accept".bytes, a, b, c, d] and not line.has('\n')
+  claim format.words_in(line) == ["accept".bytes, a, b, c, d]
+  claim not line.has('\n') and not line.has('#')
 
   format.one_more_word("accept", a)
   format.one_more_word("accept ".bytes + a, b)

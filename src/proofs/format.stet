@@ -8,11 +8,13 @@ pub proof fn one_more_line(text: Str, gap: Str, line: Str, ending: Str, longer: 
   require longer == text + gap + line + ending, not line.has('\n')
   require records_in(text).size > 0
   claim records_in(longer) == records_in(text) + [words_in(line)]
+  claim if not line.has('#') { has_hidden_line(longer) == has_hidden_line(text) }
 
   spec tail = gap.bytes + line + ending
   mark_stays_in_front(text, tail)
   mark_stays_in_front(unmarked(text), tail)
   records_of_body(text)
+  records_of_body(longer)
   spec body = unmarked(unmarked(text))
   if not text.ends_with("\n") { ending_last_line(body, ending) }
   lines_join(body + gap, line.bytes + ending)
@@ -26,6 +28,10 @@ spec fn unmarked(text: [u8]) -> [u8] {
 
 spec fn split_records(body: [u8]) -> [[[u8]]] { body.line_list().map(line => words_in(line)) }
 
+spec fn hides_any(body: [u8]) -> Bool {
+  any line in body.line_list() { hides_a_line(line) }
+}
+
 proof fn mark_stays_in_front(text: [u8], tail: [u8]) {
   require text.ends_with("\n") or (tail.size > 0 and tail[0] < 128)
   claim unmarked(text + tail) == unmarked(text) + tail
@@ -34,12 +40,14 @@ proof fn mark_stays_in_front(text: [u8], tail: [u8]) {
 // `lines` drops a mark too.
 proof fn records_of_body(text: Str) {
   claim records_in(text) == split_records(unmarked(unmarked(text)))
+  claim has_hidden_line(text) == hides_any(unmarked(unmarked(text)))
 }
 
 proof fn lines_join(a: [u8], b: [u8]) {
   require a.size == 0 or a.ends_with("\n")
   decreases a.size
   claim split_records(a + b) == split_records(a) + split_records(b)
+  claim hides_any(a + b) == (hides_any(a) or hides_any(b))
 
   if a.size > 0 {
     end = a.find_or_end('\n')
@@ -51,6 +59,7 @@ proof fn ending_last_line(body: [u8], ending: [u8]) {
   require ending == "\n" or ending == "\r\n", body.size > 0, not body.ends_with("\n")
   decreases body.size
   claim split_records(body + ending) == split_records(body)
+  claim hides_any(body + ending) == hides_any(body)
 
   end = body.find_or_end('\n')
   if end == body.size {
@@ -65,6 +74,7 @@ proof fn ending_last_line(body: [u8], ending: [u8]) {
 proof fn one_line(line: [u8], ending: [u8]) {
   require ending == "\n" or ending == "\r\n", not line.has('\n')
   claim split_records(line + ending) == [words_in(line)]
+  claim hides_any(line + ending) == hides_a_line(line)
 
   prove (line + ending).find_or_end('\n') == line.size + ending.size - 1
 
@@ -73,6 +83,7 @@ proof fn one_line(line: [u8], ending: [u8]) {
 
 proof fn return_is_no_word(line: [u8]) {
   claim words_in(line + "\r") == words_in(line)
+  claim hides_a_line(line + "\r") == hides_a_line(line)
 
   words_join(line, '\r', "")
 }

@@ -16,6 +16,7 @@ pub proof fn one_more_accept(
   correction: Correction,
 ) {
   require records_in(longer) == records_in(text) + [words]
+  require format.has_hidden_line(longer) == format.has_hidden_line(text)
   require read_hull(text) returns hull and hull == before
   require correction_in(before, words) == correction
   require before.cell(correction.place) == :written(correction.copied)
