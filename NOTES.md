@@ -1,6 +1,15 @@
 # Notes
 
 ## Open questions about the spec
+- **Should there be a limit on the room that a value gets?** There's none, so a cluster of mistakes
+  can look like a hard bend and pass, even at six feet each (README.md has the cases). Values with,
+  say, over a foot of room could be listed as unchecked, but coarse tables would then list many.
+- **Should `check` exit with 0 when some values are unchecked?** It does if there's no suspect, even
+  when no value at all could be checked. The report lists them.
+- **Which side of a step is a station on, if it's right at the step?** Here it's on both, which suits
+  a crease. At a true step, it bends the other side's waterlines, and a good value can be blamed.
+- **Should `--csv` replace any file but the table that's being checked?** It does, even another table,
+  or this one if it was piped in.
 - **What is a sharp edge?** The spec doesn't say how one is declared. Here it either runs along the
   hull, like a chine, with a height at each station, or across it, like a step, at one position.
 - **What is a single-digit slip?** Here it's one digit changed, dropped or added. Two figures that

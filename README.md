@@ -37,6 +37,8 @@ The exit code is 0 if all is well, 1 if `check` found suspects, and 2 if the com
 - Heights and positions may rise or fall, may be unevenly spaced, and may be negative.
 - A dash means no hull. It stays `-` in the metric table. Impossible figures, such as 2-3-8, are
   suspect, and show there as `?`.
+- A value that's right on an edge is used on both sides of it. So if a step is at a station, declare
+  it a sixteenth away, as in `edge across 2-0-0+`, leaving the station on the side that was measured.
 - `hull accept` only adds an `accept` line, so the copied value stays on record. Delete the line to
   undo it, or write one yourself for a value that wasn't suggested.
 
@@ -45,15 +47,21 @@ The exit code is 0 if all is well, 1 if `check` found suspects, and 2 if the com
 Each half-width is compared with a curve along its waterline and a curve up its section, through
 three or four neighbors that aren't beyond a dash or an edge. The room that a value gets grows where
 the hull bends hard, at the end of a curve, and where the two curves disagree. The worst bump is set
-aside before its neighbors are judged. Values that no curve reaches are listed as unchecked.
+aside before its neighbors are judged. Nearby values that have only one curve are also judged in twos
+and threes, so that they don't cover for each other. Values that no curve reaches are listed as
+unchecked.
 
 `--tolerance 0-0-3` says how far off a good value may be. The default is 0-0-1+, or 3/16 inch. Raise
-it for a roughly measured hull.
+it for a roughly measured hull, and give `accept` the same one.
 
 A suspect is a hint, and so is the lack of one. On the made-up 20-foot hull in the tests, a mistake
 was tried in every cell. Those of a foot were all found, as were 97% of those of three inches and 81%
 of those of an inch. A good value was blamed 3 times in 401. Heights and positions are taken on trust,
 so if suspects crowd around one height or station, check that as well.
+
+Many mistakes together can pass for the hull's own shape, however large they are, or get a good value
+blamed. That has been seen with a block of two by two, four in a row, three at the end of a row, and
+a whole waterline. With seven stations or fewer, so can one mistake of a foot at the bow or stern.
 
 ## What's proved
 
@@ -72,7 +80,8 @@ two cells on opposite sides of a declared edge. Once a cell's curves are chosen,
 depends on no values but theirs.
 
 **Verdicts.** A value that the report doesn't name has such a curve, and passed the test for a bump.
-A value that's listed as unchecked was given no curve.
+Nothing limits how much room that test gives, so this doesn't prove that any mistake is found. A value
+that's listed as unchecked was given no curve.
 
 **Suggestions.** Each is a possible length, passes the same test for a bump against its suspect's
 curves, and differs from what's written by one changed, dropped or added digit, leading zeros aside.
@@ -102,7 +111,8 @@ it's proved that no curve behind a verdict or a suggestion goes through a suspec
 - That a curve is found wherever there are enough neighbors. This is compared with a slow model, among
   drawn dashes, edges, impossible figures and bumps, and so is every verdict.
 - The curves' arithmetic and the test for a bump, which are in floating point, and so which values
-  are suspect.
+  are suspect. On flat sides with 12 cells in a line, any two drawn mistakes of two feet or more have
+  to be found, with no good value blamed.
 - That no fitting value that's one digit away is left out of the suggestions, and their order.
 - That the CSV's text reaches its file, and that a crash, a failing disk or a second run at the same
   time can't spoil the table.
