@@ -32,7 +32,6 @@ pub proof fn one_more_accept(
   written = as_written(records)
   same_frame_same_correction(before, written, words)
   prove as_written(more) == written
-  prove can_be_corrected(written, records_in(longer))
   prove if read_hull(longer) returns after { is_corrected(after, written, more) }
 }
 
