@@ -4,21 +4,8 @@
 - **Should there be a limit on the room that a value gets?** There's none, so a cluster of mistakes
   can look like a hard bend and pass, even at six feet each (README.md has the cases). Values with,
   say, over a foot of room could be listed as unchecked, but coarse tables would then list many.
-- **Should `check` exit with 0 when some values are unchecked?** It does if there's no suspect, even
-  when no value at all could be checked. The report lists them.
-- **Which side of a step is a station on, if it's right at the step?** Here it's on both, which suits
-  a crease. At a true step, it bends the other side's waterlines, and a good value can be blamed.
 - **Should `--csv` replace any file but the table that's being checked?** It does, even another table,
   or this one if it was piped in.
-- **What is a sharp edge?** The spec doesn't say how one is declared. Here it either runs along the
-  hull, like a chine, with a height at each station, or across it, like a step, at one position.
-- **What is a single-digit slip?** Here it's one digit changed, dropped or added. Two figures that
-  were swapped, as in 2-4-3 for 2-3-4, can be found as a bump, but aren't suggested. Digits are
-  counted without leading zeros, so 3 isn't suggested for 103, even in a table that writes it as 03.
-- **Should a value such as 2-3-8 stop the run?** It can't be a measurement, but it's just the kind of
-  slip that the tool is for. So it's listed as a suspect, and has no metric value.
-- **Is a bump still a suspect if its only curve went through another bump?** Here it is, so that it
-  isn't lost from the list. It gets no suggestions until that neighbor has been corrected.
 
 ## Rules that must always hold
 1. A measurement is never rounded: the millimeters are exactly what the feet, inches and eighths say.
@@ -30,8 +17,14 @@
 7. My table file is never lost or left half written.
 
 ## Other rules
+- `check` exits with 0 if there's no suspect, however many values are listed as unchecked.
+- An edge runs along the hull or across it. A station that's right at a step is on both sides.
 - A value that's right on an edge belongs to both sides, and is compared with the side that has more
   neighbors.
+- A slip is one digit changed, dropped or added, leading zeros aside. So swapped figures aren't
+  suggested, and nor is 3 for 103.
+- A value such as 2-3-8 is a suspect, and doesn't stop the run.
+- A bump that loses its only curve stays a suspect, with no suggestions.
 - A neighbor is at most four cells away. Curves pass over suspects without using them.
 - Suspects are listed in the table's order, and each one's suggestions with the closest first.
 - Leading zeros mean nothing, and a suggestion keeps the value's `+` or `-`.
