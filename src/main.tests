@@ -175,6 +175,66 @@ test "the same slip at two stations in a row is found at both" with scenarios {
   })
 }
 
+// The example without its mistakes, but with six feet added to a block of two by two.
+fn launch_with_block() -> Text {
+  launch
+    .replace("2-1-4", "2-5-4")
+    .replace("7-5-2", "1-5-2")
+    .replace("2-11-8", "2-11-5")
+    .replace("2-9-6   2-11-1", "8-9-6   8-11-1")
+    .replace("2-11-4  3-0-7   3-2-1", "8-11-4  9-0-7   3-2-1")
+}
+
+test "a block of values that are six feet out is named" with scenarios {
+  with_table(launch_with_block(), () => {
+    expect checked() == CommandResult {
+      stdout: """
+        No suspects.
+
+        1 value with too few neighbors to check:
+        station 0, height 1-8-0
+
+        11 values with curves too loose to check:
+        station 0, height 1-0-0
+        station 0, height 1-4-0
+        station 0, height 2-0-0
+        station 0, height 2-4-0
+        station 0, height 2-8-0
+        station 1, height 0-8-0
+        station 4, height 1-4-0
+        station 4, height 2-0-0
+        station 4, height 2-4-0
+        station 5, height 2-0-0
+        station 5, height 2-4-0
+
+        """,
+    }
+  })
+}
+
+// One waterline, with its stations two feet apart and named from 0.
+fn waterline(half_widths: Str) -> Text {
+  var text = "heights 1-0-0\n"
+  for number, half_width in half_widths.words().list() {
+    text.add("station {number} {2 * number}-0-0 {half_width}\n")
+  }
+
+  text
+}
+
+// What `checked` gives for a `waterline` with no suspects, if just these stations are loose.
+fn loose_at(stations: [Int]) -> CommandResult {
+  count = if stations.size == 1 { "1 value" } else { "{stations.size} values" }
+  lines = stations.map(station => "station {station}, height 1-0-0\n").join("")
+  CommandResult { stdout: "No suspects.\n\n{count} with curves too loose to check:\n{lines}" }
+}
+
+test "so are three at the end of a lone waterline" with scenarios {
+  with_table(waterline("2-0-0 ".repeat(6) + "8-0-0 ".repeat(3)), () => {
+    expect checked() == loose_at([4, 5, 6, 7, 8])
+  })
+}
+
 test "an edge isn't lost in the comment above it" with scenarios {
   with_table(launch.replace("each station.\n", "each station.\r"), () => {
     expect run_command("check boat")
