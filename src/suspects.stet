@@ -53,6 +53,22 @@ spec fn fits_a_curve(
     and fit.combined.admits(half_width)
 }
 
+// Whether the value is within six inches of what those curves give, and has no more room than that.
+// The room is in sixteenths, and may be a millionth over through rounding.
+spec fn is_held_close(
+  hull: Hull,
+  place: Place,
+  set_aside: Set<Place>,
+  tolerance: Tolerance,
+) -> Bool {
+  require hull.has(place)
+
+  hull.cell(place).half_width() is some(half_width)
+    and fairing.fit(hull, place, set_aside, tolerance) is some(fit)
+    and (F64(half_width.sixteenths) - fit.combined.center).abs() <= 96.0
+    and fit.combined.allowance <= 96.000001
+}
+
 // The suspect has the table's own figures, and the fit of the curves that leave out `set_aside`,
 // which it doesn't meet. None of those curves goes through it, as it's set aside or impossible.
 spec fn is_justified(
@@ -72,7 +88,7 @@ spec fn Findings.lists(self, place: Place) -> Bool {
   @unchecked.has(place) or any suspect in @suspects { suspect.place == place }
 }
 
-// Every value fits a curve, or else is listed, and for a true reason.
+// Every value fits a curve closely, or else is listed, and for a true reason.
 spec fn accounts_for_all(
   hull: Hull,
   findings: Findings,
@@ -88,6 +104,7 @@ spec fn accounts_for_all(
     and every place: Place {
       if hull.has(place) and hull.cell(place) is not :dash and not findings.lists(place) {
         fits_a_curve(hull, place, set_aside, tolerance)
+          and is_held_close(hull, place, set_aside, tolerance)
       }
     }
 }
@@ -127,7 +144,8 @@ fn Search.findings(self, hull: Hull) -> Findings {
     invariant every earlier in places[..done] {
       hull.cell(earlier) is :dash
         or findings.lists(earlier)
-        or fits_a_curve(hull, earlier, @set_aside, @tolerance)
+        or (fits_a_curve(hull, earlier, @set_aside, @tolerance)
+          and is_held_close(hull, earlier, @set_aside, @tolerance))
     }
 
     match @verdict(hull, place) {
@@ -232,6 +250,7 @@ fn Search.verdict(self, hull: Hull, place: Place) -> Verdict {
   claim match result {
     :no_hull => hull.cell(place) is :dash
     :fair => fits_a_curve(hull, place, @set_aside, @tolerance)
+      and is_held_close(hull, place, @set_aside, @tolerance)
     :unchecked =>
       hull.cell(place) is not :dash and fairing.fit(hull, place, @set_aside, @tolerance) is none
     :suspect(suspect) =>
