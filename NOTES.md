@@ -1,9 +1,6 @@
 # Notes
 
 ## Open questions about the spec
-- **Should there be a limit on the room that a value gets?** There's none, so a cluster of mistakes
-  can look like a hard bend and pass, even at six feet each (README.md has the cases). Values with,
-  say, over a foot of room could be listed as unchecked, but coarse tables would then list many.
 - **Should `--csv` replace any file but the table that's being checked?** It does, even another table,
   or this one if it was piped in.
 
@@ -15,9 +12,10 @@
 5. Every suggestion is one digit away from what's written, and fits the curves.
 6. A value that couldn't be compared with any curve is never passed off as checked.
 7. My table file is never lost or left half written.
+8. Any value that the report doesn't name is within six inches of what its curves give.
 
 ## Other rules
-- `check` exits with 0 if there's no suspect, however many values are listed as unchecked.
+- `check` exits with 0 if there's no suspect, however many values are listed as unchecked or loose.
 - An edge runs along the hull or across it. A station that's right at a step is on both sides.
 - A value that's right on an edge belongs to both sides, and is compared with the side that has more
   neighbors.
@@ -26,6 +24,10 @@
 - A value such as 2-3-8 is a suspect, and doesn't stop the run.
 - A bump that loses its only curve stays a suspect, with no suggestions.
 - A neighbor is at most four cells away. Curves pass over suspects without using them.
+- A room that's over six inches by a millionth of a sixteenth or less is taken for exactly six, since
+  the curves' arithmetic rounds.
+- The values with too few neighbors follow the suspects, and the loose ones come last. Both lists are
+  in the table's order, an empty one is left out, and no value is in two lists.
 - Suspects are listed in the table's order, and each one's suggestions with the closest first.
 - Leading zeros mean nothing, and a suggestion keeps the value's `+` or `-`.
 - A dash may be a hyphen, an en dash, an em dash or a run of them. A dash is never a suspect.

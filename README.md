@@ -54,14 +54,33 @@ unchecked.
 `--tolerance 0-0-3` says how far off a good value may be. The default is 0-0-1+, or 3/16 inch. Raise
 it for a roughly measured hull, and give `accept` the same one.
 
+A value's room is how far it may lie from its curves' combined estimate without making a bump. If
+that's more than six inches, at any tolerance, and the value isn't a suspect, the report ends by
+listing it:
+
+    2 values with curves too loose to check:
+    station 0, height 1-0-0
+    station 6, height 1-0-0
+
+The hull may just bend hard there, or several mistakes may be covering for each other, so compare
+these with the original. A loose value still serves in its neighbors' curves, and doesn't change the
+exit code.
+
 A suspect is a hint, and so is the lack of one. On the made-up 20-foot hull in the tests, a mistake
 was tried in every cell. Those of a foot were all found, as were 97% of those of three inches and 81%
 of those of an inch. A good value was blamed 3 times in 401. Heights and positions are taken on trust,
 so if suspects crowd around one height or station, check that as well.
 
-Many mistakes together can pass for the hull's own shape, however large they are, or get a good value
-blamed. That has been seen with a block of two by two, four in a row, three at the end of a row, and
-a whole waterline. With seven stations or fewer, so can one mistake of a foot at the bow or stern.
+A value that isn't listed is within six inches of its curves' combined estimate, which may itself be
+wrong. So these can still pass unlisted:
+
+- A mistake that's within its room, which may be up to six inches.
+- A mistake of any size, if its neighbors are wrong in the same way and so carry its curves along. In
+  the example, that has been seen with a block of two by two that's a foot out, and with four in a row
+  or a whole waterline that's six feet out. Often only a part of such a patch is listed, so check the
+  values around a listed one too. If a whole table is out by one amount, nothing shows it.
+
+Many mistakes together can also get a good value blamed.
 
 ## What's proved
 
@@ -79,9 +98,11 @@ none of them set aside or more than four cells away. The stretch that it covers 
 two cells on opposite sides of a declared edge. Once a cell's curves are chosen, its estimate
 depends on no values but theirs.
 
-**Verdicts.** A value that the report doesn't name has such a curve, and passed the test for a bump.
-Nothing limits how much room that test gives, so this doesn't prove that any mistake is found. A value
-that's listed as unchecked was given no curve.
+**Verdicts.** A value that the report doesn't name has such a curve, passed the test for a bump, and is
+within six inches of its curves' combined estimate. Its room is at most six inches too, plus a
+millionth of a sixteenth for rounding. A value that's listed as loose passed the test for a bump, but
+is over one of those two limits. One that's listed as unchecked was given no curve. The estimate's
+arithmetic is only tested, so this doesn't prove that any mistake is found.
 
 **Suggestions.** Each is a possible length, passes the same test for a bump against its suspect's
 curves, and differs from what's written by one changed, dropped or added digit, leading zeros aside.
@@ -107,7 +128,8 @@ it's proved that no curve behind a verdict or a suggestion goes through a suspec
 - That a valid table is read and a true suggestion is accepted, and the messages when they aren't.
 - The command line and the exit codes.
 - The padding of the printed table, when a name gets a `'` in the CSV, and the report's wording,
-  including how it names a cell and prints its estimates and suggestions.
+  including how it names a cell, the headings and order of its lists, and how it prints its estimates
+  and suggestions.
 - That a curve is found wherever there are enough neighbors. This is compared with a slow model, among
   drawn dashes, edges, impossible figures and bumps, and so is every verdict.
 - The curves' arithmetic and the test for a bump, which are in floating point, and so which values

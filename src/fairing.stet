@@ -18,6 +18,18 @@ pub fn Estimate.strain(self, half_width: Length) -> F64 {
 
 pub fn Estimate.admits(self, half_width: Length) -> Bool { @strain(half_width) <= 1.0 }
 
+// Six inches, at any tolerance.
+const max_room = 96.0
+
+// Rounding can leave a room of exactly six inches a hair over.
+const rounding = 1e-6
+
+// Whether the allowance is narrow enough for a value that it admits to count as checked. What's
+// forgiven for rounding is never granted to the value itself.
+pub fn Estimate.holds_close(self, half_width: Length) -> Bool {
+  @allowance <= max_room + rounding and (F64(half_width.sixteenths) - @center).abs() <= max_room
+}
+
 // What each direction gives for one cell, and the two together.
 pub data Fit { waterline: Estimate?, section: Estimate?, combined: Estimate }
 

@@ -92,7 +92,7 @@ test "a bump may have no slip to explain it" with scenarios {
 
 test "the tolerance can be set, but not to zero" with scenarios {
   with_table(plank("2-8-4"), () => {
-    expect checked("--tolerance 0-2-0") == CommandResult { stdout: "No suspects.\n" }
+    expect checked("--tolerance 0-2-0") == loose_at("a b c d e")
     expect checked("--tolerance 0-0-0")
       == refused("--tolerance: must be more than 0-0-0 (see --help)")
   })
@@ -162,6 +162,13 @@ test "the example's three mistakes are found, and nothing else" with scenarios {
       "station 6, height 0-8-0: 7-5-2 makes a bump",
       "station 7, height 2-4-0: 2-11-8 is impossible",
       "station 0, height 1-8-0",  // The chine leaves this one with too few neighbors.
+      "station 0, height 1-0-0",  // The rest have curves that are too loose.
+      "station 0, height 1-4-0",
+      "station 0, height 2-0-0",
+      "station 0, height 2-4-0",
+      "station 0, height 2-8-0",
+      "station 1, height 0-8-0",
+      "station 9, height 0-8-0",
     ]
   })
 }
@@ -222,16 +229,33 @@ fn waterline(half_widths: Str) -> Text {
   text
 }
 
-// What `checked` gives for a `waterline` with no suspects, if just these stations are loose.
-fn loose_at(stations: [Int]) -> CommandResult {
-  count = if stations.size == 1 { "1 value" } else { "{stations.size} values" }
-  lines = stations.map(station => "station {station}, height 1-0-0\n").join("")
-  CommandResult { stdout: "No suspects.\n\n{count} with curves too loose to check:\n{lines}" }
+// What `checked` gives for one waterline with no suspects, if just these stations are loose.
+fn loose_at(stations: Str) -> CommandResult {
+  lines = stations.words().map(station => "station {station}, height 1-0-0\n")
+  count = if lines.size == 1 { "1 value" } else { "{lines.size} values" }
+  CommandResult {
+    stdout: "No suspects.\n\n{count} with curves too loose to check:\n{lines.join("")}",
+  }
 }
 
 test "so are three at the end of a lone waterline" with scenarios {
   with_table(waterline("2-0-0 ".repeat(6) + "8-0-0 ".repeat(3)), () => {
-    expect checked() == loose_at([4, 5, 6, 7, 8])
+    expect checked() == loose_at("4 5 6 7 8")
+  })
+}
+
+// On a flat waterline, the room is 14 tolerances at each end, and 6 at the station next to it.
+test "exactly six inches of room is fine, at any tolerance" with scenarios {
+  with_table(waterline("{each("2-0-0", "2-0-6+")} ".repeat(7)), () => {
+    expect checked() == CommandResult { stdout: "No suspects.\n" }
+    expect checked("--tolerance 0-1-0") == loose_at("0 6")
+    expect checked("--tolerance 0-1-0+") == loose_at("0 1 5 6")
+  })
+}
+
+test "a fair value is loose too, where the hull bends hard" with scenarios {
+  with_table(waterline("1-0-0 1-6-0 1-10-0 2-0-0 2-1-0 2-1-4 2-1-6"), () => {
+    expect checked() == loose_at("0")
   })
 }
 

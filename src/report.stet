@@ -8,8 +8,11 @@ import ./suspects { Findings, Suspect }
 pub fn describe(hull: Hull, findings: Findings) -> Text {
   claim every suspect in findings.suspects { result.contains(opening(hull, suspect)) }
   claim every place in findings.unchecked { result.contains("{label(hull, place)}\n") }
+  claim every place in findings.loose { result.contains("{label(hull, place)}\n") }
 
-  describe_suspects(hull, findings.suspects) + describe_unchecked(hull, findings.unchecked)
+  describe_suspects(hull, findings.suspects)
+    + describe_unchecked(hull, findings.unchecked, "too few neighbors")
+    + describe_unchecked(hull, findings.loose, "curves too loose")
 }
 
 fn describe_suspects(hull: Hull, found: [Suspect]) -> Text {
@@ -25,11 +28,11 @@ fn describe_suspects(hull: Hull, found: [Suspect]) -> Text {
   text
 }
 
-fn describe_unchecked(hull: Hull, places: [Place]) -> Text {
+fn describe_unchecked(hull: Hull, places: [Place], reason: Str) -> Text {
   claim every place in places { result.contains("{label(hull, place)}\n") }
 
   if places.is_empty() { return "" }
-  var text = "\n{places.size.with_noun("value", "values")} with too few neighbors to check:\n"
+  var text = "\n{places.size.with_noun("value", "values")} with {reason} to check:\n"
   for place in places { text.add("{label(hull, place)}\n") }
   text
 }

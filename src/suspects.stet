@@ -21,10 +21,11 @@ pub fn Suspect.suggestions(self) -> List<Suggestion> {
   slips.suggest(@reading, fit.combined)
 }
 
-// `unchecked` has the values that no curve reaches. Both lists are in the table's order.
-pub data Findings { suspects: List<Suspect>, unchecked: List<Place> }
+// `unchecked` has the values that no curve reaches, and `loose` has those that fit their curves but
+// have over six inches of room. Each list is in the table's order.
+pub data Findings { suspects: List<Suspect>, unchecked: List<Place>, loose: List<Place> }
 
-type Verdict = no_hull | fair | unchecked | suspect(Suspect)
+type Verdict = no_hull | fair | loose | unchecked | suspect(Suspect)
 
 // One value or a few that don't fit. The strain is the least of theirs.
 data Bump { places: List<Place>, strain: F64 }
@@ -85,7 +86,7 @@ spec fn is_justified(
 }
 
 spec fn Findings.lists(self, place: Place) -> Bool {
-  @unchecked.has(place) or any suspect in @suspects { suspect.place == place }
+  @unchecked.has(place) or @loose.has(place) or any suspect in @suspects { suspect.place == place }
 }
 
 // Every value fits a curve closely, or else is listed, and for a true reason.
@@ -100,6 +101,11 @@ spec fn accounts_for_all(
       hull.has(place)
         and hull.cell(place) is not :dash
         and fairing.fit(hull, place, set_aside, tolerance) is none
+    })
+    and (every place in findings.loose {
+      hull.has(place)
+        and fits_a_curve(hull, place, set_aside, tolerance)
+        and not is_held_close(hull, place, set_aside, tolerance)
     })
     and every place: Place {
       if hull.has(place) and hull.cell(place) is not :dash and not findings.lists(place) {
@@ -139,7 +145,7 @@ fn Search.findings(self, hull: Hull) -> Findings {
   claim accounts_for_all(hull, result, @set_aside, @tolerance)
 
   places = hull.places()
-  var findings = Findings { suspects: [], unchecked: [] }
+  var findings = Findings { suspects: [], unchecked: [], loose: [] }
   for done, place in places {
     invariant every earlier in places[..done] {
       hull.cell(earlier) is :dash
@@ -150,6 +156,7 @@ fn Search.findings(self, hull: Hull) -> Findings {
 
     match @verdict(hull, place) {
       :no_hull | :fair => {}
+      :loose => findings.loose.push(place)
       :unchecked => findings.unchecked.push(place)
       :suspect(suspect) => findings.suspects.push(suspect)
     }
@@ -251,6 +258,8 @@ fn Search.verdict(self, hull: Hull, place: Place) -> Verdict {
     :no_hull => hull.cell(place) is :dash
     :fair => fits_a_curve(hull, place, @set_aside, @tolerance)
       and is_held_close(hull, place, @set_aside, @tolerance)
+    :loose => fits_a_curve(hull, place, @set_aside, @tolerance)
+      and not is_held_close(hull, place, @set_aside, @tolerance)
     :unchecked =>
       hull.cell(place) is not :dash and fairing.fit(hull, place, @set_aside, @tolerance) is none
     :suspect(suspect) =>
@@ -260,7 +269,10 @@ fn Search.verdict(self, hull: Hull, place: Place) -> Verdict {
   :written(reading) = hull.cell(place) else return :no_hull
   fit = fairing.fit(hull, place, @set_aside, @tolerance)
   half_width = reading.length() else return :suspect(Suspect { place, reading, fit })
-  if fit is some(found) and found.combined.admits(half_width) { return :fair }
+  if fit is some(found) and found.combined.admits(half_width) {
+    return if found.combined.holds_close(half_width) { :fair } else { :loose }
+  }
+
   if @set_aside.has(place) { return :suspect(Suspect { place, reading, fit }) }
   if fit is not none { panic("the search sets every bump aside") }
   :unchecked

@@ -18,7 +18,8 @@ fn with_shifts(take hull: Hull, shifts: [(Place, Int)]) -> Hull {
 }
 
 test "a fair hull has no suspects" {
-  expect find(round_bilge(), default_tolerance) == Findings { suspects: [], unchecked: [] }
+  expect find(round_bilge(), default_tolerance)
+    == Findings { suspects: [], unchecked: [], loose: [] }
 }
 
 // Puts the mistake in each cell in turn, in both directions. Returns how many were tried, how many
@@ -116,6 +117,14 @@ test "a wider tolerance lets a small bump pass" {
   expect find(hull, inches(1)).suspects.is_empty()
 }
 
+// The two stations next to the ends have six tolerances of room.
+test "rounding never makes exactly six inches of room too loose" (width: u16, spacing: Spacing) {
+  hull = measure(List.filled_by(7, index => spacing * index), [0], (_, _) => F64(width) / 8.0)
+  expect find(hull, inches(1)).loose == [at(0, 0), at(6, 0)]
+}
+
+type Spacing = Int where 1 <= it <= 1200
+
 test "impossible figures are suspect, and bend no curve" {
   hull = with_cell(round_bilge(), at(5, 4), :written(samples.reading("9-3-8")))
   expect suspected(hull) == [at(5, 4)]
@@ -130,12 +139,13 @@ test "a chine is a bump until it's declared" {
   hull = measure([0], [0, 3, 6, 9, 12, 15, 18, 21], (_, z) => min(3.0 * z, 27.0))
   expect suspected(hull) != []
   expect find(Hull { ..hull, edges: [:along([inches(9)])] }, default_tolerance)
-    == Findings { suspects: [], unchecked: [] }
+    == Findings { suspects: [], unchecked: [], loose: [] }
 }
 
 test "values that no curve reaches are listed" {
   hull = with_cell(measure([0], [0, 1, 2, 3, 4, 5, 6], (_, _) => 9.0), at(0, 2), :dash)
-  expect find(hull, default_tolerance) == Findings { suspects: [], unchecked: [at(0, 0), at(0, 1)] }
+  expect find(hull, default_tolerance)
+    == Findings { suspects: [], unchecked: [at(0, 0), at(0, 1)], loose: [] }
 }
 
 // Returns each place alone, then each pair and each three that are within four cells of a line.
@@ -260,7 +270,7 @@ test "among dashes, just the values with under three neighbors each way are unch
       and run_length(hull, place, 1, 0) < 3
       and run_length(hull, place, 0, 1) < 3
   )
-  expect find(hull, default_tolerance) == Findings { suspects: [], unchecked }
+  expect find(hull, default_tolerance) == Findings { suspects: [], unchecked, loose: [] }
 }
 
 // A low hull has no sections, so its values soon run out of neighbors.
@@ -279,7 +289,7 @@ test "whatever the damage, each value is judged by curves that avoid the suspect
       with_cell(without_suspects, suspect.place, :written(samples.reading("0-0-8")))
   }
 
-  var expected = Findings { suspects: [], unchecked: [] }
+  var expected = Findings { suspects: [], unchecked: [], loose: [] }
   for place in hull.places() {
     :written(reading) = hull.cell(place) else continue
     fit = fairing.fit(without_suspects, place, set_aside, default_tolerance)
@@ -295,6 +305,8 @@ test "whatever the damage, each value is judged by curves that avoid the suspect
       expected.suspects.push(Suspect { place, reading, fit })
     } else if fit is none {
       expected.unchecked.push(place)
+    } else if fit is some(found) and found.combined.allowance / 16.0 > 6.0 + 1e-9 {
+      expected.loose.push(place)
     }
   }
 
