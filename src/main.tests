@@ -337,6 +337,17 @@ test "the CSV never overwrites the table" with scenarios {
   })
 }
 
+const not_metric: Str = "--csv would overwrite a file that isn't a metric table"
+
+test "nor does it overwrite another table, even one that's half typed" with scenarios {
+  with_table(tiny, () => {
+    other = each(plank("2-3-4"), "# It can't be read yet.\nstation 0 0-0-0 1-2\n")
+    write_file("raft", other)
+    expect run_command("check boat --csv raft") == refused(not_metric)
+    expect read_file("raft") == other
+  })
+}
+
 // A table for the drawn test. It's written out and converted here, with no help from the program.
 data Figures { feet: u32, inches: Inches, eighths: Eighths, mark: Mark }
 type Inches = Int where 0 <= it <= 12

@@ -37,6 +37,16 @@ ln boat twin
 expect_exit 2 "$PROGRAM" check boat --csv twin
 expect_text err 'would overwrite the table'
 
+# The table is safe if it's piped in, and so is another one, even through a link.
+cp boat raft
+ln -s raft raft_link
+for target in boat raft raft_link; do
+  cat boat | expect_exit 2 "$PROGRAM" check /dev/stdin --csv "$target"
+  expect_text err "hull: --csv would overwrite a file that isn't a metric table"
+  [ ! -s out ]
+  cmp boat raft
+done
+
 # Accepting through a link changes the table itself, and keeps the link and the table's mode.
 printf 'heights 1-0-0 2-0-0 3-0-0 4-0-0 5-0-0\nstation a 0-0-0 2-1-4 2-2-4 2-8-4 2-4-4 2-5-4\n' > skiff
 chmod 640 skiff
