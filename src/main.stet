@@ -74,9 +74,28 @@ fn check(offsets: Path, csv: Path?, tolerance: Tolerance) -> u8 {
   if findings.suspects.is_empty() { 0 } else { exit_suspects }
 }
 
+// Saving to one of these adds to a standard stream and replaces nothing, even if the shell has sent
+// that stream to a file.
+const standard_streams: List<Text> = [
+  "/dev/stdout", "/dev/fd/1", "/proc/self/fd/1", "/dev/stderr", "/dev/fd/2", "/proc/self/fd/2",
+]
+
 fn save_csv(path: Path, text: Str) {
-  claim never uses files except [io.save_or_print]
+  claim never uses files except [files.read, io.save_or_print]
+  claim io.save_or_print.calls.size <= 1
   claim before io.save_or_print(saved, _) { saved == path }
+
+  // An ordinary file is replaced only once it has been read, and found to be empty or a metric
+  // table.
+  claim before io.save_or_print(_, _) {
+    standard_streams.has(path.display())
+      or (any io.stat(seen) returned found { seen == path and found?.kind != :file })
+      or every contents: List<u8> {
+        if io.holds(path.display(), contents) {
+          contents.is_empty() or contents.starts_with("station,position,")
+        }
+      }
+  }
 
   io.save_or_print(path, add => add(text))
 }

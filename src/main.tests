@@ -348,6 +348,24 @@ test "nor does it overwrite another table, even one that's half typed" with scen
   })
 }
 
+// Some of the CSV's start comes first, since chance would never spell it.
+test "whatever a file holds, it's replaced just if it's empty or begins as the CSV does" (
+  rest: List<u8>,
+) with scenarios {
+  held = concat(["station,position,".first_bytes(each(0, 7, 16, 17)), rest])
+  with_table(tiny, () => {
+    write_file("metric", held)
+    outcome = run_command("check boat --csv metric")
+    if held.is_empty() or held.starts_with("station,position,") {
+      expect outcome == run_command("check boat --csv fresh")
+      expect read_file("metric") == read_file("fresh")
+    } else {
+      expect outcome == refused(not_metric)
+      expect scenarios.read_file_bytes("metric") == held
+    }
+  })
+}
+
 // A table for the drawn test. It's written out and converted here, with no help from the program.
 data Figures { feet: u32, inches: Inches, eighths: Eighths, mark: Mark }
 type Inches = Int where 0 <= it <= 12
