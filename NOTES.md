@@ -1,8 +1,7 @@
 # Notes
 
 ## Open questions about the spec
-- **Should `--csv` replace any file but the table that's being checked?** It does, even another table,
-  or this one if it was piped in.
+None.
 
 ## Rules that must always hold
 1. A measurement is never rounded: the millimeters are exactly what the feet, inches and eighths say.
@@ -13,6 +12,7 @@
 6. A value that couldn't be compared with any curve is never passed off as checked.
 7. My table file is never lost or left half written.
 8. Any value that the report doesn't name is within six inches of what its curves give.
+9. `--csv` never replaces a table of offsets, whether or not it's the one being checked.
 
 ## Other rules
 - `check` exits with 0 if there's no suspect, however many values are listed as unchecked or loose.
@@ -37,4 +37,6 @@
   since the comment would hide what looks like the next line.
 - Edges come after the stations. Station names can't repeat.
 - Accepting the value that a cell already has succeeds, and changes nothing.
+- `--csv /dev/stdout` and `/dev/stderr`, or their names in /dev/fd and /proc/self/fd, add to that
+  stream even if it goes to an ordinary file. Any other link is judged by the file that it leads to.
 - In the CSV, a station name that a spreadsheet would run as a formula gets a `'` in front.

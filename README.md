@@ -19,6 +19,10 @@ A suspect looks like this:
 
 The exit code is 0 if all is well, 1 if `check` found suspects, and 2 if the command failed.
 
+`--csv` replaces an ordinary file only if it's empty, or begins with `station,position,` as the metric
+CSV does. Any other, or one that can't be read, is left as it is, and the command fails. That goes for
+a file that's reached through a link too. A new file, a device or a pipe is simply written.
+
 ## The table
 
     # The heights come first. Then each station has a name, a position and its half-widths.
@@ -112,8 +116,11 @@ named has the value that you gave, and every other cell, height, station and edg
 text changes only if that value was a suggestion for that cell.
 
 **The commands.** Unless it fails, `check` prints the metric table and the report for the file that
-it read. It writes no file but the CSV, and only after finding that that isn't the table. The only
-other write is `accept`'s, of that new text, through the library's `io.update`.
+it read. It writes no file but the CSV, and only after finding that that isn't the table. If it
+finds an ordinary file there, it goes on only after reading that the file is empty or begins with
+`station,position,`. Standard output and standard error are let off. It takes no lock, so it could
+miss a file that another program puts there during the save. The only other write is `accept`'s, of
+that new text, through the library's `io.update`.
 
 These cover the runs that finish. They take it on trust that the program doesn't panic or run out of
 memory.
@@ -136,5 +143,7 @@ it's proved that no curve behind a verdict or a suggestion goes through a suspec
   are suspect. On flat sides with 12 cells in a line, any two drawn mistakes of two feet or more have
   to be found, with no good value blamed.
 - That no fitting value that's one digit away is left out of the suggestions, and their order.
+- That `--csv` does write a new, empty or metric file, a device or a pipe, that it follows links, and
+  that it only adds to standard output or standard error.
 - That the CSV's text reaches its file, and that a crash, a failing disk or a second run at the same
   time can't spoil the table.

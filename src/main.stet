@@ -80,6 +80,12 @@ const standard_streams: List<Text> = [
   "/dev/stdout", "/dev/fd/1", "/proc/self/fd/1", "/dev/stderr", "/dev/fd/2", "/proc/self/fd/2",
 ]
 
+type NotMetric {}
+
+NotMetric is Shown {
+  fn text(self) -> LogLine { "--csv would overwrite a file that isn't a metric table" }
+}
+
 fn save_csv(path: Path, text: Str) {
   claim never uses files except [files.read, io.save_or_print]
   claim io.save_or_print.calls.size <= 1
@@ -97,7 +103,16 @@ fn save_csv(path: Path, text: Str) {
       }
   }
 
+  if not may_write_csv(path) { fail NotMetric {} }
   io.save_or_print(path, add => add(text))
+}
+
+fn may_write_csv(path: Path) -> Bool {
+  if standard_streams.has(path.display()) or io.stat(path)?.kind != :file { return true }
+
+  var start = List.filled(metric.csv_start.size, u8(0))
+  count = io.open(path).read_at(0, edit start) catch _ { return false }
+  count == 0 or start[..count] == metric.csv_start.bytes
 }
 
 // `update` replaces the file all at once, and makes other runs wait their turn.

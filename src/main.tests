@@ -1,5 +1,6 @@
 // These tests run the real main on a simulated machine.
 import csv
+import file_details
 import server/scenarios {
   CommandResult, check_all_or_nothing, check_concurrent, read_file, run_command, write_file,
 }
@@ -366,6 +367,23 @@ test "whatever a file holds, it's replaced just if it's empty or begins as the C
   })
 }
 
+test "a file that can't be read is left alone, though it could be written" with scenarios {
+  with_table(tiny, () => {
+    write_file("metric", "station,position,")
+    set_mode("metric", 0o200)
+    expect run_command("check boat --csv metric") == refused(not_metric)
+    expect read_file("metric") == "station,position,"
+  })
+}
+
+fn set_mode(path: Path, mode: Int) {
+  scenarios.main_host().edit_disk(disk => {
+    with Fs, Disk, FileInfo, FileControl = edit disk {
+      file_details.chmod(path, mode) catch _ { panic("the file is there") }
+    }
+  })
+}
+
 // A table for the drawn test. It's written out and converted here, with no help from the program.
 data Figures { feet: u32, inches: Inches, eighths: Eighths, mark: Mark }
 type Inches = Int where 0 <= it <= 12
@@ -417,12 +435,15 @@ test "any table is printed and saved cell for cell" (
     expect metric_table.lines()[1..].map(line => line.words().map(word => "{word}")) == printed
     expect csv.rows(read_file("metric") else "", ',') == saved
     expect read_file("boat") == text
+
+    // Whatever CSV was saved can be saved over.
+    expect run_command("check boat --csv metric").stderr == ""
   })
 }
 
 test "whatever fails while the CSV is saved, no file is left half written" with scenarios {
   with_table(plank("2-3-4"), () => {
-    write_file("metric", "an earlier one")
+    write_file("metric", "station,position,an earlier one")
     check_all_or_nothing("check boat --csv metric")
   })
 }

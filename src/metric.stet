@@ -86,6 +86,9 @@ fn alignments(hull: Hull) -> List<unicode.Align> {
   })
 }
 
+// Every CSV begins with this, and no table of offsets can.
+pub const csv_start: Str = "station,position,"
+
 // A dash stays a dash here too, since a spreadsheet takes an empty cell for zero.
 pub fn as_csv(hull: Hull) -> Text {
   claim shows_hull(csv.table_of(result, ','), hull)

@@ -47,6 +47,32 @@ for target in boat raft raft_link; do
   cmp boat raft
 done
 
+# A link to an earlier CSV or to a new file is followed, and stays a link.
+"$PROGRAM" check boat --csv boat.csv > report
+ln -s linked.csv csv_link
+expect_exit 0 "$PROGRAM" check boat --csv csv_link
+cmp linked.csv boat.csv
+echo 'station,position,stale' > linked.csv
+expect_exit 0 "$PROGRAM" check boat --csv csv_link
+cmp linked.csv boat.csv
+[ -L csv_link ]
+
+# A device or a pipe is written without being read.
+expect_exit 0 "$PROGRAM" check boat --csv /dev/null
+mkfifo pipe
+timeout 60 cat pipe > piped &
+expect_exit 0 timeout 60 "$PROGRAM" check boat --csv pipe
+wait
+cmp piped boat.csv
+
+# A standard stream is added to, even if it goes to a file that has something else in it.
+for stream in /dev/stdout /dev/fd/1 /proc/self/fd/1 /dev/stderr /dev/fd/2 /proc/self/fd/2; do
+  [ -e "$stream" ] || continue
+  cp boat log
+  "$PROGRAM" check boat --csv "$stream" >> log 2>&1
+  cat boat boat.csv report | cmp - log
+done
+
 # Accepting through a link changes the table itself, and keeps the link and the table's mode.
 printf 'heights 1-0-0 2-0-0 3-0-0 4-0-0 5-0-0\nstation a 0-0-0 2-1-4 2-2-4 2-8-4 2-4-4 2-5-4\n' > skiff
 chmod 640 skiff
