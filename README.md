@@ -118,9 +118,9 @@ text changes only if that value was a suggestion for that cell.
 **The commands.** Unless it fails, `check` prints the metric table and the report for the file that
 it read. It writes no file but the CSV, and only after finding that that isn't the table. If it
 finds an ordinary file there, it goes on only after reading that the file is empty or begins with
-`station,position,`. Standard output and standard error are let off. It takes no lock, so it could
-miss a file that another program puts there during the save. The only other write is `accept`'s, of
-that new text, through the library's `io.update`.
+`station,position,`, and no such file can be read as a table of offsets. Standard output and standard
+error are let off. It takes no lock, so it could miss a file that another program puts there during
+the save. The only other write is `accept`'s, of that new text, through the library's `io.update`.
 
 These cover the runs that finish. They take it on trust that the program doesn't panic or run out of
 memory.

@@ -131,6 +131,15 @@ pub spec fn has_dashes(hull: Hull, records: [[[u8]]]) -> Bool {
   }
 }
 
+// The record is blank, or of one of the four kinds.
+pub spec fn is_known(words: [[u8]]) -> Bool {
+  words.size == 0
+    or words[0] == "heights"
+    or words[0] == "station"
+    or words[0] == "edge"
+    or words[0] == "accept"
+}
+
 pub spec fn is_accept(words: [[u8]]) -> Bool { words.size > 0 and words[0] == "accept" }
 
 // What an `accept` line asks for, or none if it's any other line, or a faulty one.

@@ -87,10 +87,14 @@ fn hides_a_line(line: Str) -> Bool {
 // Returns the hull as it was copied, before any correction.
 fn as_written(records: [List<Str>]) -> Hull {
   claim if succeeds { is_transcript(result, records) }
+  claim if succeeds {
+    records.size > 0 and every words in records { format.is_known(words) }
+  }
 
   var draft = Draft {}
   for index, words in records {
     invariant transcribes(draft.heights, draft.stations, draft.edges, records[..index])
+    invariant every earlier in records[..index] { format.is_known(earlier) }
 
     draft.add(words) catch e { fail Unreadable { line: index + 1, problem: e.problem } }
   }
@@ -120,6 +124,7 @@ fn apply_corrections(edit hull: Hull, records: [List<Str>]) {
 }
 
 fn Draft.add(edit self, words: [Str]) {
+  claim if succeeds { format.is_known(words) }
   claim if succeeds {
     if words is ["heights", ..] {
       (old @heights).is_empty() and are_heights(@heights, words[1..])

@@ -57,3 +57,11 @@ pub proof fn names_are_words(text: Str, hull: Hull, station: Size) {
 
   format.records_hold_words(text)
 }
+
+// No file that `--csv` may replace can be read as a table of offsets.
+pub proof fn no_table_is_like_a_csv(text: Str) {
+  require text.is_empty() or text.starts_with("station,position,")
+  claim if read_hull(text) returns _ { false }
+
+  if not text.is_empty() { format.csv_header_is_unknown(text) }
+}
