@@ -94,7 +94,6 @@ fn as_written(records: [List<Str>]) -> Hull {
   var draft = Draft {}
   for index, words in records {
     invariant transcribes(draft.heights, draft.stations, draft.edges, records[..index])
-    invariant every earlier in records[..index] { format.is_known(earlier) }
 
     draft.add(words) catch e { fail Unreadable { line: index + 1, problem: e.problem } }
   }

@@ -113,17 +113,14 @@ pub proof fn records_hold_words(text: Str) {
   }
 }
 
+// Its first word runs on through the comma, and so is longer than any that begins a record.
 pub proof fn csv_header_is_unknown(text: Str) {
   require text.starts_with("station,position,")
   claim records_in(text).size > 0 and not is_known(records_in(text)[0])
 
-  records_of_body(text)
   prove unmarked(text) == text
+
   spec line = text.bytes.line_list()[0]
-  prove line.starts_with("station,")
   spec record = line.cut('#').0
-  prove record.starts_with("station,")
-  prove record.word_start(0) == 0
-  prove record.word_end(1) >= 8
   prove record.word_list()[0].size >= 8
 }
