@@ -4,15 +4,20 @@
 None.
 
 ## Rules that must always hold
+Each rule about values holds for a line's values as well as the main table's.
+
 1. A measurement is never rounded: the millimeters are exactly what the feet, inches and eighths say.
 2. A dash never becomes zero, or any other number, in the metric table or in a curve.
 3. A suggestion never replaces a value until I accept it, and accepting one changes no other value.
-4. No curve is drawn across a sharp edge that I declared.
+4. No curve is drawn across a sharp edge that I declared. A line counts as on an edge where its
+   height or the edge's is a dash or impossible, and at a lone height whose two adjacent stations are
+   both on the opposite side.
 5. Every suggestion is one digit away from what's written, and fits the curves.
 6. A value that couldn't be compared with any curve is never passed off as checked.
 7. My table file is never lost or left half written.
 8. Any value that the report doesn't name is within six inches of what its curves give.
 9. `--csv` never replaces a table of offsets, whether or not it's the one being checked.
+10. No waterline or section curve reaches or passes a station where an edge's height is a suspect.
 
 ## Other rules
 - `check` exits with 0 if there's no suspect, however many values are listed as unchecked or loose.
@@ -35,7 +40,13 @@ None.
   whose old value is no longer in the table, and a figure above 4,294,967,295.
 - A line ends at LF or CR LF. A table is refused if a comment has any other kind of line break in it,
   since the comment would hide what looks like the next line.
-- Edges come after the stations. Station names can't repeat.
+- Edges and lines come after the stations. Station names can't repeat. Capitals count in a line's
+  name, so `Chine` and `chine` are two lines.
+- An edge stops the curves of every line, whether that's written before it or after.
+- Whether a height is lone goes by where its neighbors really are, even if they're lone too. A height
+  at the first or last station is never lone.
+- A leading minus covers the whole value, so -0-6-0+ is a sixteenth lower than -0-6-0. A lost or added
+  minus is never suggested. A half-width can't have one, even on 0-0-0 or in an `accept` line.
 - Accepting the value that a cell already has succeeds, and changes nothing.
 - `--csv /dev/stdout` and `/dev/stderr`, or their names in /dev/fd and /proc/self/fd, add to that
   stream even if it goes to an ordinary file. Any other link is judged by the file that it leads to.
