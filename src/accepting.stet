@@ -9,7 +9,7 @@ import ./reader
 import ./report
 import ./suspects { Findings }
 
-pub data Request { station: Text, height: Length, half_width: Length }
+pub data Request { station: Text, height: Length, value: Length }
 
 pub data Refused { reason: Text }
 
@@ -21,13 +21,13 @@ pub Refused is Shown {
 spec fn grants(request: Request, before: Hull, after: Hull) -> Bool {
   before.find_place(request.station, request.height) is some(place)
     and format.differs_only_at(after, before, place)
-    and after.cell(place).half_width() == request.half_width
+    and after.cell(place).value() == request.value
 }
 
 spec fn is_suggested(request: Request, hull: Hull, findings: Findings) -> Bool {
   any suspect in findings.suspects {
     hull.find_place(request.station, request.height) == suspect.place
-      and any suggestion in suspect.suggestions() { suggestion.half_width == request.half_width }
+      and any suggestion in suspect.suggestions() { suggestion.value == request.value }
   }
 }
 
@@ -52,15 +52,15 @@ pub fn accept(text: Str, request: Request, tolerance: Tolerance) -> Text {
     reason: "the table has no station {request.station} with a height {request.height}",
   }
 
-  if hull.cell(place).half_width() == request.half_width { return text }
+  if hull.cell(place).value() == request.value { return text }
 
   label = report.label(hull, place)
   findings = suspects.find(hull, tolerance)
   suspect = findings.suspects.first_where(each => each.place == place)
     else fail Refused { reason: "{label} isn't a suspect" }
   suggestions = suspect.suggestions()
-  suggestion = suggestions.first_where(each => each.half_width == request.half_width)
-    else fail Refused { reason: "{request.half_width} isn't a suggestion for {label}" }
+  suggestion = suggestions.first_where(each => each.value == request.value)
+    else fail Refused { reason: "{request.value} isn't a suggestion for {label}" }
 
   line = accept_line(request.station, request.height, suspect.reading, suggestion.reading)
   longer = with_line(text, line)

@@ -10,11 +10,11 @@ const plank: Str = """
   """
 
 // Returns the table's new text, or the reason for refusing.
-fn outcome(text: Str, station: Str, height: Str, half_width: Str) -> Text {
+fn outcome(text: Str, station: Str, height: Str, value: Str) -> Text {
   request = Request {
     station,
     height: Length.read(height) else panic("it's a length"),
-    half_width: Length.read(half_width) else panic("it's a length"),
+    value: Length.read(value) else panic("it's a length"),
   }
 
   accept(text, request, fairing.default_tolerance) catch e { "{e}" }

@@ -50,7 +50,7 @@ pub fn Line.coordinate(self, hull: Hull, at: Size) -> Length {
   }
 }
 
-pub data Neighbor { at: Size, half_width: Length }
+pub data Neighbor { at: Size, value: Length }
 
 // A curve covers the cells from `first` to `last` of its line. Its nearest neighbors come first.
 pub data Curve { first: Size, last: Size, neighbors: List<Neighbor> }
@@ -78,7 +78,7 @@ spec fn is_anchored(hull: Hull, line: Line, set_aside: Set<Place>, curve: Curve)
         and neighbor.at != line.origin()
         and (every earlier in 0..index { curve.neighbors[earlier].at != neighbor.at })
         and not set_aside.has(line.place(neighbor.at))
-        and hull.cell(line.place(neighbor.at)).half_width() == neighbor.half_width
+        and hull.cell(line.place(neighbor.at)).value() == neighbor.value
     }
 }
 
@@ -181,12 +181,12 @@ fn gather(hull: Hull, line: Line, set_aside: Set<Place>, lowest: Size, highest: 
 // Extends the curve through the cell `at`, if it needs another neighbor and may use that one.
 fn Curve.offer(edit self, hull: Hull, line: Line, at: Size) {
   if @neighbors.size >= max_neighbors { return }
-  half_width = hull.cell(line.place(at)).half_width() else return
+  value = hull.cell(line.place(at)).value() else return
   first = min(@first, at)
   last = max(@last, at)
   if not is_smooth(hull, line, first, last) { return }
 
   @first = first
   @last = last
-  @neighbors.push(Neighbor { at, half_width })
+  @neighbors.push(Neighbor { at, value })
 }

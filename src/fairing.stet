@@ -12,11 +12,11 @@ pub const default_tolerance: Tolerance = Length { sixteenths: 3 }
 pub data Estimate { center: F64, allowance: F64 }
 
 // Returns the distance from the center, in allowances.
-pub fn Estimate.strain(self, half_width: Length) -> F64 {
-  (F64(half_width.sixteenths) - @center).abs() / @allowance
+pub fn Estimate.strain(self, value: Length) -> F64 {
+  (F64(value.sixteenths) - @center).abs() / @allowance
 }
 
-pub fn Estimate.admits(self, half_width: Length) -> Bool { @strain(half_width) <= 1.0 }
+pub fn Estimate.admits(self, value: Length) -> Bool { @strain(value) <= 1.0 }
 
 // Six inches, at any tolerance.
 const max_room = 96.0
@@ -26,8 +26,8 @@ const rounding = 1e-6
 
 // Whether the allowance is narrow enough for a value that it admits to count as checked. What's
 // forgiven for rounding is never granted to the value itself.
-pub fn Estimate.holds_close(self, half_width: Length) -> Bool {
-  @allowance <= max_room + rounding and (F64(half_width.sixteenths) - @center).abs() <= max_room
+pub fn Estimate.holds_close(self, value: Length) -> Bool {
+  @allowance <= max_room + rounding and (F64(value.sixteenths) - @center).abs() <= max_room
 }
 
 // What each direction gives for one cell, and the two together.
@@ -121,7 +121,7 @@ fn combine(a: Estimate, b: Estimate) -> Estimate {
 }
 
 // A neighbor's half-width, and its distance from the cell that's being checked.
-data Point { distance: F64, half_width: F64 }
+data Point { distance: F64, value: F64 }
 
 fn estimate(hull: Hull, line: Line, set_aside: Set<Place>, tolerance: Tolerance) -> Estimate? {
   curve = try curves.curve(hull, line, set_aside)
@@ -160,7 +160,7 @@ fn points_of(hull: Hull, line: Line, curve: Curve) -> List<Point> {
   origin = line.coordinate(hull, line.origin())
   curve.neighbors.map(neighbor => Point {
     distance: F64(line.coordinate(hull, neighbor.at).sixteenths - origin.sixteenths),
-    half_width: F64(neighbor.half_width.sixteenths),
+    value: F64(neighbor.value.sixteenths),
   })
 }
 
@@ -174,7 +174,7 @@ fn interpolate(points: [Point], slack: F64) -> Estimate {
       if other_index != index { weight *= other.distance / (other.distance - point.distance) }
     }
 
-    center += weight * point.half_width
+    center += weight * point.value
     allowance += weight.abs() * slack
   }
 

@@ -5,7 +5,7 @@ import ./lengths { Length, Reading }
 pub type Cell = dash | written(Reading)
 
 // Returns none for a dash, and for impossible figures.
-pub fn Cell.half_width(self) -> Length? {
+pub fn Cell.value(self) -> Length? {
   claim if self is :dash { result is none }
   claim if self is :written(reading) { result == reading.length() }
 

@@ -139,14 +139,14 @@ fn accept(offsets: Path, request: Request, tolerance: Tolerance) -> u8 {
 fn run(options: Options) -> u8 {
   // A value is accepted only when the designer asks, and just as it was asked for.
   claim before accept(_, request, _) {
-    options.command is :accept(_, station, height, half_width)
-      and request == Request { station, height, half_width }
+    options.command is :accept(_, station, height, value)
+      and request == Request { station, height, value }
   }
 
   match options.command {
     :check(offsets, outputs) => check(offsets.path(), outputs.csv?.path(), options.tolerance)
-    :accept(offsets, station, height, half_width) =>
-      accept(offsets.path(), Request { station, height, half_width }, options.tolerance)
+    :accept(offsets, station, height, value) =>
+      accept(offsets.path(), Request { station, height, value }, options.tolerance)
   }
 }
 

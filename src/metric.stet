@@ -43,8 +43,8 @@ fn entry(cell: Cell) -> Text {
   }
 
   if cell is :dash { return "-" }
-  half_width = cell.half_width() else return "?"
-  half_width.millimeters().text()
+  value = cell.value() else return "?"
+  value.millimeters().text()
 }
 
 fn row(station: Station) -> List<Text> {

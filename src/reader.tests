@@ -11,7 +11,7 @@ test "a table has its heights, and a record for each station" {
   expect hull.stations.map(station => station.name) == ["bow", "1/2"]
   expect hull.stations.map(station => station.position.sixteenths) == [0, 288]
   expect hull.stations[0].cells == [:written(Reading { feet: 0, inches: 0, eighths: 0 }), :dash]
-  expect hull.stations[1].cells[0].half_width() == Length { sixteenths: 441 }
+  expect hull.stations[1].cells[0].value() == Length { sixteenths: 441 }
   expect hull.stations[1].cells[1] == :written(Reading { feet: 2, inches: 3, eighths: 8 })
 }
 

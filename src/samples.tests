@@ -42,7 +42,7 @@ pub fn round_bilge() -> Hull {
 
 // Returns the hull with one value off by a number of inches, or none if it can't be.
 pub fn shifted(hull: Hull, place: Place, count: Int) -> Hull? {
-  sixteenths = (try hull.cell(place).half_width()).sixteenths + 16 * count
+  sixteenths = (try hull.cell(place).value()).sixteenths + 16 * count
   if sixteenths < 0 { return none }
   with_cell(hull, place, written(Length { sixteenths }))
 }
@@ -113,7 +113,7 @@ pub fn most_neighbors_in(hull: Hull, line: [Place], origin: Int, set_aside: Set<
         stretch.count(
           place => place != line[origin]
             and not set_aside.has(place)
-            and hull.cell(place).half_width() is not none
+            and hull.cell(place).value() is not none
         ),
       )
     }

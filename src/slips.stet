@@ -5,7 +5,7 @@ import ./lengths { Length, Reading }
 pub type Figure = feet | inches | eighths
 
 // `reading` is what would have been meant, if the slip was in this figure.
-pub data Suggestion { figure: Figure, reading: Reading, half_width: Length }
+pub data Suggestion { figure: Figure, reading: Reading, value: Length }
 
 pub fn figure_of(reading: Reading, figure: Figure) -> u32 {
   match figure {
@@ -94,17 +94,17 @@ fn number_spelled(spelling: Str) -> u32? {
 pub fn suggest(written: Reading, fair: Estimate) -> List<Suggestion> {
   claim every suggestion in result { is_one_slip(written, suggestion) }
   claim every suggestion in result {
-    suggestion.reading.length() == suggestion.half_width and fair.admits(suggestion.half_width)
+    suggestion.reading.length() == suggestion.value and fair.admits(suggestion.value)
   }
 
   var suggestions = List<Suggestion>()
   for figure in Figure.all {
     for number in one_digit_away(figure_of(written, figure)) {
       reading = with_figure(written, figure, number)
-      half_width = reading.length() else continue
-      if fair.admits(half_width) { suggestions.push(Suggestion { figure, reading, half_width }) }
+      value = reading.length() else continue
+      if fair.admits(value) { suggestions.push(Suggestion { figure, reading, value }) }
     }
   }
 
-  suggestions.sorted_by(suggestion => fair.strain(suggestion.half_width))
+  suggestions.sorted_by(suggestion => fair.strain(suggestion.value))
 }

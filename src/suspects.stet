@@ -12,9 +12,9 @@ pub data Suspect { place: Place, reading: Reading, fit: Fit? }
 pub fn Suspect.suggestions(self) -> List<Suggestion> {
   claim every suggestion in result {
     slips.is_one_slip(@reading, suggestion)
-      and suggestion.reading.length() == suggestion.half_width
+      and suggestion.reading.length() == suggestion.value
       and @fit is some(fit)
-      and fit.combined.admits(suggestion.half_width)
+      and fit.combined.admits(suggestion.value)
   }
 
   fit = @fit else return []
@@ -49,9 +49,9 @@ spec fn fits_a_curve(
 ) -> Bool {
   require hull.has(place)
 
-  hull.cell(place).half_width() is some(half_width)
+  hull.cell(place).value() is some(value)
     and fairing.fit(hull, place, set_aside, tolerance) is some(fit)
-    and fit.combined.admits(half_width)
+    and fit.combined.admits(value)
 }
 
 // Whether the value is within six inches of what those curves give, and has no more room than that.
@@ -64,9 +64,9 @@ spec fn is_held_close(
 ) -> Bool {
   require hull.has(place)
 
-  hull.cell(place).half_width() is some(half_width)
+  hull.cell(place).value() is some(value)
     and fairing.fit(hull, place, set_aside, tolerance) is some(fit)
-    and (F64(half_width.sixteenths) - fit.combined.center).abs() <= 96.0
+    and (F64(value.sixteenths) - fit.combined.center).abs() <= 96.0
     and fit.combined.allowance <= 96.000001
 }
 
@@ -191,12 +191,12 @@ fn is_worse(a: Bump, b: Bump) -> Bool {
 // Returns the bumps that the place's value is part of, unless it's already set aside.
 fn Search.bumps_at(self, hull: Hull, place: Place) -> List<Bump> {
   if @set_aside.has(place) { return [] }
-  half_width = hull.cell(place).half_width() else return []
+  value = hull.cell(place).value() else return []
   fit = fairing.fit(hull, place, @set_aside, @tolerance) else return []
 
   var bumps = List<Bump>()
-  if not fit.combined.admits(half_width) {
-    bumps.push(Bump { places: [place], strain: fit.combined.strain(half_width) })
+  if not fit.combined.admits(value) {
+    bumps.push(Bump { places: [place], strain: fit.combined.strain(value) })
   }
 
   // A bad neighbor looks like a hard bend, and so earns a value more room the worse it is. With no
@@ -230,10 +230,10 @@ fn Search.group_bump(self, hull: Hull, places: [Place], direction: Direction) ->
 
   var least = F64.infinity()
   for place in places {
-    half_width = try hull.cell(place).half_width()
+    value = try hull.cell(place).value()
     left_out = within_reach(hull, place).filter(other => places.has(other) or @set_aside.has(other))
     fit = try fairing.fit(hull, place, Set.of(left_out), @tolerance)
-    least = min(least, fit.combined.strain(half_width))
+    least = min(least, fit.combined.strain(value))
     if fit.only_direction() != direction or least <= max_group_strain { return none }
   }
 
@@ -268,9 +268,9 @@ fn Search.verdict(self, hull: Hull, place: Place) -> Verdict {
 
   :written(reading) = hull.cell(place) else return :no_hull
   fit = fairing.fit(hull, place, @set_aside, @tolerance)
-  half_width = reading.length() else return :suspect(Suspect { place, reading, fit })
-  if fit is some(found) and found.combined.admits(half_width) {
-    return if found.combined.holds_close(half_width) { :fair } else { :loose }
+  value = reading.length() else return :suspect(Suspect { place, reading, fit })
+  if fit is some(found) and found.combined.admits(value) {
+    return if found.combined.holds_close(value) { :fair } else { :loose }
   }
 
   if @set_aside.has(place) { return :suspect(Suspect { place, reading, fit }) }

@@ -173,7 +173,7 @@ fn strain_of(hull: Hull, group: [Place], set_aside: Set<Place>) -> F64? {
   var strains = List<F64>()
   for place in group {
     fit = try fairing.fit(hull, place, set_aside.union(Set.of(group)), default_tolerance)
-    strain = fit.combined.strain(try hull.cell(place).half_width())
+    strain = fit.combined.strain(try hull.cell(place).value())
     crossing = if group.all(other => other.level == place.level) {
       fit.section
     } else {
