@@ -32,10 +32,11 @@ pub spec fn is_dash(word: [u8]) -> Bool {
   every code in utf8_chars(word) { code is 0x2d | 0x2013 | 0x2014 }
 }
 
-pub spec fn spells(word: [u8], cell: Cell) -> Bool {
+pub spec fn spells(word: [u8], cell: Cell, is_height: Bool) -> Bool {
   match cell {
     :dash => is_dash(word)
-    :written(reading) => not is_dash(word) and reading_in(word) == reading
+    :written(reading) =>
+      not is_dash(word) and reading_in(word) == reading and (is_height or not reading.is_negative)
   }
 }
 
@@ -54,7 +55,7 @@ pub spec fn is_station(station: Station, words: [[u8]]) -> Bool {
   words.size == 2 + station.cells.size
     and words[0] == station.name
     and length_in(words[1]) == station.position
-    and every level, cell in station.cells { spells(words[2 + level], cell) }
+    and every level, cell in station.cells { spells(words[2 + level], cell, is_height: false) }
 }
 
 pub spec fn is_edge(edge: Edge, words: [[u8]]) -> Bool {
@@ -150,8 +151,9 @@ pub spec fn correction_in(hull: Hull, words: [[u8]]) -> Correction? {
   station = try hull.stations.find_where(each => each.name == words[1])
   level = try hull.heights.find(try length_in(words[2]))
   meant = try reading_in(words[4])
-  if meant.length() is none { return none }
-  Correction { place: Place { station, level }, copied: try reading_in(words[3]), meant }
+  copied = try reading_in(words[3])
+  if meant.length() is none or copied.is_negative or meant.is_negative { return none }
+  Correction { place: Place { station, level }, copied, meant }
 }
 
 // A cell has the value of the last `accept` line that names it, or else the one that was written.

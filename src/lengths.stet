@@ -25,16 +25,23 @@ pub table Mark | sign: Str | sixteenths: Int {
 }
 
 // Figures as they're written, such as 2-3-4+. After a slip they may be impossible, as 2-3-8 is.
-pub data Reading { feet: u32, inches: u32, eighths: u32, mark: Mark = :plain }
+// A height or a position may have a minus in front, for one below or ahead of the datum.
+pub data Reading {
+  is_negative: Bool = false,
+  feet: u32,
+  inches: u32,
+  eighths: u32,
+  mark: Mark = :plain,
+}
 
 // Returns none if the figures are impossible.
 pub fn Reading.length(self) -> Length? {
   claim (result is none)
     == (@inches >= 12
       or @eighths >= 8
-      or self == Reading { feet: 0, inches: 0, eighths: 0, mark: :minus })
+      or (@feet == 0 and @inches == 0 and @eighths == 0 and @mark is :minus))
   claim if result is some(length) {
-    length.sixteenths
+    (if @is_negative { -length.sixteenths } else { length.sixteenths })
       == ((@feet * 12 + @inches) * 8 + @eighths) * 2 + match @mark {
         :plain => 0
         :plus => 1
@@ -44,11 +51,18 @@ pub fn Reading.length(self) -> Length? {
 
   if @inches >= 12 or @eighths >= 8 { return none }
   sixteenths = Int(@feet) * 192 + Int(@inches) * 16 + Int(@eighths) * 2 + @mark.sixteenths
-  if sixteenths < 0 { none } else { Length { sixteenths } }
+  if sixteenths < 0 { return none }
+  Length { sixteenths: if @is_negative { -sixteenths } else { sixteenths } }
 }
 
 // The notation, for claims: the figures that a word spells.
 pub spec fn reading_in(word: [u8]) -> Reading? {
+  if word.first() != '-' { return unsigned_in(word) }
+  figures = try unsigned_in(word[1..])
+  Reading { ..figures, is_negative: true }
+}
+
+spec fn unsigned_in(word: [u8]) -> Reading? {
   mark: Mark = match word.last() {
     some('+') => :plus
     some('-') => :minus
@@ -71,13 +85,13 @@ spec fn figure_in(digits: [u8]) -> u32? {
 }
 
 // The same for a height or a position.
-pub spec fn length_in(word: [u8]) -> Length? {
-  if word.first() != '-' { return (try reading_in(word)).length() }
-  Length { sixteenths: -(try (try reading_in(word[1..])).length()).sixteenths }
-}
+pub spec fn length_in(word: [u8]) -> Length? { (try reading_in(word)).length() }
 
 pub Reading is Shown {
-  fn text(self) -> Text { "{@feet}-{@inches}-{@eighths}{@mark.sign}" }
+  fn text(self) -> Text {
+    sign = if @is_negative { "-" } else { "" }
+    "{sign}{@feet}-{@inches}-{@eighths}{@mark.sign}"
+  }
 }
 
 pub Reading is FromText {
@@ -86,22 +100,24 @@ pub Reading is FromText {
   fn read(text: Str) -> Reading? {
     claim result == reading_in(text)
 
-    mark: Mark = if text.ends_with("+") {
-      :plus
-    } else if text.ends_with("-") {
-      :minus
-    } else {
-      :plain
-    }
-
-    [feet, inches, eighths] = text.trim_suffix(mark.sign).split('-').list() else return none
-    Reading {
-      feet: try figure(feet),
-      inches: try figure(inches),
-      eighths: try figure(eighths),
-      mark,
-    }
+    figures = try read_unsigned(text.trim_prefix("-"))
+    Reading { ..figures, is_negative: text.starts_with("-") }
   }
+}
+
+fn read_unsigned(text: Str) -> Reading? {
+  claim result == unsigned_in(text)
+
+  mark: Mark = if text.ends_with("+") {
+    :plus
+  } else if text.ends_with("-") {
+    :minus
+  } else {
+    :plain
+  }
+
+  [feet, inches, eighths] = text.trim_suffix(mark.sign).split('-').list() else return none
+  Reading { feet: try figure(feet), inches: try figure(inches), eighths: try figure(eighths), mark }
 }
 
 fn figure(digits: Str) -> u32? { u32.of(try digits.parse_digits(10)) }
@@ -115,15 +131,12 @@ pub Length is Shown {
   }
 }
 
-// A height or a position may have a minus in front, for one below or ahead of the datum.
 pub Length is FromText {
   misfit = "must be feet-inches-eighths, such as 2-3-4"
 
   fn read(text: Str) -> Length? {
     claim result == length_in(text)
 
-    reading = try Reading.read(text.trim_prefix("-"))
-    length = try reading.length()
-    if text.starts_with("-") { Length { sixteenths: -length.sixteenths } } else { length }
+    (try Reading.read(text)).length()
   }
 }

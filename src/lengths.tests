@@ -8,11 +8,12 @@ test "feet, inches, eighths and marks add up" {
   expect sixteenths("2-3-4-") == 439
   expect sixteenths("0-11-7+") == 191
   expect sixteenths("-0-6-0") == -96
+  expect sixteenths("-0-6-0+") == -97
   expect sixteenths("4294967295-11-7+") == max_sixteenths
 }
 
 test "impossible figures can be read, but have no length" {
-  text = each("2-12-0", "2-3-8", "0-0-0-")
+  text = each("2-12-0", "2-3-8", "0-0-0-", "-2-3-8", "-0-0-0-")
   reading = Reading.read(text) else panic("it has three figures")
   expect reading.length() is none
   expect "{reading}" == text
@@ -30,7 +31,7 @@ test "anything else isn't a reading" {
     "2-3-4+-",
     "2-3-4--",
     "+2-3-4",
-    "-2-3-4",
+    "--2-3-4",
     "2-3-4.5",
     "2-l-4",
     "4294967296-0-0",

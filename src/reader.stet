@@ -201,7 +201,8 @@ fn Draft.add_station(edit self, name: Str, position_word: Str, words: [Str]) {
   }
 
   @station_names.add(name)
-  @stations.push(Station { name, position, cells: words.map(read_cell) })
+  cells = words.map(word => read_cell(word, is_height: false))
+  @stations.push(Station { name, position, cells })
 }
 
 fn Draft.add_edge(edit self, words: [Str]) {
@@ -249,13 +250,13 @@ fn is_dash(word: Str) -> Bool {
   word.char_list().all(c => c is '-' | '–' | '—')
 }
 
-fn read_cell(word: Str) -> Cell {
+fn read_cell(word: Str, is_height: Bool) -> Cell {
   claim if is_dash(word) { succeeds and result is :dash }
   claim if word == "-" { succeeds and result is :dash }  // This one doesn't rest on `is_dash`.
-  claim if succeeds { spells(word, result) }
+  claim if succeeds { spells(word, result, is_height) }
 
   if is_dash(word) { return :dash }
-  :written(Reading.read(word)
+  :written(figures_in(word, is_height)
     else fail BadLine { problem: "{word} isn't a dash, or feet-inches-eighths such as 2-3-4" })
 }
 
@@ -287,6 +288,12 @@ fn apply_correction(edit hull: Hull, words: [Str]) {
 }
 
 fn read_figures(word: Str) -> Reading {
-  Reading.read(word)
+  figures_in(word, is_height: false)
     else fail BadLine { problem: "{word} isn't feet-inches-eighths, such as 2-3-4" }
+}
+
+// Only a height may be negative.
+fn figures_in(word: Str, is_height: Bool) -> Reading? {
+  reading = try Reading.read(word)
+  if reading.is_negative and not is_height { none } else { reading }
 }

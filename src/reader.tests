@@ -104,6 +104,8 @@ test "bad accept lines are refused" {
   expect accept_problem("b 1-0-0 2-8-5 2-3-4")
     == "line 4: station b doesn't have 2-8-5 at height 1-0-0"
   expect accept_problem("b 1-0-0 2-8-4 2-3-8") == "line 4: 2-3-8 is impossible"
+  expect accept_problem(each("b 1-0-0 2-8-4 -2-8-4", "b 1-0-0 -2-8-4 2-3-4"))
+    == "line 4: -2-8-4 isn't feet-inches-eighths, such as 2-3-4"
 }
 
 test "a dash can't be corrected to a number, or a number to a dash" {

@@ -9,15 +9,17 @@ pub spec fn is_word(text: [u8]) -> Bool {
 pub proof fn reading_reads_back(reading: Reading) {
   claim reading_in("{reading}") == reading and is_word("{reading}")
 
-  figures_read_back(reading)
+  figures_read_back(Reading { ..reading, is_negative: false })
 }
 
 proof fn figures_read_back(reading: Reading) {
+  require not reading.is_negative
+
   spec feet = decimal(reading.feet)
   spec inches = decimal(reading.inches)
   spec eighths = decimal(reading.eighths)
   spec word = feet + "-" + inches + "-" + eighths + reading.mark.sign
-  claim reading_in(word) == reading and is_word(word) and word[0] != '-'
+  claim unsigned_in(word) == reading and is_word(word) and word[0] != '-'
 
   number_reads_back(reading.feet, 0)
   number_reads_back(reading.inches, 0)
