@@ -1,7 +1,7 @@
 // What the text of a table means, for claims. None of this runs: the reader is proved against it.
 part proofs/format
 
-import ./hulls { Cell, Correction, Edge, Hull, Place, Station }
+import ./hulls { Cell, Correction, Edge, Hull, Place, Row, Station }
 import ./lengths { Length, is_word, length_in, reading_in }
 
 // A record is the words of a line, before any comment.
@@ -44,7 +44,7 @@ pub spec fn spells_edge_height(word: [u8], height: Length?) -> Bool {
   if is_dash(word) { height is none } else { height is not none and length_in(word) == height }
 }
 
-// These three take the words that follow the record's first.
+// These four take the words that follow the record's first.
 pub spec fn are_heights(heights: [Length], words: [[u8]]) -> Bool {
   words.size > 0
     and words.size == heights.size
@@ -56,6 +56,12 @@ pub spec fn is_station(station: Station, words: [[u8]]) -> Bool {
     and words[0] == station.name
     and length_in(words[1]) == station.position
     and every level, cell in station.cells { spells(words[2 + level], cell, is_height: false) }
+}
+
+pub spec fn is_row(row: Row, words: [[u8]]) -> Bool {
+  words.size == 1 + row.cells.size
+    and words[0] == row.name
+    and every station, cell in row.cells { spells(words[1 + station], cell, row.is_height()) }
 }
 
 pub spec fn is_edge(edge: Edge, words: [[u8]]) -> Bool {
@@ -90,21 +96,30 @@ pub spec fn has_edges(edges: [Edge], records: [[[u8]]]) -> Bool {
   lines.size == edges.size and every at, edge in edges { is_edge(edge, lines[at][1..]) }
 }
 
+pub spec fn has_rows(rows: [Row], records: [[[u8]]]) -> Bool {
+  lines = of_kind(records, "line")
+  lines.size == rows.size and every at, row in rows { is_row(row, lines[at][1..]) }
+}
+
 pub spec fn transcribes(
   heights: [Length],
   stations: [Station],
   edges: [Edge],
+  rows: [Row],
   records: [[[u8]]],
 ) -> Bool {
-  has_heights(heights, records) and has_stations(stations, records) and has_edges(edges, records)
+  has_heights(heights, records)
+    and has_stations(stations, records)
+    and has_edges(edges, records)
+    and has_rows(rows, records)
 }
 
 // The hull has just what the records say, in their order, leaving the `accept` lines aside.
 pub spec fn is_transcript(hull: Hull, records: [[[u8]]]) -> Bool {
-  transcribes(hull.heights, hull.stations, hull.edges, records)
+  transcribes(hull.heights, hull.stations, hull.edges, hull.rows, records)
 }
 
-// The two have the same heights, stations and edges, and may differ only in their cells.
+// The two have the same heights, stations, edges and rows, and may differ only in their cells.
 pub spec fn have_same_frame(a: Hull, b: Hull) -> Bool {
   a.heights == b.heights
     and a.edges == b.edges
@@ -112,6 +127,9 @@ pub spec fn have_same_frame(a: Hull, b: Hull) -> Bool {
     and every at, station in a.stations {
       station.name == b.stations[at].name and station.position == b.stations[at].position
     }
+    and a.height_rows == b.height_rows
+    and a.rows.size == b.rows.size
+    and every at, row in a.rows { row.name == b.rows[at].name }
 }
 
 pub spec fn have_same_dashes(a: Hull, b: Hull) -> Bool {
@@ -120,23 +138,33 @@ pub spec fn have_same_dashes(a: Hull, b: Hull) -> Bool {
   }
 }
 
-// The hull has a dash just where its station's line has one.
+// The hull has a dash just where the record of its station or its row has one.
 pub spec fn has_dashes(hull: Hull, records: [[[u8]]]) -> Bool {
-  lines = of_kind(records, "station")
+  stations = of_kind(records, "station")
+  rows = of_kind(records, "line")
   every place: Place {
     if hull.has(place) {
-      lines.get(place.station) is some(words)
-        and words.get(3 + place.level) is some(word)
-        and (hull.cell(place) is :dash) == is_dash(word)
+      if hull.row_at(place.level) is some(row) {
+        agrees_on_dash(hull.cell(place), rows, row, 2 + place.station)
+      } else {
+        agrees_on_dash(hull.cell(place), stations, place.station, 3 + place.level)
+      }
     }
   }
 }
 
-// The record is blank, or of one of the four kinds.
+spec fn agrees_on_dash(cell: Cell, records: [[[u8]]], record: Int, at: Int) -> Bool {
+  records.get(record) is some(words)
+    and words.get(at) is some(word)
+    and (cell is :dash) == is_dash(word)
+}
+
+// The record is blank, or of one of the five kinds.
 pub spec fn is_known(words: [[u8]]) -> Bool {
   words.size == 0
     or words[0] == "heights"
     or words[0] == "station"
+    or words[0] == "line"
     or words[0] == "edge"
     or words[0] == "accept"
 }

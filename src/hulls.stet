@@ -19,20 +19,59 @@ pub data Station { name: Text, position: Length, cells: List<Cell> }
 // it reaches. One that runs across it, such as a step, has a position.
 pub type Edge = along(List<Length?>) | across(Length)
 
-pub data Hull { heights: List<Length>, stations: List<Station>, edges: List<Edge> }
+// A line's heights or half-widths, with a cell for each station. Its name is like `chine.height`.
+pub data Row { name: Text, cells: List<Cell> }
+
+pub fn Row.line(self) -> Str { @name.cut('.').0 }
+
+pub fn Row.is_height(self) -> Bool { @name.ends_with(".height") }
+
+// This tells the name of a line or a row from a length or a dash.
+pub fn begins_with_letter(word: Str) -> Bool { word.get(0) is some('a'..='z' | 'A'..='Z') }
+
+// For each row, `height_rows` has the index of the row with its line's heights.
+pub data Hull {
+  heights: List<Length>,
+  stations: List<Station>,
+  edges: List<Edge>,
+  rows: List<Row> = [],
+  height_rows: List<Size> = [],
+}
   where every station in stations { station.cells.size == heights.size },
     every edge in edges {
       if edge is :along(edge_heights) { edge_heights.size == stations.size }
-    }
+    },
+    every row in rows { row.cells.size == stations.size },
+    height_rows.size == rows.size,
+    every at, row in rows { is_height_row(rows, height_rows[at], row.line()) }
 
-// Where a cell is: the indexes of its station and of its height.
-pub data Place { station: Size, level: Size }
-
-pub fn Hull.has(self, place: Place) -> Bool {
-  place.station < @stations.size and place.level < @heights.size
+fn is_height_row(rows: [Row], at: Size, line: Str) -> Bool {
+  at < rows.size and rows[at].is_height() and rows[at].line() == line
 }
 
-pub fn Hull.cell(self, place: Place) -> Cell { @stations[place.station].cells[place.level] }
+// Where a cell is: the indexes of its station and of its height. The lines' rows have the levels
+// that follow the last height, like the columns of the CSV.
+pub data Place { station: Size, level: Size }
+
+pub type Part = main_table | lines
+
+pub fn Hull.level_count(self) -> Size { @heights.size + @rows.size }
+
+pub fn Hull.has(self, place: Place) -> Bool {
+  place.station < @stations.size and place.level < @level_count()
+}
+
+pub fn Hull.part_of(self, place: Place) -> Part {
+  if place.level < @heights.size { :main_table } else { :lines }
+}
+
+// Returns the index of the level's row, or none in the main table.
+pub fn Hull.row_at(self, level: Size) -> Size? { Size.of(level - @heights.size) }
+
+pub fn Hull.cell(self, place: Place) -> Cell {
+  if @row_at(place.level) is some(row) { return @rows[row].cells[place.station] }
+  @stations[place.station].cells[place.level]
+}
 
 // Returns -1 or 1 for the two sides of an edge. Returns 0 on the edge, which belongs to both sides,
 // and at a station that it doesn't reach.
@@ -46,9 +85,11 @@ pub fn Hull.side(self, edge: Edge, place: Place) -> Int {
   }
 }
 
-// Returns every place, station by station.
+// Returns every place in the main table, station by station.
 pub fn Hull.places(self) -> List<Place> {
-  claim every place: Place { result.has(place) == @has(place) }
+  claim every place: Place {
+    result.has(place) == (@has(place) and @part_of(place) is :main_table)
+  }
 
   var places = List<Place>()
   for station in 0..@stations.size {

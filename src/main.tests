@@ -447,3 +447,23 @@ test "whatever fails while the CSV is saved, no file is left half written" with 
     check_all_or_nothing("check boat --csv metric")
   })
 }
+
+test "lines get a metric table of their own, and columns on the right of the CSV" with scenarios {
+  with_table("{tiny}\nline keel.half-width - 0-12-0\nline keel.height -0-6-0+ -0-0-0", () => {
+    expect run_command("check boat --csv metric").stdout.contains("""
+      1        609.6000    26.9875         ?
+
+      Lines in millimeters:
+      station  position  keel.half-width  keel.height
+      bow        0.0000                -    -153.9875
+      1        609.6000                ?       0.0000
+
+
+      """)
+    expect (read_file("metric") else "").lines() == [
+      "station,position,-152.4000,304.8000,keel.half-width,keel.height",
+      "bow,0.0000,-,0.0000,-,-153.9875",
+      "1,609.6000,26.9875,?,?,0.0000",
+    ]
+  })
+}

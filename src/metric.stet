@@ -1,7 +1,7 @@
 // The metric table. It's made from the hull alone, so no curve or suggestion can get into it.
 import csv
 import unicode
-import ./hulls { Cell, Hull, Station }
+import ./hulls { Cell, Hull, Place }
 import ./lengths { Length }
 
 // An inch is 25.4 mm, so a sixteenth is a whole number of ten-thousandths, and nothing is rounded.
@@ -20,20 +20,34 @@ spec fn shows_cell(text: [u8], cell: Cell) -> Bool {
   }
 }
 
-// The CSV may have a ' in front of a name.
-spec fn shows_station(texts: [[u8]], station: Station) -> Bool {
-  texts.size == 2 + station.cells.size
-    and (texts[0] == station.name or texts[0] == "'".bytes + station.name)
-    and texts[1] == in_millimeters(station.position)
-    and every level, cell in station.cells { shows_cell(texts[2 + level], cell) }
+spec fn shows_title(text: [u8], hull: Hull, level: Int) -> Bool {
+  if level < hull.heights.size {
+    text == in_millimeters(hull.heights[level])
+  } else {
+    text == hull.rows[level - hull.heights.size].name
+  }
 }
 
-// Every height, position and half-width is in its own place, and there's nothing else.
-pub spec fn shows_hull(table: [[[u8]]], hull: Hull) -> Bool {
+// The CSV may have a ' in front of a name.
+spec fn shows_station(texts: [[u8]], hull: Hull, station: Size, first: Size, count: Size) -> Bool {
+  name = hull.stations[station].name
+  texts.size == 2 + count
+    and (texts[0] == name or texts[0] == "'".bytes + name)
+    and texts[1] == in_millimeters(hull.stations[station].position)
+    and every at in 0..count {
+      shows_cell(texts[2 + at], hull.cell(Place { station, level: first + at }))
+    }
+}
+
+// The table has `count` levels, from `first` on. Every height, row's name, position and value is in
+// its own place, and there's nothing else.
+spec fn shows_levels(table: [[[u8]]], hull: Hull, first: Size, count: Size) -> Bool {
   table.size == 1 + hull.stations.size
-    and table[0].size == 2 + hull.heights.size
-    and (every level, height in hull.heights { table[0][2 + level] == in_millimeters(height) })
-    and every number, station in hull.stations { shows_station(table[1 + number], station) }
+    and table[0].size == 2 + count
+    and (every at in 0..count { shows_title(table[0][2 + at], hull, first + at) })
+    and every station in 0..hull.stations.size {
+      shows_station(table[1 + station], hull, station, first, count)
+    }
 }
 
 fn entry(cell: Cell) -> Text {
@@ -47,43 +61,69 @@ fn entry(cell: Cell) -> Text {
   value.millimeters().text()
 }
 
-fn row(station: Station) -> List<Text> {
-  claim result.size == 2 + station.cells.size
-  claim every level, cell in station.cells { result[2 + level] == entry(cell) }
-  claim shows_station(result, station) and result[0] == station.name
+fn title(hull: Hull, level: Size) -> Text {
+  require level < hull.level_count()
+  claim shows_title(result, hull, level)
 
-  labels: List<Text> = [station.name, station.position.millimeters().text()]
-  labels + station.cells.map(entry)
+  if hull.row_at(level) is some(at) { return hull.rows[at].name }
+  hull.heights[level].millimeters().text()
+}
+
+fn row(hull: Hull, station: Size, first: Size, count: Size) -> List<Text> {
+  require station < hull.stations.size, first + count <= hull.level_count()
+  claim shows_station(result, hull, station, first, count)
+  claim result[0] == hull.stations[station].name
+
+  labels: List<Text> = [
+    hull.stations[station].name,
+    hull.stations[station].position.millimeters().text(),
+  ]
+  labels + List.filled_by(count, at => entry(hull.cell(Place { station, level: first + at })))
 }
 
 // The first row is the header.
-fn rows(hull: Hull) -> List<List<Text>> {
+fn rows(hull: Hull, first: Size, count: Size) -> List<List<Text>> {
+  require first + count <= hull.level_count()
   claim result.size == 1 + hull.stations.size
-  claim every number, station in hull.stations { result[1 + number] == row(station) }
-  claim shows_hull(result, hull)
+  claim every number, station in hull.stations { result[1 + number].first() == station.name }
+  claim shows_levels(result, hull, first, count)
 
   labels: List<Text> = ["station", "position"]
-  header = labels + hull.heights.map(height => height.millimeters().text())
-  [header] + hull.stations.map(row)
+  header = labels + List.filled_by(count, at => title(hull, first + at))
+  [header] + List.filled_by(hull.stations.size, station => row(hull, station, first, count))
 }
 
-const heading = "Half-widths in millimeters, with a column for each height:\n"
+const main_heading = "Half-widths in millimeters, with a column for each height:\n"
+const lines_heading = "\nLines in millimeters:\n"
 
 pub fn aligned(hull: Hull) -> Text {
-  // `format_table` has no claims, so it's only tested that it does no more than pad the cells.
-  claim any table: List<List<Text>> {
-    shows_hull(table, hull) and result == heading + unicode.format_table(table, alignments(hull))
-  }
+  spec main_part = main_heading.bytes + lined_up(hull, 0, hull.heights.size)
+  claim result
+    == if hull.rows.is_empty() {
+      main_part
+    } else {
+      main_part + lines_heading + lined_up(hull, hull.heights.size, hull.rows.size)
+    }
 
-  heading + unicode.format_table(rows(hull), alignments(hull))
+  main_table = main_heading + lined_up(hull, 0, hull.heights.size)
+  if hull.rows.is_empty() { return main_table }
+  main_table + lines_heading + lined_up(hull, hull.heights.size, hull.rows.size)
 }
 
-fn alignments(hull: Hull) -> List<unicode.Align> {
-  List.filled_by(2 + hull.heights.size, column => if column == 0 {
-    unicode.Align.left
-  } else {
-    :right
-  })
+fn lined_up(hull: Hull, first: Size, count: Size) -> Text {
+  require first + count <= hull.level_count()
+
+  // `format_table` has no claims, so it's only tested that it does no more than pad the cells.
+  claim any table: List<List<Text>> {
+    shows_levels(table, hull, first, count)
+      and result == unicode.format_table(table, alignments(count))
+  }
+
+  unicode.format_table(rows(hull, first, count), alignments(count))
+}
+
+fn alignments(count: Size) -> List<unicode.Align> {
+  List.filled_by(2 + count, column => if column == 0 { unicode.Align.left } else { :right })
 }
 
 // Every CSV begins with this, and no table of offsets can.
@@ -91,9 +131,9 @@ pub const csv_start: Str = "station,position,"
 
 // A dash stays a dash here too, since a spreadsheet takes an empty cell for zero.
 pub fn as_csv(hull: Hull) -> Text {
-  claim shows_hull(csv.table_of(result, ','), hull)
+  claim shows_levels(csv.table_of(result, ','), hull, 0, hull.level_count())
 
-  var table = rows(hull)
+  var table = rows(hull, 0, hull.level_count())
   for edit cells in table { cells[0] = without_formula(cells[0]) }
   written_as_csv(table)
 }

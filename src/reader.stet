@@ -1,11 +1,11 @@
 // Reads the text of a table of offsets. README.md describes the format.
 part proofs/reader
 
-import ./hulls { Cell, Correction, Edge, Hull, Place, Station }
+import ./hulls { Cell, Correction, Edge, Hull, Place, Row, Station }
 import ./lengths { Length, Reading, length_in }
 import ./format {
   are_heights, can_be_corrected, correction_in, have_same_dashes, have_same_frame, is_corrected,
-  is_edge, is_station, is_transcript, records_in, spells, spells_edge_height, transcribes,
+  is_edge, is_row, is_station, is_transcript, records_in, spells, spells_edge_height, transcribes,
 }
 
 pub data Unreadable { line: Int?, problem: Text }
@@ -19,12 +19,17 @@ pub Unreadable is Shown {
 // What's wrong with a line, before its number is added.
 data BadLine { problem: Text }
 
+// A row of half-widths whose line has no heights.
+data NoHeights { row: Text }
+
 // The records that have been read so far.
 type Draft {
   heights: List<Length> = [],
   stations: List<Station> = [],
   station_names: Set<Text> = Set(),
   edges: List<Edge> = [],
+  rows: List<Row> = [],
+  row_indexes: Map<Text, Size> = Map(),
 }
 
 // Returns the hull with its accepted corrections in place.
@@ -93,7 +98,7 @@ fn as_written(records: [List<Str>]) -> Hull {
 
   var draft = Draft {}
   for index, words in records {
-    invariant transcribes(draft.heights, draft.stations, draft.edges, records[..index])
+    invariant transcribes(draft.heights, draft.stations, draft.edges, draft.rows, records[..index])
 
     draft.add(words) catch e { fail Unreadable { line: index + 1, problem: e.problem } }
   }
@@ -102,8 +107,25 @@ fn as_written(records: [List<Str>]) -> Hull {
     fail Unreadable { line: none, problem: "there are no stations" }
   }
 
-  Hull { heights: draft.heights, stations: draft.stations, edges: draft.edges }
+  height_rows = draft.height_rows() catch e {
+    index = records.find_where(words => words is ["line", name, ..] and name == e.row)
+    fail Unreadable { line: index.map(at => at + 1), problem: "{e.row} needs a height row" }
+  }
+
+  Hull {
+    heights: draft.heights,
+    stations: draft.stations,
+    edges: draft.edges,
+    rows: draft.rows,
+    height_rows,
+  }
 }
+
+fn Draft.height_rows(self) -> List<Size> {
+  @rows.map(row => @height_row(row.line()) else fail NoHeights { row: row.name })
+}
+
+fn Draft.height_row(self, line: Str) -> Size? { @row_indexes.get("{line}.height") }
 
 fn apply_corrections(edit hull: Hull, records: [List<Str>]) {
   claim succeeds == can_be_corrected(old hull, records)
@@ -151,14 +173,24 @@ fn Draft.add(edit self, words: [Str]) {
     }
   }
 
+  claim if succeeds {
+    if words is ["line", ..] {
+      @rows.last() is some(added) and @rows == old @rows + [added] and is_row(added, words[1..])
+    } else {
+      @rows == old @rows
+    }
+  }
+
   match words {
     [] | ["accept", ..] => {}  // Corrections wait until the whole hull has been read.
     ["heights", ..] => @add_heights(words[1..])
     ["station", name, position, ..] => @add_station(name, position, words[3..])
     ["station", ..] => fail BadLine { problem: "expected station NAME POSITION HALF-WIDTH..." }
+    ["line", name, ..] => @add_row(name, words[2..])
+    ["line"] => fail BadLine { problem: "expected line NAME.height or NAME.half-width, and values" }
     ["edge", ..] => @add_edge(words[1..])
     [word, ..] => fail BadLine {
-      problem: "expected heights, station, edge or accept, but found {word}",
+      problem: "expected heights, station, line, edge or accept, but found {word}",
     }
   }
 }
@@ -185,6 +217,10 @@ fn Draft.add_station(edit self, name: Str, position_word: Str, words: [Str]) {
     fail BadLine { problem: "the stations have to come before any edge" }
   }
 
+  if not @rows.is_empty() {
+    fail BadLine { problem: "the stations have to come before any line" }
+  }
+
   if name.char_list().any(c => c.is_unsafe_to_print()) {
     fail BadLine { problem: "the station's name has a control character" }
   }
@@ -203,6 +239,34 @@ fn Draft.add_station(edit self, name: Str, position_word: Str, words: [Str]) {
   @station_names.add(name)
   cells = words.map(word => read_cell(word, is_height: false))
   @stations.push(Station { name, position, cells })
+}
+
+fn Draft.add_row(edit self, name: Str, words: [Str]) {
+  if @stations.is_empty() {
+    fail BadLine { problem: "the stations have to come before any line" }
+  }
+
+  (line, some("height" | "half-width")) = name.cut('.')
+    else fail BadLine { problem: "expected NAME.height or NAME.half-width, but found {name}" }
+  if not is_line_name(line) {
+    fail BadLine {
+      problem: "a line's name has to be ASCII letters, digits and hyphens, and begin with a letter",
+    }
+  }
+
+  if @row_indexes.has(name) { fail BadLine { problem: "there's already a row {name}" } }
+  if words.size != @stations.size {
+    expected = @stations.size.with_noun("value", "values")
+    fail BadLine { problem: "expected {expected} after {name}, but found {words.size}" }
+  }
+
+  is_height = name.ends_with(".height")
+  @row_indexes[name] = @rows.size
+  @rows.push(Row { name, cells: words.map(word => read_cell(word, is_height)) })
+}
+
+fn is_line_name(word: Str) -> Bool {
+  hulls.begins_with_letter(word) and word.bytes.all(c => c.is_letter() or c.is_digit() or c == '-')
 }
 
 fn Draft.add_edge(edit self, words: [Str]) {

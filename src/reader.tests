@@ -56,7 +56,7 @@ test "bad stations are refused" {
 test "a table needs a station, and has no other records" {
   expect problem(each("", "heights 1-0-0")) == "there are no stations"
   expect problem("sheer 1-0-0")
-    == "line 1: expected heights, station, edge or accept, but found sheer"
+    == "line 1: expected heights, station, line, edge or accept, but found sheer"
 }
 
 const three_stations: Str =
@@ -81,6 +81,41 @@ test "bad edges are refused" {
     == "line 6: the stations have to come before any edge"
   expect problem("heights 1-0-0\nedge along 1-0-0")
     == "line 2: the stations have to come before any edge"
+}
+
+test "a line's rows are kept as they're written, with its heights before or after" {
+  hull = read_hull(
+    "{three_stations}line Keel-2.half-width 0-2-0 — 0-2-8\nedge across 1-0-0\nline Keel-2.height -0-6-0+ 0-0-0 -"
+  )
+  expect hull.rows.map(row => row.name) == ["Keel-2.half-width", "Keel-2.height"]
+  expect hull.height_rows == [1, 1]
+  expect hull.rows[0].cells[1..] == [:dash, :written(Reading { feet: 0, inches: 2, eighths: 8 })]
+  expect hull.rows[1].cells.map(cell => cell.value()?.sixteenths) == [-97, 0, none]
+}
+
+fn row_problem(words: Str) -> Text { problem("{three_stations}line {words}") }
+
+test "bad rows are refused" {
+  expect row_problem("") == "line 5: expected line NAME.height or NAME.half-width, and values"
+  for name in ["keel", "keel.", "keel.width", "keel.Height", "a.b.height"] {
+    expect row_problem("{name} - - -")
+      == "line 5: expected NAME.height or NAME.half-width, but found {name}"
+  }
+
+  expect row_problem("{each("", "1a", "-a", "a_b", "kjøl")}.height - - -")
+    == "line 5: a line's name has to be ASCII letters, digits and hyphens, and begin with a letter"
+  expect row_problem("a.height 1-0-0") == "line 5: expected 3 values after a.height, but found 1"
+  expect row_problem("a.height - - - -") == "line 5: expected 3 values after a.height, but found 4"
+  expect row_problem("a.height - - -\nline a.height - - -")
+    == "line 6: there's already a row a.height"
+  expect row_problem("a.height - - -\nline a.half-width - - -0-0-0")
+    == "line 6: -0-0-0 isn't a dash, or feet-inches-eighths such as 2-3-4"
+  expect row_problem("A.height - - -\nline a.half-width - - -\nline b.height - - -")
+    == "line 6: a.half-width needs a height row"
+  expect row_problem("a.height - - -\nstation d 6-0-0 -")
+    == "line 6: the stations have to come before any line"
+  expect problem("heights 1-0-0\nline a.height")
+    == "line 2: the stations have to come before any line"
 }
 
 const two_stations: Str =

@@ -248,7 +248,7 @@ fn within_reach(hull: Hull, place: Place) -> List<Place> {
     if Size.of(place.level + step) is some(level) { places.push(Place { ..place, level }) }
   }
 
-  places.filter(other => other != place and hull.has(other))
+  places.filter(other => other != place and hull.has(other) and hull.part_of(other) is :main_table)
 }
 
 // A value that was set aside early is cleared here, if it fits now that all the bumps are out.
