@@ -9,7 +9,8 @@ const max_neighbors = 4
 // How many cells away a neighbor may be.
 pub const reach = 4
 
-// A waterline runs along the hull at one height, and a section runs up one station.
+// A waterline runs along the hull at one height, and a section runs up one station. A row of the
+// sheer, the keel or another such line is taken as a waterline that has no sections.
 pub type Direction = waterline | section
 
 // The row or column of the table that passes through the cell that's being checked.
@@ -58,13 +59,40 @@ pub data Curve { first: Size, last: Size, neighbors: List<Neighbor> }
 // Whether `a` is below or ahead of the edge, and `b` is above or behind it.
 spec fn separates(hull: Hull, edge: Edge, a: Place, b: Place) -> Bool {
   match edge {
-    :along(edge_heights) => edge_heights[a.station] is some(edge_at_a)
-      and edge_heights[b.station] is some(edge_at_b)
-      and hull.heights[a.level].sixteenths < edge_at_a.sixteenths
-      and hull.heights[b.level].sixteenths > edge_at_b.sixteenths
     :across(position) => hull.stations[a.station].position.sixteenths < position.sixteenths
       and hull.stations[b.station].position.sixteenths > position.sixteenths
+    else => rise(hull, edge, a.level, a.station) < 0
+      and rise(hull, edge, b.level, b.station) > 0
+      and not is_lone(hull, edge, a)
+      and not is_lone(hull, edge, b)
   }
+}
+
+// How far a waterline or a row's line is above an edge, or 0 if either has no height at the
+// station.
+spec fn rise(hull: Hull, edge: Edge, level: Size, station: Int) -> Int {
+  if station < 0 or station >= hull.stations.size { return 0 }
+  own = if level < hull.heights.size {
+    some(hull.heights[level])
+  } else {
+    hull.rows[hull.height_rows[level - hull.heights.size]].cells[station].value()
+  }
+
+  of_edge = match edge {
+    :along(heights) => heights[station]
+    :across(_) => none
+  }
+
+  if own is some(a) and of_edge is some(b) { a.sixteenths - b.sixteenths } else { 0 }
+}
+
+// The place is in a row whose line is on the edge's other side at both of the adjacent stations.
+spec fn is_lone(hull: Hull, edge: Edge, place: Place) -> Bool {
+  before = rise(hull, edge, place.level, place.station - 1)
+  here = rise(hull, edge, place.level, place.station)
+  after = rise(hull, edge, place.level, place.station + 1)
+  place.level >= hull.heights.size
+    and ((here < 0 and before > 0 and after > 0) or (here > 0 and before < 0 and after < 0))
 }
 
 // The curve covers the cell that's being checked, and goes through other cells' true values. It
@@ -136,6 +164,8 @@ fn crosses(hull: Hull, edge: Edge, line: Line, first: Size, last: Size) -> Bool 
 pub fn curve(hull: Hull, line: Line, set_aside: Set<Place>) -> Curve? {
   require hull.has(line.through)
   claim if result is some(found) { is_sound(hull, line, set_aside, found) }
+
+  if line.direction is :section and hull.part_of(line.through) is :lines { return none }
 
   origin = line.origin()
   lowest = max(origin - reach, 0)

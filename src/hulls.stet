@@ -65,6 +65,10 @@ pub fn Hull.part_of(self, place: Place) -> Part {
   if place.level < @heights.size { :main_table } else { :lines }
 }
 
+pub fn Hull.has_in(self, within: Part, place: Place) -> Bool {
+  @has(place) and @part_of(place) == within
+}
+
 // Returns the index of the level's row, or none in the main table.
 pub fn Hull.row_at(self, level: Size) -> Size? { Size.of(level - @heights.size) }
 
@@ -76,24 +80,52 @@ pub fn Hull.cell(self, place: Place) -> Cell {
 // Returns -1 or 1 for the two sides of an edge. Returns 0 on the edge, which belongs to both sides,
 // and at a station that it doesn't reach.
 pub fn Hull.side(self, edge: Edge, place: Place) -> Int {
+  station = place.station
+  if edge is :across(position) { return side_of(@stations[station].position, position) }
+  if @row_at(place.level) is some(row) {
+    return @line_side(edge, @rows[@height_rows[row]].cells, station)
+  }
+
+  side_of(@heights[place.level], @edge_height(edge, station))
+}
+
+// A height that's alone on its side is likelier a slip than a crossing, so it counts as on the
+// edge.
+fn Hull.line_side(self, edge: Edge, heights: [Cell], station: Size) -> Int {
+  side = @height_side(edge, heights, station)
+  is_lone = 0 < station < heights.size - 1
+    and @height_side(edge, heights, station - 1) == -side
+    and @height_side(edge, heights, station + 1) == -side
+  if is_lone { 0 } else { side }
+}
+
+fn Hull.height_side(self, edge: Edge, heights: [Cell], station: Size) -> Int {
+  side_of(heights[station].value(), @edge_height(edge, station))
+}
+
+fn Hull.edge_height(self, edge: Edge, station: Size) -> Length? {
   match edge {
-    :along(edge_heights) => {
-      edge_height = edge_heights[place.station] else return 0
-      (@heights[place.level].sixteenths - edge_height.sixteenths).sign()
-    }
-    :across(position) => (@stations[place.station].position.sixteenths - position.sixteenths).sign()
+    :along(heights) => heights[station]
+    :across(_) => none
   }
 }
 
-// Returns every place in the main table, station by station.
-pub fn Hull.places(self) -> List<Place> {
-  claim every place: Place {
-    result.has(place) == (@has(place) and @part_of(place) is :main_table)
-  }
+fn side_of(length: Length?, edge: Length?) -> Int {
+  if length is some(a) and edge is some(b) { (a.sixteenths - b.sixteenths).sign() } else { 0 }
+}
+
+// The main table's places go station by station, and the lines' go row by row.
+pub fn Hull.places(self, within: Part = :main_table) -> List<Place> {
+  claim every place: Place { result.has(place) == @has_in(within, place) }
 
   var places = List<Place>()
-  for station in 0..@stations.size {
-    for level in 0..@heights.size { places.push(Place { station, level }) }
+  match within {
+    :main_table => for station in 0..@stations.size {
+      for level in 0..@heights.size { places.push(Place { station, level }) }
+    }
+    :lines => for level in @heights.size..@level_count() {
+      for station in 0..@stations.size { places.push(Place { station, level }) }
+    }
   }
 
   places

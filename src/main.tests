@@ -42,10 +42,10 @@ test "a table that can't be read is refused" with scenarios {
   })
 }
 
-// Runs `check`, and keeps only what follows the metric table.
+// Runs `check`, and keeps only what follows the metric tables.
 fn checked(arguments: Str = "") -> CommandResult {
   outcome = run_command("check boat {arguments}")
-  (_, findings) = outcome.stdout.cut_text("\n\n")
+  (_, findings) = outcome.stdout.replace("\nLines in", "Lines in").cut_text("\n\n")
   CommandResult { ..outcome, stdout: findings else "" }
 }
 
@@ -466,4 +466,94 @@ test "lines get a metric table of their own, and columns on the right of the CSV
       "1,609.6000,26.9875,?,?,0.0000",
     ]
   })
+}
+
+// A flat waterline at 3-0-0, and then these records.
+fn slab(station_count: Int, records: Str) -> Text {
+  waterline("2-0-0 ".repeat(station_count)).replace("heights 1-0-0", "heights 3-0-0") + records
+}
+
+const keel: Str = """
+  line keel.half-width  0-2-0 0-2-0 - 0-2-0 0-2-0 0-2-0 0-12-0 0-2-0 0-2-0+
+  line keel.height      -0-6-0 -0-8-0 -0-10-0 -1-0-0 -7-2-0 -1-4-0 -1-6-0 -1-8-0 -
+  """
+
+test "each row of a line is checked, and a suggestion keeps its minus" with scenarios {
+  with_table(slab(9, keel), () => {
+    expect checked("--csv metric") == CommandResult {
+      exit_code: 1,
+      stdout: """
+        2 suspects:
+        station 6, keel.half-width: 0-12-0 is impossible
+          the line gives 0-2-0
+          perhaps 0-2-0, with 2 copied as 12 in the inches
+        station 4, keel.height: -7-2-0 makes a bump
+          the line gives -1-2-0
+          perhaps -1-2-0, with 1 copied as 7 in the feet
+
+        2 values with too few neighbors to check:
+        station 0, keel.half-width
+        station 1, keel.half-width
+
+        """,
+    }
+
+    expect read_file("metric")
+      == """
+        station,position,914.4000,keel.half-width,keel.height
+        0,0.0000,609.6000,50.8000,-152.4000
+        1,609.6000,609.6000,50.8000,-203.2000
+        2,1219.2000,609.6000,-,-254.0000
+        3,1828.8000,609.6000,50.8000,-304.8000
+        4,2438.4000,609.6000,50.8000,-2184.4000
+        5,3048.0000,609.6000,50.8000,-406.4000
+        6,3657.6000,609.6000,?,-457.2000
+        7,4267.2000,609.6000,50.8000,-508.0000
+        8,4876.8000,609.6000,52.3875,-
+
+        """.replace("\n", "\r\n")
+  })
+}
+
+const knuckle: Str = """
+  # The buttock really crosses the knuckle, and bends there. The keel only seems to.
+  line butt-1.height  2-11-0 2-8-0 2-5-0 2-2-0 1-11-0 1-8-0 1-8-0 1-8-0 1-8-0 1-8-0
+  line keel.height    0-3-0 0-3-0 0-3-0 0-3-0 6-3-0 0-3-0 0-3-0 0-3-0 0-3-0 0-3-0
+  line rail.height      2-0-0 1-11-0 1-10-0 1-8-7 1-8-0 1-7-0 1-6-0 1-5-0 1-4-0 1-3-0
+  line rail.half-width  2-0-0 2-0-0 2-0-0 1-11-6 1-10-0 1-8-0 1-6-0 1-4-0 1-2-0 1-0-0
+  edge along 1-9-0
+  """
+
+test "a line's curves stop where it crosses an edge, but not at a lone height" with scenarios {
+  with_table(slab(10, knuckle), () => {
+    expect checked() == CommandResult {
+      exit_code: 1,
+      stdout: """
+        1 suspect:
+        station 4, keel.height: 6-3-0 makes a bump
+          the line gives 0-3-0
+          perhaps 0-3-0, with 0 copied as 6 in the feet
+
+        6 values with too few neighbors to check:
+        station 0, rail.height
+        station 1, rail.height
+        station 2, rail.height
+        station 0, rail.half-width
+        station 1, rail.half-width
+        station 2, rail.half-width
+
+        """,
+    }
+  })
+}
+
+test "half-widths without heights stop the run" with scenarios {
+  with_table(
+    slab(3, "line sheer.height 4-0-0 4-0-0 4-0-0\nline chine.half-width 1-0-0 1-0-0 1-0-0"),
+    () => {
+      expect run_command("check boat --csv metric")
+        == refused("line 6: chine.half-width needs a height row")
+      expect read_file("metric") is none
+    },
+  )
 }

@@ -22,7 +22,7 @@ fn describe_suspects(hull: Hull, found: [Suspect]) -> Text {
   var text = "{found.size.with_noun("suspect", "suspects")}:\n"
   for suspect in found {
     text.add(opening(hull, suspect))
-    text.add(advice(suspect))
+    text.add(advice(hull, suspect))
   }
 
   text
@@ -38,7 +38,9 @@ fn describe_unchecked(hull: Hull, places: [Place], reason: Str) -> Text {
 }
 
 pub fn label(hull: Hull, place: Place) -> Text {
-  "station {hull.stations[place.station].name}, height {hull.heights[place.level]}"
+  station = hull.stations[place.station].name
+  if hull.row_at(place.level) is some(row) { return "station {station}, {hull.rows[row].name}" }
+  "station {station}, height {hull.heights[place.level]}"
 }
 
 fn opening(hull: Hull, suspect: Suspect) -> Text {
@@ -46,10 +48,14 @@ fn opening(hull: Hull, suspect: Suspect) -> Text {
   "{label(hull, suspect.place)}: {suspect.reading} {fault}\n"
 }
 
-fn advice(suspect: Suspect) -> Text {
+fn advice(hull: Hull, suspect: Suspect) -> Text {
   fit = suspect.fit else return "  it has too few neighbors to suggest a value\n"
-  var text =
-    "  {curve_says("waterline", fit.waterline)}, and {curve_says("section", fit.section)}\n"
+  var text = match hull.part_of(suspect.place) {
+    :main_table =>
+      "  {curve_says("waterline", fit.waterline)}, and {curve_says("section", fit.section)}\n"
+    :lines => "  {curve_says("line", fit.waterline)}\n"
+  }
+
   suggestions = suspect.suggestions()
   if suggestions.is_empty() { text.add("  no single-digit slip explains it\n") }
   for suggestion in suggestions {

@@ -1,7 +1,7 @@
 // Decides which values are suspect.
 import ./curves { Curve, Direction, Line, reach }
 import ./fairing { Fit, Tolerance }
-import ./hulls { Hull, Place }
+import ./hulls { Hull, Part, Place }
 import ./lengths { Reading }
 import ./slips { Suggestion }
 
@@ -22,7 +22,7 @@ pub fn Suspect.suggestions(self) -> List<Suggestion> {
 }
 
 // `unchecked` has the values that no curve reaches, and `loose` has those that fit their curves but
-// have over six inches of room. Each list is in the table's order.
+// have over six inches of room. Each list is in the table's order, with the lines last.
 pub data Findings { suspects: List<Suspect>, unchecked: List<Place>, loose: List<Place> }
 
 type Verdict = no_hull | fair | loose | unchecked | suspect(Suspect)
@@ -89,26 +89,32 @@ spec fn Findings.lists(self, place: Place) -> Bool {
   @unchecked.has(place) or @loose.has(place) or any suspect in @suspects { suspect.place == place }
 }
 
-// Every value fits a curve closely, or else is listed, and for a true reason.
+// Every value in one part of the table fits a curve closely, or else is listed, and for a true
+// reason.
 spec fn accounts_for_all(
   hull: Hull,
+  within: Part,
   findings: Findings,
   set_aside: Set<Place>,
   tolerance: Tolerance,
 ) -> Bool {
-  (every suspect in findings.suspects { is_justified(hull, suspect, set_aside, tolerance) })
+  (every suspect in findings.suspects {
+    hull.has_in(within, suspect.place) and is_justified(hull, suspect, set_aside, tolerance)
+  })
     and (every place in findings.unchecked {
-      hull.has(place)
+      hull.has_in(within, place)
         and hull.cell(place) is not :dash
         and fairing.fit(hull, place, set_aside, tolerance) is none
     })
     and (every place in findings.loose {
-      hull.has(place)
+      hull.has_in(within, place)
         and fits_a_curve(hull, place, set_aside, tolerance)
         and not is_held_close(hull, place, set_aside, tolerance)
     })
     and every place: Place {
-      if hull.has(place) and hull.cell(place) is not :dash and not findings.lists(place) {
+      if hull.has_in(within, place)
+          and hull.cell(place) is not :dash
+          and not findings.lists(place) {
         fits_a_curve(hull, place, set_aside, tolerance)
           and is_held_close(hull, place, set_aside, tolerance)
       }
@@ -116,12 +122,29 @@ spec fn accounts_for_all(
 }
 
 pub fn find(hull: Hull, tolerance: Tolerance) -> Findings {
-  spec set_aside = searched(hull, tolerance).set_aside
-  claim accounts_for_all(hull, result, set_aside, tolerance)
+  // Both parts are judged, and nothing that's found in either is lost.
+  spec first = judge(hull, :main_table, tolerance)
+  spec second = judge(hull, :lines, tolerance)
+  claim identical(result.suspects, first.suspects + second.suspects)
+  claim result.unchecked == first.unchecked + second.unchecked
+  claim result.loose == first.loose + second.loose
+
+  in_lines = judge(hull, :lines, tolerance)
+  in_table = judge(hull, :main_table, tolerance)
+  Findings {
+    suspects: in_table.suspects + in_lines.suspects,
+    unchecked: in_table.unchecked + in_lines.unchecked,
+    loose: in_table.loose + in_lines.loose,
+  }
+}
+
+fn judge(hull: Hull, within: Part, tolerance: Tolerance) -> Findings {
+  spec set_aside = searched(hull, within, tolerance).set_aside
+  claim accounts_for_all(hull, within, result, set_aside, tolerance)
 
   // No value passes in silence unless its row or its column has a sound curve.
   claim every place: Place {
-    if hull.has(place) and hull.cell(place) is not :dash and not result.lists(place) {
+    if hull.has_in(within, place) and hull.cell(place) is not :dash and not result.lists(place) {
       any direction: Direction {
         any curve: Curve {
           curves.is_sound(hull, Line { through: place, direction }, set_aside, curve)
@@ -130,21 +153,21 @@ pub fn find(hull: Hull, tolerance: Tolerance) -> Findings {
     }
   }
 
-  searched(hull, tolerance).findings(hull)
+  searched(hull, within, tolerance).findings(hull, within)
 }
 
-fn searched(hull: Hull, tolerance: Tolerance) -> Search {
+fn searched(hull: Hull, within: Part, tolerance: Tolerance) -> Search {
   claim result.tolerance == tolerance
 
   var search = Search { tolerance }
-  search.set_bumps_aside(hull)
+  search.set_bumps_aside(hull, within)
   search
 }
 
-fn Search.findings(self, hull: Hull) -> Findings {
-  claim accounts_for_all(hull, result, @set_aside, @tolerance)
+fn Search.findings(self, hull: Hull, within: Part) -> Findings {
+  claim accounts_for_all(hull, within, result, @set_aside, @tolerance)
 
-  places = hull.places()
+  places = hull.places(within)
   var findings = Findings { suspects: [], unchecked: [], loose: [] }
   for done, place in places {
     invariant every earlier in places[..done] {
@@ -167,8 +190,8 @@ fn Search.findings(self, hull: Hull) -> Findings {
 
 // One bad value pulls its neighbors' curves out of true as well. So this sets the worst bump aside,
 // and looks at its neighbors again before it blames any of them.
-fn Search.set_bumps_aside(edit self, hull: Hull) {
-  var bumps = Heap.of(hull.places().flat_map(place => @bumps_at(hull, place)), is_worse)
+fn Search.set_bumps_aside(edit self, hull: Hull, within: Part) {
+  var bumps = Heap.of(hull.places(within).flat_map(place => @bumps_at(hull, place)), is_worse)
   while bumps.pop(is_worse) is some(worst) {
     // An entry is stale if a neighbor has been set aside since, and then it has a newer one.
     if not @bumps_at(hull, worst.places[0]).has(worst) { continue }
@@ -242,13 +265,15 @@ fn Search.group_bump(self, hull: Hull, places: [Place], direction: Direction) ->
 
 // Returns every place whose curves could pass through this one.
 fn within_reach(hull: Hull, place: Place) -> List<Place> {
+  within = hull.part_of(place)
   var places = List<Place>()
   for step in -reach..=reach {
     if Size.of(place.station + step) is some(station) { places.push(Place { ..place, station }) }
+    if within is :lines { continue }
     if Size.of(place.level + step) is some(level) { places.push(Place { ..place, level }) }
   }
 
-  places.filter(other => other != place and hull.has(other) and hull.part_of(other) is :main_table)
+  places.filter(other => other != place and hull.has_in(within, other))
 }
 
 // A value that was set aside early is cleared here, if it fits now that all the bumps are out.

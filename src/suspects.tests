@@ -1,4 +1,5 @@
 import ./fairing { default_tolerance }
+import ./hulls { Cell, Edge, Row }
 import ./samples {
   Damage, Index, damaged, inches, measure, most_neighbors, round_bilge, shifted, with_cell,
 }
@@ -215,7 +216,7 @@ test "the search sets aside what a slow one does" (shifts: List<(Station, Level,
   }
 
   var search = Search { tolerance: default_tolerance }
-  search.set_bumps_aside(hull)
+  search.set_bumps_aside(hull, :main_table)
   expect search.set_aside == set_aside_slowly(hull)
 }
 
@@ -311,4 +312,78 @@ test "whatever the damage, each value is judged by curves that avoid the suspect
   }
 
   expect findings == expected
+}
+
+// What a drawn test has at one station of a row, which would be level at 6 inches.
+type Entry = level | near(Nudge) | odd(Oddity)
+type Nudge = Int where -2 <= it <= 2
+type Oddity = dash | impossible | far(i8)
+
+fn row_of(name: Str, entries: [Entry]) -> Row {
+  cells: List<Cell> = entries.map(entry => match entry {
+    :odd(:dash) => Cell.dash
+    :odd(:impossible) => Cell.written(samples.reading("0-0-8"))
+    :near(count) => samples.written(inches(6 + count))
+    :odd(:far(count)) => samples.written(inches(count))
+    :level => samples.written(inches(6))
+  })
+
+  Row { name, cells }
+}
+
+// A slow model, from the ticket's words. It makes a hull whose one waterline has the row's values,
+// and moves each edge so that the waterline is on the side that the row's line is on.
+fn as_waterline(hull: Hull, row: Row) -> Hull {
+  heights = hull.rows.first_where(other => other.name == row.name.replace("half-width", "height"))
+    else panic("each line has heights")
+  edges = hull.edges.map(edge => {
+    :along(edge_heights) = edge else return copy edge
+    gaps = List.filled_by(hull.stations.size, station => {
+      own = heights.cells[station].value() else return 0
+      (edge_heights[station] else own).sixteenths - own.sixteenths
+    })
+
+    Edge.along(List.filled_by(gaps.size, station => {
+      is_lone = [station - 1, station + 1].all(next => (gaps.get(next) else 0) * gaps[station] < 0)
+      some(inches(if is_lone { 0 } else { gaps[station] }))
+    }))
+  })
+
+  var stations = hull.stations
+  for number, edit station in stations { station.cells = [row.cells[number]] }
+  Hull { heights: [inches(0)], stations, edges }
+}
+
+fn Findings.add_at_level(edit self, more: Findings, level: Size) {
+  for suspect in more.suspects {
+    @suspects.push(Suspect { ..suspect, place: at(suspect.place.station, level) })
+  }
+
+  @unchecked.append(more.unchecked.map(place => at(place.station, level)))
+  @loose.append(more.loose.map(place => at(place.station, level)))
+}
+
+fn with_lines(hull: Hull, entries: [[Entry; 7]; 3]) -> Hull {
+  rows: List<Row> = [
+    row_of("rail.half-width", entries[0]),
+    row_of("chine.height", entries[1]),
+    row_of("rail.height", entries[2]),
+  ]
+
+  Hull { ..hull, rows, height_rows: [2, 1, 2] }
+}
+
+test "each row is judged as a waterline by itself, and changes nothing in the main table" (
+  top_level: Index,
+  damages: List<Damage>,
+  entries: [[Entry; 7]; 3],
+) {
+  plain = damaged(top_level + 1, damages)
+  hull = with_lines(plain, entries)
+  var expected = find(plain, default_tolerance)
+  for number, row in hull.rows {
+    expected.add_at_level(find(as_waterline(hull, row), default_tolerance), top_level + 1 + number)
+  }
+
+  expect find(hull, default_tolerance) == expected
 }
