@@ -3,13 +3,13 @@ part proofs/accepting
 
 import ./fairing { Tolerance }
 import ./format
-import ./hulls { Correction, Hull, Place }
+import ./hulls { Column, Correction, Hull, Place }
 import ./lengths { Length, Reading, is_word }
 import ./reader
 import ./report
 import ./suspects { Findings }
 
-pub data Request { station: Text, height: Length, value: Length }
+pub data Request { station: Text, column: Column, value: Length }
 
 pub data Refused { reason: Text }
 
@@ -19,14 +19,14 @@ pub Refused is Shown {
 
 // The cell that the request names has the value that it asks for, and nothing else has changed.
 spec fn grants(request: Request, before: Hull, after: Hull) -> Bool {
-  before.find_place(request.station, request.height) is some(place)
+  before.find_place(request.station, request.column) is some(place)
     and format.differs_only_at(after, before, place)
     and after.cell(place).value() == request.value
 }
 
 spec fn is_suggested(request: Request, hull: Hull, findings: Findings) -> Bool {
   any suspect in findings.suspects {
-    hull.find_place(request.station, request.height) == suspect.place
+    hull.find_place(request.station, request.column) == suspect.place
       and any suggestion in suspect.suggestions() { suggestion.value == request.value }
   }
 }
@@ -48,8 +48,8 @@ pub fn accept(text: Str, request: Request, tolerance: Tolerance) -> Text {
   }
 
   hull = reader.read_hull(text)
-  place = hull.find_place(request.station, request.height) else fail Refused {
-    reason: "the table has no station {request.station} with a height {request.height}",
+  place = hull.find_place(request.station, request.column) else fail Refused {
+    reason: "the table has no station {request.station} with a {request.column.kind()} {request.column}",
   }
 
   if hull.cell(place).value() == request.value { return text }
@@ -62,17 +62,17 @@ pub fn accept(text: Str, request: Request, tolerance: Tolerance) -> Text {
   suggestion = suggestions.first_where(each => each.value == request.value)
     else fail Refused { reason: "{request.value} isn't a suggestion for {label}" }
 
-  line = accept_line(request.station, request.height, suspect.reading, suggestion.reading)
+  line = accept_line(request.station, request.column, suspect.reading, suggestion.reading)
   longer = with_line(text, line)
   spec correction = Correction { place, copied: suspect.reading, meant: suggestion.reading }
-  proof reader.names_are_words(text, hull, place.station)
+  proof reader.names_are_words(text, hull, place)
   proof line_reads_back(hull, request, correction, line)
   proof reader.one_more_accept(text, longer, format.words_in(line), hull, correction)
   longer
 }
 
-fn accept_line(station: Str, height: Length, copied: Reading, meant: Reading) -> Text {
-  "accept {station} {height} {copied} {meant}"
+fn accept_line(station: Str, column: Column, copied: Reading, meant: Reading) -> Text {
+  "accept {station} {column} {copied} {meant}"
 }
 
 // Adds a line, and ends it as the text's other lines end.

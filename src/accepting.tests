@@ -10,10 +10,10 @@ const plank: Str = """
   """
 
 // Returns the table's new text, or the reason for refusing.
-fn outcome(text: Str, station: Str, height: Str, value: Str) -> Text {
+fn outcome(text: Str, station: Str, column: Str, value: Str) -> Text {
   request = Request {
     station,
-    height: Length.read(height) else panic("it's a length"),
+    column: Column.read(column) else panic("it's a height or a row"),
     value: Length.read(value) else panic("it's a length"),
   }
 
@@ -38,4 +38,24 @@ test "only a suggestion can be accepted" {
   expect outcome(plank, "b", "1-0-0", "2-3-4-") == "station b, height 1-0-0 isn't a suspect"
   expect outcome(plank, "c", "2-0-0", "0-0-0") == "station c, height 2-0-0 isn't a suspect"
   expect outcome(plank, "f", "1-0-0", "2-3-4-") == "the table has no station f with a height 1-0-0"
+}
+
+const keel: Str =
+  "line keel.height -0-2-0 -0-1-0 -7-0-0 0-1-0 0-2-0\nline keel.half-width - - - - -"
+
+test "a row's suggestion is accepted once, and its minus is kept even on a zero" {
+  once = outcome("{plank}\n{keel}", "c", "keel.height", each("-0-0-0", "0-0-0"))
+  expect once == "{plank}\n{keel}\naccept c keel.height -7-0-0 -0-0-0\n"
+  expect outcome(once, "c", "keel.height", "0-0-0") == once
+}
+
+test "in a row too, only a suggestion can be accepted" {
+  text = "{plank}\n{keel}"
+  expect outcome(text, "c", "keel.height", "-1-0-0")
+    == "-1-0-0 isn't a suggestion for station c, keel.height"
+  expect outcome(text, "b", "keel.height", "0-1-0") == "station b, keel.height isn't a suspect"
+  expect outcome(text, "c", "keel.half-width", "0-0-0")
+    == "station c, keel.half-width isn't a suspect"
+  name = each("keel", "Keel.height", "sheer.height")
+  expect outcome(text, "c", name, "0-0-0") == "the table has no station c with a row {name}"
 }

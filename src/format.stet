@@ -177,11 +177,18 @@ pub spec fn correction_in(hull: Hull, words: [[u8]]) -> Correction? {
 
   if not is_accept(words) or words.size != 5 { return none }
   station = try hull.stations.find_where(each => each.name == words[1])
-  level = try hull.heights.find(try length_in(words[2]))
-  meant = try reading_in(words[4])
+  level = if words[2].first() is some('a'..='z' | 'A'..='Z') {
+    hull.heights.size + (try hull.rows.find_where(each => each.name == words[2]))
+  } else {
+    try hull.heights.find(try length_in(words[2]))
+  }
+
+  place = Place { station, level }
   copied = try reading_in(words[3])
-  if meant.length() is none or copied.is_negative or meant.is_negative { return none }
-  Correction { place: Place { station, level }, copied, meant }
+  meant = try reading_in(words[4])
+  if meant.length() is none { return none }
+  if (copied.is_negative or meant.is_negative) and not hull.holds_height(place) { return none }
+  Correction { place, copied, meant }
 }
 
 // A cell has the value of the last `accept` line that names it, or else the one that was written.

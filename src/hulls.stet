@@ -29,6 +29,8 @@ pub fn Row.is_height(self) -> Bool { @name.ends_with(".height") }
 // This tells the name of a line or a row from a length or a dash.
 pub fn begins_with_letter(word: Str) -> Bool { word.get(0) is some('a'..='z' | 'A'..='Z') }
 
+pub type RowName = Text where begins_with_letter(it)
+
 // For each row, `height_rows` has the index of the row with its line's heights.
 pub data Hull {
   heights: List<Length>,
@@ -151,19 +153,57 @@ pub fn Hull.correct(edit self, correction: Correction) -> Bool {
 
   place = correction.place
   if @cell(place) != :written(correction.copied) { return false }
-  @stations[place.station].cells[place.level] = :written(correction.meant)
+  if @row_at(place.level) is some(row) {
+    @rows[row].cells[place.station] = :written(correction.meant)
+  } else {
+    @stations[place.station].cells[place.level] = :written(correction.meant)
+  }
+
   true
 }
 
-pub fn Hull.find_place(self, station_name: Str, height: Length) -> Place? {
+// Whether the place's value is a line's height, and so may be negative.
+pub fn Hull.holds_height(self, place: Place) -> Bool {
+  @row_at(place.level) is some(row) and @rows[row].is_height()
+}
+
+// How the designer names a level.
+pub type Column = height(Length) | row(RowName)
+
+pub Column is Shown {
+  fn text(self) -> Text {
+    match self {
+      :height(height) => "{height}"
+      :row(name) => name
+    }
+  }
+}
+
+pub Column is FromText {
+  misfit = "must be feet-inches-eighths, such as 2-3-4, or a line's row, such as chine.height"
+
+  fn read(text: Str) -> Column? {
+    if begins_with_letter(text) { Column.row(text) } else { Column.height(try Length.read(text)) }
+  }
+}
+
+pub fn Column.kind(self) -> Str {
+  if self is :height(_) { "height" } else { "row" }
+}
+
+pub fn Hull.find_place(self, station_name: Str, column: Column) -> Place? {
   claim if result is some(place) {
-    @has(place)
-      and @stations[place.station].name == station_name
-      and @heights[place.level] == height
+    @has(place) and @stations[place.station].name == station_name and match column {
+      :height(height) => @heights.get(place.level) == height
+      :row(name) => @row_at(place.level) is some(row) and @rows[row].name == name
+    }
   }
 
   Place {
     station: try @stations.find_where(station => station.name == station_name),
-    level: try @heights.find(height),
+    level: match column {
+      :height(height) => try @heights.find(height)
+      :row(name) => @heights.size + (try @rows.find_where(row => row.name == name))
+    },
   }
 }

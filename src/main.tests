@@ -557,3 +557,13 @@ test "half-widths without heights stop the run" with scenarios {
     },
   )
 }
+
+test "a negative height can be accepted" with scenarios {
+  with_table(slab(9, keel), () => {
+    expect run_command("accept boat 4 keel.height 1-2-0")
+      == refused("1-2-0 isn't a suggestion for station 4, keel.height")
+    expect run_command("accept boat 4 keel.height -1-2-0") == CommandResult {}
+    expect read_file("boat") == slab(9, "{keel}\naccept 4 keel.height -7-2-0 -1-2-0\n")
+    expect checked().stdout.starts_with("1 suspect:\nstation 6, keel.half-width:")
+  })
+}

@@ -1,7 +1,7 @@
 // Reads the text of a table of offsets. README.md describes the format.
 part proofs/reader
 
-import ./hulls { Cell, Correction, Edge, Hull, Place, Row, Station }
+import ./hulls { Cell, Column, Correction, Edge, Hull, Place, Row, Station }
 import ./lengths { Length, Reading, length_in }
 import ./format {
   are_heights, can_be_corrected, correction_in, have_same_dashes, have_same_frame, is_corrected,
@@ -302,9 +302,10 @@ fn continues(earlier: [Length], next: Length) -> Bool {
     and (earlier.size == 1 or step.sign() == (last.sixteenths - earlier[0].sixteenths).sign())
 }
 
-fn read_length(word: Str) -> Length {
-  Length.read(word)
-    else fail BadLine { problem: "{word} isn't a length in feet-inches-eighths, such as 2-3-4" }
+fn read_length(word: Str) -> Length { Length.read(word) else fail not_a_length(word) }
+
+fn not_a_length(word: Str) -> BadLine {
+  BadLine { problem: "{word} isn't a length in feet-inches-eighths, such as 2-3-4" }
 }
 
 // A hyphen, an en dash or an em dash, or a run of them.
@@ -340,19 +341,30 @@ fn apply_correction(edit hull: Hull, words: [Str]) {
     }
   }
 
-  [_, name, height, copied, meant] = words
+  [_, name, column_word, copied, meant] = words
     else fail BadLine { problem: "expected accept STATION HEIGHT OLD NEW" }
-  place = hull.find_place(name, read_length(height))
-    else fail BadLine { problem: "the table has no station {name} with a height {height}" }
-  correction = Correction { place, copied: read_figures(copied), meant: read_figures(meant) }
+  column = Column.read(column_word) else fail not_a_length(column_word)
+  place = hull.find_place(name, column) else fail BadLine {
+    problem: "the table has no station {name} with a {column.kind()} {column_word}",
+  }
+
+  is_height = hull.holds_height(place)
+  correction = Correction {
+    place,
+    copied: read_figures(copied, is_height),
+    meant: read_figures(meant, is_height),
+  }
+
   if correction.meant.length() is none { fail BadLine { problem: "{meant} is impossible" } }
   if not hull.correct(correction) {
-    fail BadLine { problem: "station {name} doesn't have {copied} at height {height}" }
+    fail BadLine {
+      problem: "station {name} doesn't have {copied} at {column.kind()} {column_word}",
+    }
   }
 }
 
-fn read_figures(word: Str) -> Reading {
-  figures_in(word, is_height: false)
+fn read_figures(word: Str, is_height: Bool) -> Reading {
+  figures_in(word, is_height)
     else fail BadLine { problem: "{word} isn't feet-inches-eighths, such as 2-3-4" }
 }
 

@@ -150,6 +150,26 @@ test "a dash can't be corrected to a number, or a number to a dash" {
     == "line 4: - isn't feet-inches-eighths, such as 2-3-4"
 }
 
+const keel: Str = "line keel.height -0-6-0 0-6-0\nline keel.half-width - 0-6-0\n"
+
+test "an accept line may change one value of a row, and the sign of a height" {
+  expect read_hull("{two_stations}{keel}accept b keel.height 0-6-0 -0-7-0")
+    == read_hull(two_stations + keel.replace("-0-6-0 0-6-0", "-0-6-0 -0-7-0"))
+  expect read_hull("{two_stations}accept b keel.half-width 0-6-0 0-7-0\n{keel}")
+    == read_hull(two_stations + keel.replace("- 0-6-0", "- 0-7-0"))
+}
+
+test "bad accept lines for a row are refused" {
+  (words, reason) = each(
+    ("a sheer.height -0-6-0 0-6-0", "the table has no station a with a row sheer.height"),
+    ("a keel.height 0-6-0 0-7-0", "station a doesn't have 0-6-0 at row keel.height"),
+    ("a keel.height -0-6-0 -0-6-8", "-0-6-8 is impossible"),
+    ("a keel.half-width 0-0-0 0-6-0", "station a doesn't have 0-0-0 at row keel.half-width"),
+    ("b keel.half-width 0-6-0 -0-6-0", "-0-6-0 isn't feet-inches-eighths, such as 2-3-4"),
+  )
+  expect accept_problem("{words}\n{keel}") == "line 4: {reason}"
+}
+
 // Unicode's line breaks, all of which some editor shows as a new line.
 table Break           | text: Str {
   lf                  | "\n"

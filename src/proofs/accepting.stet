@@ -2,16 +2,17 @@
 part of accepting
 
 proof fn line_reads_back(hull: Hull, request: Request, correction: Correction, line: Str) {
-  require hull.find_place(request.station, request.height) == correction.place
+  require hull.find_place(request.station, request.column) == correction.place
   require is_word(request.station), correction.meant.length() is not none
-  require line == accept_line(request.station, request.height, correction.copied, correction.meant)
+  require if request.column is :row(name) { is_word(name) }
+  require line == accept_line(request.station, request.column, correction.copied, correction.meant)
   claim format.correction_in(hull, format.words_in(line)) == correction
   claim not line.has('\n') and not line.has('#')
 
-  lengths.length_reads_back(request.height)
+  if request.column is :height(height) { lengths.length_reads_back(height) }
   lengths.reading_reads_back(correction.copied)
   lengths.reading_reads_back(correction.meant)
-  five_words(request.station, "{request.height}", "{correction.copied}", "{correction.meant}")
+  five_words(request.station, "{request.column}", "{correction.copied}", "{correction.meant}")
 }
 
 proof fn five_words(a: [u8], b: [u8], c: [u8], d: [u8]) {

@@ -19,7 +19,7 @@ proof fn figures_read_back(reading: Reading) {
   spec inches = decimal(reading.inches)
   spec eighths = decimal(reading.eighths)
   spec word = feet + "-" + inches + "-" + eighths + reading.mark.sign
-  claim unsigned_in(word) == reading and is_word(word) and word[0] != '-'
+  claim unsigned_in(word) == reading and is_word(word) and word[0] is '0'..='9'
 
   number_reads_back(reading.feet, 0)
   number_reads_back(reading.inches, 0)
@@ -29,6 +29,7 @@ proof fn figures_read_back(reading: Reading) {
 
 pub proof fn length_reads_back(length: Length) {
   claim length_in("{length}") == length and is_word("{length}")
+  claim "{length}"[0] is '-' | '0'..='9'
 
   size = length.sixteenths.abs()
   figures_read_back(Reading {

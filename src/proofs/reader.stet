@@ -51,9 +51,10 @@ proof fn accept_is_not_copied(records: [List<Str>], more: [List<Str>]) {
   }
 }
 
-pub proof fn names_are_words(text: Str, hull: Hull, station: Size) {
-  require read_hull(text) returns found and found == hull, station < hull.stations.size
-  claim lengths.is_word(hull.stations[station].name) and records_in(text).size > 0
+pub proof fn names_are_words(text: Str, hull: Hull, place: Place) {
+  require read_hull(text) returns found and found == hull, hull.has(place)
+  claim lengths.is_word(hull.stations[place.station].name) and records_in(text).size > 0
+  claim if hull.row_at(place.level) is some(row) { lengths.is_word(hull.rows[row].name) }
 
   format.records_hold_words(text)
 }
