@@ -80,6 +80,7 @@ spec fn rise(hull: Hull, edge: Edge, level: Size, station: Int) -> Int {
 
   of_edge = match edge {
     :along(heights) => heights[station]
+    :along_line(_, row) => hull.rows[row].cells[station].value()
     :across(_) => none
   }
 
@@ -110,9 +111,12 @@ spec fn is_anchored(hull: Hull, line: Line, set_aside: Set<Place>, curve: Curve)
     }
 }
 
-// There's no dash from `first` to `last`, and no edge between any two of those cells.
+// There's no dash from `first` to `last`, and no edge between any two of those cells. In the main
+// table, none of them is at a station that's in doubt.
 spec fn is_unbroken(hull: Hull, line: Line, first: Size, last: Size) -> Bool {
   (every at in first..last + 1 { hull.cell(line.place(at)) is not :dash })
+    and (line.through.level >= hull.heights.size
+      or every at in first..last + 1 { not hull.stations[line.place(at).station].is_in_doubt })
     and every edge in hull.edges {
       every a in first..last + 1 {
         every b in first..last + 1 { not separates(hull, edge, line.place(a), line.place(b)) }
@@ -132,8 +136,11 @@ fn is_smooth(hull: Hull, line: Line, first: Size, last: Size) -> Bool {
   require hull.has(line.through), last < line.size(hull)
   claim result == is_unbroken(hull, line, first, last)
 
+  is_in_main_table = hull.part_of(line.through) is :main_table
   for at in first..last + 1 {
-    if hull.cell(line.place(at)) is :dash { return false }
+    place = line.place(at)
+    if hull.cell(place) is :dash { return false }
+    if is_in_main_table and hull.stations[place.station].is_in_doubt { return false }
   }
 
   not hull.edges.any(edge => crosses(hull, edge, line, first, last))

@@ -53,6 +53,7 @@ pub spec fn are_heights(heights: [Length], words: [[u8]]) -> Bool {
 
 pub spec fn is_station(station: Station, words: [[u8]]) -> Bool {
   words.size == 2 + station.cells.size
+    and not station.is_in_doubt
     and words[0] == station.name
     and length_in(words[1]) == station.position
     and every level, cell in station.cells { spells(words[2 + level], cell, is_height: false) }
@@ -68,6 +69,7 @@ pub spec fn is_edge(edge: Edge, words: [[u8]]) -> Bool {
   match edge {
     :across(position) =>
       words.size == 2 and words[0] == "across" and length_in(words[1]) == position
+    :along_line(name, _) => words.size == 2 and words[0] == "along" and words[1] == name
     :along(heights) => (words.size == 2 or words.size == 1 + heights.size)
       and words[0] == "along"
       and every station, height in heights {
@@ -125,7 +127,9 @@ pub spec fn have_same_frame(a: Hull, b: Hull) -> Bool {
     and a.edges == b.edges
     and a.stations.size == b.stations.size
     and every at, station in a.stations {
-      station.name == b.stations[at].name and station.position == b.stations[at].position
+      station.name == b.stations[at].name
+        and station.position == b.stations[at].position
+        and station.is_in_doubt == b.stations[at].is_in_doubt
     }
     and a.height_rows == b.height_rows
     and a.rows.size == b.rows.size

@@ -13,11 +13,13 @@ pub fn Cell.value(self) -> Length? {
   reading.length()
 }
 
-pub data Station { name: Text, position: Length, cells: List<Cell> }
+// A station is in doubt once an edge's height there has been found to be a suspect.
+pub data Station { name: Text, position: Length, cells: List<Cell>, is_in_doubt: Bool = false }
 
 // A sharp edge. One that runs along the hull, such as a chine, has a height at each station that
-// it reaches. One that runs across it, such as a step, has a position.
-pub type Edge = along(List<Length?>) | across(Length)
+// it reaches, which it may take from a line's row. One that runs across it, such as a step, has a
+// position.
+pub type Edge = along(List<Length?>) | along_line(name: Text, row: Size) | across(Length)
 
 // A line's heights or half-widths, with a cell for each station. Its name is like `chine.height`.
 pub data Row { name: Text, cells: List<Cell> }
@@ -42,6 +44,9 @@ pub data Hull {
   where every station in stations { station.cells.size == heights.size },
     every edge in edges {
       if edge is :along(edge_heights) { edge_heights.size == stations.size }
+    },
+    every edge in edges {
+      if edge is :along_line(name, row) { is_height_row(rows, row, name) }
     },
     every row in rows { row.cells.size == stations.size },
     height_rows.size == rows.size,
@@ -108,6 +113,7 @@ fn Hull.height_side(self, edge: Edge, heights: [Cell], station: Size) -> Int {
 fn Hull.edge_height(self, edge: Edge, station: Size) -> Length? {
   match edge {
     :along(heights) => heights[station]
+    :along_line(_, row) => @rows[row].cells[station].value()
     :across(_) => none
   }
 }

@@ -567,3 +567,172 @@ test "a negative height can be accepted" with scenarios {
     expect checked().stdout.starts_with("1 suspect:\nstation 6, keel.half-width:")
   })
 }
+
+const lined_launch: Str = embed "../examples/lines.txt"
+
+const lined_launch_in_millimeters: Str = """
+  Half-widths in millimeters, with a column for each height:
+  station   position  101.6000  203.2000  304.8000  406.4000  508.0000  609.6000  711.2000  812.8000
+  0           0.0000         -         -   19.0500   19.0500   19.0500   19.0500   19.0500   19.0500
+  1         609.6000         -   82.5500  168.2750  244.4750  311.1500  330.2000  349.2500  361.9500
+  2        1219.2000   85.7250  225.4250  355.6000  476.2500  542.9250  574.6750  603.2500  625.4750
+  3        1828.8000  158.7500  336.5500  501.6500  654.0500  711.2000  647.7000  781.0500  809.6250
+  4        2438.4000  190.5000  403.2250  600.0750  771.5250  815.9750  857.2500  892.1750  920.7500
+  5        3048.0000  203.2000  438.1500  654.0500  819.1500  863.6000  901.7000  936.6250  968.3750
+  6        3657.6000  193.6750  438.1500  663.5750  819.1500  863.6000  901.7000  936.6250  965.2000
+  7        4267.2000  158.7500  409.5750  641.3500  793.7500  835.0250  873.1250  904.8750  933.4500
+  8        4876.8000  101.6000  358.7750  593.7250  742.9500  781.0500  815.9750  844.5500  873.1250
+  9        5486.4000   19.0500  282.5750  517.5250  666.7500  698.5000  730.2500  758.8250  781.0500
+
+  Lines in millimeters:
+  station   position  sheer.height  chine.height  chine.half-width
+  0           0.0000     1117.6000      546.1000           19.0500
+  1         609.6000     1054.1000      492.1250          307.9750
+  2        1219.2000     1000.1250      450.8500          527.0500
+  3        1828.8000      955.6750      422.2750          679.4500
+  4        2438.4000      920.7500      527.0500          768.3500
+  5        3048.0000      895.3500      384.1750          809.6250
+  6        3657.6000      879.4750      374.6500          806.4500
+  7        4267.2000      873.1250      371.4750          777.8750
+  8        4876.8000      876.3000      368.3000          727.0750
+  9        5486.4000      889.0000      368.3000          654.0500
+
+
+  """
+
+test "a suspect chine height leaves its station unchecked, until it's put right" with scenarios {
+  with_table(lined_launch, () => {
+    expect run_command("check boat") == CommandResult {
+      exit_code: 1,
+      stdout: lined_launch_in_millimeters + """
+        2 suspects:
+        station 3, height 2-0-0: 2-1-4 makes a bump
+          the waterline gives 2-5-5, and the section gives 2-5-3+
+          perhaps 2-5-4, with 5 copied as 1 in the inches
+        station 4, chine.height: 1-8-6 makes a bump
+          the line gives 1-3-6
+          perhaps 1-3-6, with 3 copied as 8 in the inches
+
+        12 values with too few neighbors to check:
+        station 0, height 1-8-0
+        station 0, height 2-0-0
+        station 1, height 0-8-0
+        station 3, height 1-8-0
+        station 4, height 0-4-0
+        station 4, height 0-8-0
+        station 4, height 1-0-0
+        station 4, height 1-4-0
+        station 4, height 1-8-0
+        station 4, height 2-0-0
+        station 4, height 2-4-0
+        station 4, height 2-8-0
+
+        12 values with curves too loose to check:
+        station 0, height 1-0-0
+        station 0, height 1-4-0
+        station 0, height 2-4-0
+        station 0, height 2-8-0
+        station 1, height 1-8-0
+        station 2, height 0-4-0
+        station 2, height 1-8-0
+        station 3, height 0-4-0
+        station 3, height 2-4-0
+        station 3, height 2-8-0
+        station 0, chine.height
+        station 0, chine.half-width
+
+        """,
+    }
+
+    expect run_command("accept boat 4 chine.height 1-3-6") == CommandResult {}
+    expect read_file("boat") == "{lined_launch}accept 4 chine.height 1-8-6 1-3-6\n"
+    expect run_command("check boat") == CommandResult {
+      exit_code: 1,
+      stdout: lined_launch_in_millimeters.replace(
+        "920.7500      527.0500",
+        "920.7500      400.0500",
+      ) + """
+        1 suspect:
+        station 3, height 2-0-0: 2-1-4 makes a bump
+          the waterline gives 2-5-4, and the section gives 2-5-3+
+          perhaps 2-5-4, with 5 copied as 1 in the inches
+
+        1 value with too few neighbors to check:
+        station 0, height 1-8-0
+
+        7 values with curves too loose to check:
+        station 0, height 1-0-0
+        station 0, height 1-4-0
+        station 0, height 2-0-0
+        station 0, height 2-4-0
+        station 0, height 2-8-0
+        station 1, height 0-8-0
+        station 0, chine.half-width
+
+        """,
+    }
+  })
+}
+
+test "an edge's height and a half-width may be accepted at once" with scenarios {
+  with_table(
+    lined_launch,
+    () => check_concurrent("accept boat 4 chine.height 1-3-6", "accept boat 3 2-0-0 2-5-4"),
+  )
+}
+
+const stepped: Str = """
+  heights 0-6-0 3-0-0
+  station 0 0-0-0 1-0-0 2-0-0
+  station 1 2-0-0 1-0-0 2-0-0
+  station 2 4-0-0 1-0-8 2-0-0
+  station 3 6-0-0 1-0-0 2-0-0
+  station 4 8-0-0 1-0-0 2-0-0
+  station 5 10-0-0 1-0-0 2-0-0
+  station 6 12-0-0 1-0-0 2-0-0
+  station 7 14-0-0 1-0-0 2-0-0
+  station 8 16-0-0 1-0-0 2-0-0
+  station 9 18-0-0 1-0-0 2-0-0
+  line chine.height  1-2-0 1-2-0 1-22-0 1-2-0 1-2-0 1-2-0 1-2-0 1-2-0 1-6-0 1-6-0
+  edge along chine
+  edge across 15-0-0
+  """
+
+test "where an edge's height is a suspect, impossible figures are still suspect" with scenarios {
+  with_table(stepped, () => {
+    expect checked() == CommandResult {
+      exit_code: 1,
+      stdout: """
+        2 suspects:
+        station 2, height 0-6-0: 1-0-8 is impossible
+          it has too few neighbors to suggest a value
+        station 2, chine.height: 1-22-0 is impossible
+          the line gives 1-2-0
+          perhaps 1-2-0, with 2 copied as 22 in the inches
+
+        11 values with too few neighbors to check:
+        station 0, height 0-6-0
+        station 0, height 3-0-0
+        station 1, height 0-6-0
+        station 1, height 3-0-0
+        station 2, height 3-0-0
+        station 8, height 0-6-0
+        station 8, height 3-0-0
+        station 9, height 0-6-0
+        station 9, height 3-0-0
+        station 8, chine.height
+        station 9, chine.height
+
+        """,
+    }
+  })
+}
+
+test "a stale accept line for an edge's height stops the run" with scenarios {
+  records =
+    "line chine.height 1-0-0 1-0-0 1-0-0\nedge along chine\naccept 1 chine.height 7-0-0 1-0-0"
+  with_table(slab(3, records), () => {
+    expect run_command("check boat")
+      == refused("line 7: station 1 doesn't have 7-0-0 at row chine.height")
+  })
+}

@@ -277,6 +277,10 @@ fn Draft.add_edge(edit self, words: [Str]) {
 
   edge: Edge = match words {
     ["across", position] => :across(read_length(position))
+    ["along", name] if is_line_name(name) => {
+      row = @height_row(name) else fail BadLine { problem: "there's no earlier row {name}.height" }
+      :along_line(name, row)
+    }
     ["along", height] => :along(List.filled(count, read_edge_height(height)))
     ["along", ..] if words.size - 1 == count => :along(words[1..].map(read_edge_height))
     ["along", ..] => fail BadLine {

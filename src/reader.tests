@@ -118,6 +118,15 @@ test "bad rows are refused" {
     == "line 2: the stations have to come before any line"
 }
 
+test "an edge may take its heights from an earlier row" {
+  rows = "line a.half-width - - -\nline a.height - - -\n"
+  expect read_hull("{three_stations}{rows}").edges == []
+  expect read_hull("{three_stations}{rows}edge along a").edges == [:along_line("a", 1)]
+  expect problem("{three_stations}edge along a\n{rows}")
+    == "line 5: there's no earlier row a.height"
+  expect problem("{three_stations}{rows}edge along b") == "line 7: there's no earlier row b.height"
+}
+
 const two_stations: Str =
   "heights 1-0-0 2-0-0\nstation a 0-0-0 - 2-8-4\nstation b 2-0-0 2-8-4 2-8-4\n"
 

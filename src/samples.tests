@@ -126,6 +126,10 @@ pub fn straddles(hull: Hull, edge: Edge, stretch: [Place]) -> Bool {
   offsets = stretch.filter_map(place => match edge {
     :along(heights) =>
       some(hull.heights[place.level].sixteenths - (try heights[place.station]).sixteenths)
+    :along_line(_, row) => some(
+      hull.heights[place.level].sixteenths
+        - (try hull.rows[row].cells[place.station].value()).sixteenths
+    )
     :across(position) =>
       some(hull.stations[place.station].position.sixteenths - position.sixteenths)
   })

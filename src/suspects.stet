@@ -123,18 +123,56 @@ spec fn accounts_for_all(
 
 pub fn find(hull: Hull, tolerance: Tolerance) -> Findings {
   // Both parts are judged, and nothing that's found in either is lost.
-  spec first = judge(hull, :main_table, tolerance)
   spec second = judge(hull, :lines, tolerance)
+  spec first = judge(with_doubts(hull, second.suspects), :main_table, tolerance)
   claim identical(result.suspects, first.suspects + second.suspects)
   claim result.unchecked == first.unchecked + second.unchecked
   claim result.loose == first.loose + second.loose
 
   in_lines = judge(hull, :lines, tolerance)
-  in_table = judge(hull, :main_table, tolerance)
+  in_table = judge(with_doubts(hull, in_lines.suspects), :main_table, tolerance)
   Findings {
     suspects: in_table.suspects + in_lines.suspects,
     unchecked: in_table.unchecked + in_lines.unchecked,
     loose: in_table.loose + in_lines.loose,
+  }
+}
+
+// One of the suspects is an edge's height at this station.
+spec fn casts_doubt(hull: Hull, found: [Suspect], station: Int) -> Bool {
+  any suspect in found {
+    suspect.place.station == station and any edge in hull.edges {
+      edge is :along_line(_, row) and suspect.place.level == hull.heights.size + row
+    }
+  }
+}
+
+// Marks the stations where nobody can tell where an edge is, and changes nothing else.
+fn with_doubts(hull: Hull, found: [Suspect]) -> Hull {
+  claim result.heights == hull.heights and result.edges == hull.edges
+  claim result.rows == hull.rows and result.height_rows == hull.height_rows
+  claim are_marked(result.stations, hull, found)
+
+  var stations = hull.stations
+  for done, suspect in found {
+    invariant are_marked(stations, hull, found[..done])
+
+    if hull.edges.any(
+      edge => edge is :along_line(_, row) and hull.row_at(suspect.place.level) == row
+    ) {
+      stations[suspect.place.station].is_in_doubt = true
+    }
+  }
+
+  Hull { ..hull, stations }
+}
+
+spec fn are_marked(stations: [hulls.Station], hull: Hull, found: [Suspect]) -> Bool {
+  stations.size == hull.stations.size and every at, before in hull.stations {
+    stations[at].name == before.name
+      and stations[at].position == before.position
+      and stations[at].cells == before.cells
+      and stations[at].is_in_doubt == (before.is_in_doubt or casts_doubt(hull, found, at))
   }
 }
 

@@ -387,3 +387,36 @@ test "each row is judged as a waterline by itself, and changes nothing in the ma
 
   expect find(hull, default_tolerance) == expected
 }
+
+test "a line that's an edge is like its heights written out, with dashes at each suspect's station" (
+  top_level: Index,
+  damages: List<Damage>,
+  entries: [[Entry; 7]; 3],
+) {
+  lined = with_lines(damaged(top_level + 1, damages), entries)
+  hull = Hull { ..lined, edges: lined.edges + [Edge.along_line("chine", 1)] }
+  var model = Hull {
+    ..lined,
+    edges: lined.edges + [Edge.along(lined.rows[1].cells.map(cell => cell.value()))],
+  }
+
+  doubtful =
+    suspected(model).filter(place => place.level == top_level + 2).map(place => place.station)
+  hidden = hull.places().filter(place => doubtful.has(place.station))
+  for place in hidden { model = with_cell(model, place, :dash) }
+
+  var expected = find(model, default_tolerance)
+  for place in hidden {
+    :written(reading) = hull.cell(place) else continue
+    if reading.length() is none {
+      expected.suspects.push(Suspect { place, reading, fit: none })
+    } else {
+      expected.unchecked.push(place)
+    }
+  }
+
+  order = hull.places() + hull.places(:lines)
+  expected.suspects.sort_by(suspect => order.find(suspect.place) else panic("it's in the hull"))
+  expected.unchecked = order.filter(place => expected.unchecked.has(place))
+  expect find(hull, default_tolerance) == expected
+}
