@@ -153,6 +153,9 @@ fn crosses(hull: Hull, edge: Edge, line: Line, first: Size, last: Size) -> Bool 
     == ((any a in first..last + 1 { hull.side(edge, line.place(a)) < 0 })
       and any b in first..last + 1 { hull.side(edge, line.place(b)) > 0 })
 
+  // A section is all at one position.
+  if edge is :across(_) and line.direction is :section { return false }
+
   var has_one_side = false, has_other_side = false
   for at in first..last + 1 {
     invariant has_one_side == any a in first..at { hull.side(edge, line.place(a)) < 0 }

@@ -77,7 +77,9 @@ pub fn Hull.has_in(self, within: Part, place: Place) -> Bool {
 }
 
 // Returns the index of the level's row, or none in the main table.
-pub fn Hull.row_at(self, level: Size) -> Size? { Size.of(level - @heights.size) }
+pub fn Hull.row_at(self, level: Size) -> Size? {
+  if level < @heights.size { none } else { level - @heights.size }
+}
 
 pub fn Hull.cell(self, place: Place) -> Cell {
   if @row_at(place.level) is some(row) { return @rows[row].cells[place.station] }
@@ -86,7 +88,7 @@ pub fn Hull.cell(self, place: Place) -> Cell {
 
 // Returns -1 or 1 for the two sides of an edge. Returns 0 on the edge, which belongs to both sides,
 // and at a station that it doesn't reach.
-pub fn Hull.side(self, edge: Edge, place: Place) -> Int {
+pub inline fn Hull.side(self, edge: Edge, place: Place) -> Int {
   station = place.station
   if edge is :across(position) { return side_of(@stations[station].position, position) }
   if @row_at(place.level) is some(row) {
@@ -110,7 +112,7 @@ fn Hull.height_side(self, edge: Edge, heights: [Cell], station: Size) -> Int {
   side_of(heights[station].value(), @edge_height(edge, station))
 }
 
-fn Hull.edge_height(self, edge: Edge, station: Size) -> Length? {
+inline fn Hull.edge_height(self, edge: Edge, station: Size) -> Length? {
   match edge {
     :along(heights) => heights[station]
     :along_line(_, row) => @rows[row].cells[station].value()
