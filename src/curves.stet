@@ -175,6 +175,14 @@ pub fn curve(hull: Hull, line: Line, set_aside: Set<Place>) -> Curve? {
   require hull.has(line.through)
   claim if result is some(found) { is_sound(hull, line, set_aside, found) }
 
+  // A line's value serves in no curve outside its own row, and has no neighbor outside it.
+  claim if result is some(found) {
+    every neighbor in found.neighbors {
+      line.place(neighbor.at).level == line.through.level
+        or max(line.place(neighbor.at).level, line.through.level) < hull.heights.size
+    }
+  }
+
   if line.direction is :section and hull.part_of(line.through) is :lines { return none }
 
   origin = line.origin()
@@ -197,7 +205,7 @@ pub fn curve(hull: Hull, line: Line, set_aside: Set<Place>) -> Curve? {
 
 // Takes the nearest neighbors that it can, from among the cells `lowest` to `highest`.
 fn gather(hull: Hull, line: Line, set_aside: Set<Place>, lowest: Size, highest: Size) -> Curve {
-  require hull.has(line.through), highest < line.size(hull)
+  require hull.has(line.through), line.origin() <= highest < line.size(hull)
   claim is_anchored(hull, line, set_aside, result) and result.neighbors.size <= 4
   claim result.neighbors.is_empty() or is_unbroken(hull, line, result.first, result.last)
 

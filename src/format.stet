@@ -142,6 +142,14 @@ pub spec fn have_same_dashes(a: Hull, b: Hull) -> Bool {
   }
 }
 
+pub spec fn only_heights_are_negative(hull: Hull) -> Bool {
+  every place: Place {
+    if hull.has(place) and hull.cell(place) is :written(reading) and reading.is_negative {
+      hull.holds_height(place)
+    }
+  }
+}
+
 // The hull has a dash just where the record of its station or its row has one.
 pub spec fn has_dashes(hull: Hull, records: [[[u8]]]) -> Bool {
   stations = of_kind(records, "station")

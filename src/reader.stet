@@ -29,7 +29,8 @@ type Draft {
   station_names: Set<Text> = Set(),
   edges: List<Edge> = [],
   rows: List<Row> = [],
-  row_indexes: Map<Text, Size> = Map(),
+  row_names: Set<Text> = Set(),
+  height_row_by_line: Map<Text, Size> = Map(),
 }
 
 // Returns the hull with its accepted corrections in place.
@@ -46,6 +47,7 @@ pub fn read_hull(text: Str) -> Hull {
     format.has_edges(result.edges, lines) and format.has_dashes(result, lines)
   }
 
+  claim if succeeds { format.only_heights_are_negative(result) }
   claim if succeeds and not lines.any(words => format.is_accept(words)) {
     is_transcript(result, lines)
   }
@@ -96,17 +98,7 @@ fn as_written(records: [List<Str>]) -> Hull {
     records.size > 0 and every words in records { format.is_known(words) }
   }
 
-  var draft = Draft {}
-  for index, words in records {
-    invariant transcribes(draft.heights, draft.stations, draft.edges, draft.rows, records[..index])
-
-    draft.add(words) catch e { fail Unreadable { line: index + 1, problem: e.problem } }
-  }
-
-  if draft.stations.is_empty() {
-    fail Unreadable { line: none, problem: "there are no stations" }
-  }
-
+  draft = drafted(records)
   height_rows = draft.height_rows() catch e {
     index = records.find_where(words => words is ["line", name, ..] and name == e.row)
     fail Unreadable { line: index.map(at => at + 1), problem: "{e.row} needs a height row" }
@@ -121,19 +113,49 @@ fn as_written(records: [List<Str>]) -> Hull {
   }
 }
 
-fn Draft.height_rows(self) -> List<Size> {
-  @rows.map(row => @height_row(row.line()) else fail NoHeights { row: row.name })
+fn drafted(records: [List<Str>]) -> Draft {
+  claim if succeeds {
+    transcribes(result.heights, result.stations, result.edges, result.rows, records)
+  }
+
+  var draft = Draft {}
+  for index, words in records {
+    invariant transcribes(draft.heights, draft.stations, draft.edges, draft.rows, records[..index])
+
+    draft.add(words) catch e { fail Unreadable { line: index + 1, problem: e.problem } }
+  }
+
+  if draft.stations.is_empty() {
+    fail Unreadable { line: none, problem: "there are no stations" }
+  }
+
+  draft
 }
 
-fn Draft.height_row(self, line: Str) -> Size? { @row_indexes.get("{line}.height") }
+fn Draft.height_rows(self) -> List<Size> {
+  claim succeeds == every row in @rows { @height_row_by_line.has(row.line()) }
+  claim if succeeds {
+    result.size == @rows.size
+      and every at, row in @rows { @height_row_by_line.get(row.line()) == result[at] }
+  }
+
+  @rows.map(row => @height_row_by_line.get(row.line()) else fail NoHeights { row: row.name })
+}
 
 fn apply_corrections(edit hull: Hull, records: [List<Str>]) {
   claim succeeds == can_be_corrected(old hull, records)
   claim if succeeds { is_corrected(hull, old hull, records) }
   claim have_same_dashes(hull, old hull)
+  claim if succeeds and format.only_heights_are_negative(old hull) {
+    format.only_heights_are_negative(hull)
+  }
 
   for index, words in records {
     invariant have_same_dashes(hull, old hull)
+    invariant if format.only_heights_are_negative(old hull) {
+      format.only_heights_are_negative(hull)
+    }
+
     invariant is_corrected(hull, old hull, records[..index])
 
     if words is not ["accept", ..] { continue }
@@ -254,14 +276,15 @@ fn Draft.add_row(edit self, name: Str, words: [Str]) {
     }
   }
 
-  if @row_indexes.has(name) { fail BadLine { problem: "there's already a row {name}" } }
+  if @row_names.has(name) { fail BadLine { problem: "there's already a row {name}" } }
   if words.size != @stations.size {
     expected = @stations.size.with_noun("value", "values")
     fail BadLine { problem: "expected {expected} after {name}, but found {words.size}" }
   }
 
   is_height = name.ends_with(".height")
-  @row_indexes[name] = @rows.size
+  if is_height { @height_row_by_line[line] = @rows.size }
+  @row_names.add(name)
   @rows.push(Row { name, cells: words.map(word => read_cell(word, is_height)) })
 }
 
@@ -278,7 +301,8 @@ fn Draft.add_edge(edit self, words: [Str]) {
   edge: Edge = match words {
     ["across", position] => :across(read_length(position))
     ["along", name] if is_line_name(name) => {
-      row = @height_row(name) else fail BadLine { problem: "there's no earlier row {name}.height" }
+      row = @height_row_by_line.get(name)
+        else fail BadLine { problem: "there's no earlier row {name}.height" }
       :along_line(name, row)
     }
     ["along", height] => :along(List.filled(count, read_edge_height(height)))

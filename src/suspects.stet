@@ -129,6 +129,10 @@ pub fn find(hull: Hull, tolerance: Tolerance) -> Findings {
   claim result.unchecked == first.unchecked + second.unchecked
   claim result.loose == first.loose + second.loose
 
+  claim every suspect in result.suspects {
+    hull.has(suspect.place) and hull.cell(suspect.place) == :written(suspect.reading)
+  }
+
   in_lines = judge(hull, :lines, tolerance)
   in_table = judge(with_doubts(hull, in_lines.suspects), :main_table, tolerance)
   Findings {
@@ -339,4 +343,24 @@ fn Search.verdict(self, hull: Hull, place: Place) -> Verdict {
   if @set_aside.has(place) { return :suspect(Suspect { place, reading, fit }) }
   if fit is not none { panic("the search sets every bump aside") }
   :unchecked
+}
+
+// `find` judges the main table in the hull `marked`. There, no sound curve reaches or passes a
+// station where the findings have an edge's height as a suspect.
+pub proof fn curves_avoid_suspect_edges(
+  hull: Hull,
+  tolerance: Tolerance,
+  line: Line,
+  set_aside: Set<Place>,
+  curve: Curve,
+) {
+  require hull.has_in(:main_table, line.through)
+  claim if find(hull, tolerance) returns findings
+      and judge(hull, :lines, tolerance) returns in_lines
+      and with_doubts(hull, in_lines.suspects) returns marked
+      and curves.is_sound(marked, line, set_aside, curve) {
+    every at in curve.first..curve.last + 1 {
+      not casts_doubt(hull, findings.suspects, line.place(at).station)
+    }
+  }
 }

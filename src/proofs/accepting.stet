@@ -5,6 +5,10 @@ proof fn line_reads_back(hull: Hull, request: Request, correction: Correction, l
   require hull.find_place(request.station, request.column) == correction.place
   require is_word(request.station), correction.meant.length() is not none
   require if request.column is :row(name) { is_word(name) }
+  require if correction.copied.is_negative or correction.meant.is_negative {
+    hull.holds_height(correction.place)
+  }
+
   require line == accept_line(request.station, request.column, correction.copied, correction.meant)
   claim format.correction_in(hull, format.words_in(line)) == correction
   claim not line.has('\n') and not line.has('#')

@@ -33,6 +33,8 @@ pub proof fn one_more_accept(
   same_frame_same_correction(before, written, words)
   prove as_written(more) == written
   prove if read_hull(longer) returns after { is_corrected(after, written, more) }
+  prove written.has(correction.place)
+  prove format.latest_cell(written, more, correction.place) == :written(correction.meant)
 }
 
 proof fn accept_is_not_copied(records: [List<Str>], more: [List<Str>]) {
@@ -41,11 +43,11 @@ proof fn accept_is_not_copied(records: [List<Str>], more: [List<Str>]) {
   claim if as_written(records) returns written { as_written(more) == written }
 
   prove every done in 0..records.size + 1 {
-    if as_written.given(records).reaches(done) {
-      as_written.given(more).reaches(done)
+    if drafted.given(records).reaches(done) {
+      drafted.given(more).reaches(done)
         and identical(
-          as_written.given(more).after(done).draft,
-          as_written.given(records).after(done).draft,
+          drafted.given(more).after(done).draft,
+          drafted.given(records).after(done).draft,
         )
     }
   }
