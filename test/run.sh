@@ -102,3 +102,20 @@ expect_text out 'perhaps 19-9-4, with 19 copied as 29 in the feet'
 expect_exit 0 "$PROGRAM" accept ship 500 50-0-0 19-9-4
 expect_exit 0 "$PROGRAM" check ship --csv ship.csv
 [ "$(wc -l < ship.csv)" -eq 1001 ]
+
+# The same with 20 lines. The first is an edge, and has one slip.
+awk 'BEGIN {
+  for (row = 0; row < 40; row++) {
+    printf "line l%d.%s", row / 2, row % 2 ? "half-width" : "height"
+    for (station = 0; station < 1000; station++) printf " %d-6-0", row == 0 && station == 700 ? 8 : row
+    print ""
+  }
+  print "edge along l0"
+}' >> ship
+expect_exit 1 "$PROGRAM" check ship
+expect_text out '1 suspect:'
+expect_text out 'station 700, l0.height: 8-6-0 makes a bump'
+expect_text out 'station 700, height 99-0-0'
+expect_exit 0 "$PROGRAM" accept ship 700 l0.height 0-6-0
+expect_exit 0 "$PROGRAM" check ship --csv ship.csv
+expect_text ship.csv ',l19.height,l19.half-width'
