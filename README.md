@@ -46,6 +46,38 @@ a file that's reached through a link too. A new file, a device or a pipe is simp
 - `hull accept` only adds an `accept` line, so the copied value stays on record. Delete the line to
   undo it, or write one yourself for a value that wasn't suggested.
 
+## The sheer, chine, keel and other lines
+
+After the stations, a `line` row has a value or a dash for each station, as in examples/lines.txt:
+
+    line chine.height      1-9-4 1-7-3  1-5-6
+    line chine.half-width  -     0-11-7 1-8-4
+    edge along chine       # only this makes a line an edge, and it follows the height row
+
+A name is ASCII letters, digits and hyphens, beginning with a letter. Only heights may be negative.
+Half-widths are optional, but need a height row, before or after. The lines get a metric table of
+their own, and columns on the right of the CSV. To accept a suggestion, name its row:
+
+    ./hull accept boat.txt 4 chine.height 1-3-6
+
+Each row is judged by itself, as a waterline with no sections is, and its values come last in each of
+the report's lists. Its curves stop at its own dashes, at edges across the hull, and where its line's
+heights pass through an edge along the hull, even if they're suspect. Where the line's height or the
+edge's is a dash or impossible, the line counts as on the edge.
+
+So does a lone height whose two adjacent stations are both on the opposite side, since that's likelier
+a slip than a crossing. That has its limits. If a line really crosses an edge for just one station,
+its curves run straight through, and a good value there may be blamed. And a slip that puts a height
+across an edge at the first or last station, or at two stations in a row, is taken for a crossing, so
+it's likely to be listed as unchecked and not as a suspect.
+
+`edge along NAME` uses the line's heights with their accepted corrections, and a dash means no edge
+there. While one of those heights is a suspect, no waterline or section curve reaches or passes its
+station. That station's half-widths are still converted, and are listed as having too few neighbors,
+or as suspects if they're impossible. A height that's only loose or unchecked is trusted. **If the
+suspect is really right,** write the heights out in place of the name, as in
+`edge along 1-9-4 1-7-3 1-5-6`, since those are trusted too.
+
 ## How it judges
 
 Each half-width is compared with a curve along its waterline and a curve up its section, through
@@ -72,8 +104,8 @@ exit code.
 
 A suspect is a hint, and so is the lack of one. On the made-up 20-foot hull in the tests, a mistake
 was tried in every cell. Those of a foot were all found, as were 97% of those of three inches and 81%
-of those of an inch. A good value was blamed 3 times in 401. Heights and positions are taken on trust,
-so if suspects crowd around one height or station, check that as well.
+of those of an inch. A good value was blamed 3 times in 401. The waterlines' heights and the stations'
+positions are taken on trust, so if suspects crowd around one height or station, check that as well.
 
 A value that isn't listed is within six inches of its curves' combined estimate, which may itself be
 wrong. So these can still pass unlisted:
@@ -88,10 +120,12 @@ Many mistakes together can also get a good value blamed.
 
 ## What's proved
 
-**Reading.** If a table can be read, the hull has just the heights, stations and edges that its lines
-give, in their order. A cell is a dash just where a dash is written. Any other cell has the figures
-that are written, or those of the last `accept` line that names it. src/format.stet says what the text
-means.
+A cell or a value here may be the main table's or a line's.
+
+**Reading.** If a table can be read, the hull has just the heights, stations, rows and edges that its
+text gives, in their order. A cell is a dash just where a dash is written. Any other cell has the
+figures that are written, or those of the last `accept` line that names it. No half-width is negative.
+src/format.stet says what the text means.
 
 **The metric table.** Feet, inches and eighths become exact millimeters, for heights and positions as
 well as half-widths. A dash is `-`, and impossible figures are `?`. For the CSV, that's proved of its
@@ -99,8 +133,10 @@ text. For the printed table, it's proved of the cells that go to the library tha
 
 **Curves.** A curve goes through the values of three or four different cells in its row or column,
 none of them set aside or more than four cells away. The stretch that it covers has no dash, and no
-two cells on opposite sides of a declared edge. Once a cell's curves are chosen, its estimate
-depends on no values but theirs.
+two cells on opposite sides of a declared edge, where a line's side is as described above. A line's
+value has neighbors only in its own row, and serves in no other curve. No waterline or section curve
+reaches or passes a station where an edge's height is a suspect. Once a cell's curves are chosen, its
+estimate depends on no values but theirs.
 
 **Verdicts.** A value that the report doesn't name has such a curve, passed the test for a bump, and is
 within six inches of its curves' combined estimate. Its room is at most six inches too, plus a
@@ -110,6 +146,7 @@ arithmetic is only tested, so this doesn't prove that any mistake is found.
 
 **Suggestions.** Each is a possible length, passes the same test for a bump against its suspect's
 curves, and differs from what's written by one changed, dropped or added digit, leading zeros aside.
+It keeps a leading minus.
 
 **Accepting.** The new text begins with all of the old, and can be read. In it, the cell that you
 named has the value that you gave, and every other cell, height, station and edge is as it was. The
@@ -130,9 +167,15 @@ memory.
 The search has set every bump aside by the time that it ends, or else the program panics. Given that,
 it's proved that no curve behind a verdict or a suggestion goes through a suspect.
 
+Each row, and each `edge along NAME`, is tied to a height row of its own line, or else the program
+panics.
+
 ## What's only tested
 
 - That a valid table is read and a true suggestion is accepted, and the messages when they aren't.
+- That a row with a bad or repeated name, or a record that's out of order, is refused.
+- That a row gets just the verdicts of a lone waterline, and that a station with a suspect edge acts
+  just as dashes would. Both are compared with slow models, on drawn lines and edges.
 - The command line and the exit codes.
 - The padding of the printed table, when a name gets a `'` in the CSV, and the report's wording,
   including how it names a cell, the headings and order of its lists, and how it prints its estimates
