@@ -158,9 +158,7 @@ fn with_doubts(hull: Hull, found: [Suspect]) -> Hull {
   claim are_marked(result.stations, hull, found)
 
   var stations = hull.stations
-  for done, suspect in found {
-    invariant are_marked(stations, hull, found[..done])
-
+  for suspect in found {
     if hull.edges.any(
       edge => edge is :along_line(_, row) and hull.row_at(suspect.place.level) == row
     ) {

@@ -118,8 +118,6 @@ pub proof fn csv_header_is_unknown(text: Str) {
   require text.starts_with("station,position,")
   claim records_in(text).size > 0 and not is_known(records_in(text)[0])
 
-  prove unmarked(text) == text
-
   spec line = text.bytes.line_list()[0]
   spec record = line.cut('#').0
   prove record.word_list()[0].size >= 8
