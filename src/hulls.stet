@@ -62,7 +62,11 @@ pub data Place { station: Size, level: Size }
 
 pub type Part = main_table | lines
 
-pub fn Hull.level_count(self) -> Size { @heights.size + @rows.size }
+pub fn Hull.level_count(self) -> Size {
+  claim result == @heights.size + @rows.size  // So a claim about every place leaves out no row.
+
+  @heights.size + @rows.size
+}
 
 pub fn Hull.has(self, place: Place) -> Bool {
   place.station < @stations.size and place.level < @level_count()
@@ -172,6 +176,10 @@ pub fn Hull.correct(edit self, correction: Correction) -> Bool {
 
 // Whether the place's value is a line's height, and so may be negative.
 pub fn Hull.holds_height(self, place: Place) -> Bool {
+  claim result
+    == (place.level >= @heights.size
+      and @rows[place.level - @heights.size].name.ends_with(".height"))
+
   @row_at(place.level) is some(row) and @rows[row].is_height()
 }
 
