@@ -76,7 +76,8 @@ there. While one of those heights is a suspect, no waterline or section curve re
 station. That station's half-widths are still converted, and are listed as having too few neighbors,
 or as suspects if they're impossible. A height that's only loose or unchecked is trusted. **If the
 suspect is really right,** write the heights out in place of the name, as in
-`edge along 1-9-4 1-7-3 1-5-6`, since those are trusted too.
+`edge along 1-9-4 1-7-3 1-5-6`, since those are trusted too. The suspect stays in the report, but its
+station is checked again.
 
 ## How it judges
 

@@ -736,3 +736,27 @@ test "a stale accept line for an edge's height stops the run" with scenarios {
       == refused("line 7: station 1 doesn't have 7-0-0 at row chine.height")
   })
 }
+
+test "heights that are written out in the edge are trusted, though the row's is still suspect"
+    with scenarios {
+  heights = "1-9-4 1-7-3 1-5-6 1-4-5 1-8-6 1-3-1 1-2-6 1-2-5 1-2-4 1-2-4"
+  with_table(lined_launch.replace("along chine", "along {heights}"), () => {
+    expect checked().stdout.contains("station 4, chine.height: 1-8-6 makes a bump")
+    expect not checked().stdout.contains("station 4, height 0-8-0")
+  })
+}
+
+test "a slip across an edge at an end, or twice in a row, is listed as unchecked" with scenarios {
+  fair = "0-3-0 ".repeat(5)
+  with_table(slab(13, "line keel.height 6-3-0 {fair} 6-3-0 6-3-0 {fair}\nedge along 1-9-0"), () => {
+    expect checked().stdout == """
+      No suspects.
+
+      3 values with too few neighbors to check:
+      station 0, keel.height
+      station 6, keel.height
+      station 7, keel.height
+
+      """
+  })
+}
