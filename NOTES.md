@@ -1,7 +1,10 @@
 # Notes
 
 ## Open questions about the spec
-None.
+- Should `keep` be an exception to rules 6 and 8? Its ticket says that a kept suspect drops out of the
+  report, but doesn't name those rules, so they stand. A kept value that's over six inches from its
+  curves is still named, in a list of its own, and one that has no curve is listed as having too few
+  neighbors. Neither is a suspect, or changes the exit code.
 
 ## Rules that must always hold
 Each rule about values holds for a line's values as well as the main table's.
@@ -18,6 +21,9 @@ Each rule about values holds for a line's values as well as the main table's.
 8. Any value that the report doesn't name is within six inches of what its curves give.
 9. `--csv` never replaces a table of offsets, whether or not it's the one being checked.
 10. No waterline or section curve reaches or passes a station where an edge's height is a suspect.
+11. A `keep` line changes nothing in the metric tables or the CSV.
+12. A `keep` line covers only the cell and the value that it gives. If I later type another value
+    there, it's never let off.
 
 ## Other rules
 - `check` exits with 0 if there's no suspect, however many values are listed as unchecked or loose.
@@ -31,8 +37,9 @@ Each rule about values holds for a line's values as well as the main table's.
 - A neighbor is at most four cells away. Curves pass over suspects without using them.
 - A room that's over six inches by a millionth of a sixteenth or less is taken for exactly six, since
   the curves' arithmetic rounds.
-- The values with too few neighbors follow the suspects, and the loose ones come last. Both lists are
-  in the table's order, an empty one is left out, and no value is in two lists.
+- After the suspects come the values with too few neighbors, the loose ones, and then the kept ones that
+  are far from their curves. Each list is in the table's order, an empty one is left out, and no value
+  is in two lists.
 - Suspects are listed in the table's order, and each one's suggestions with the closest first.
 - Leading zeros mean nothing, and a suggestion keeps the value's `+` or `-`.
 - A dash may be a hyphen, an en dash, an em dash or a run of them. A dash is never a suspect.
@@ -44,10 +51,12 @@ Each rule about values holds for a line's values as well as the main table's.
   name, so `Chine` and `chine` are two lines.
 - An edge stops the curves of every line, whether that's written before it or after.
 - Whether a height is lone goes by where its neighbors really are, even if they're lone too. A height
-  at the first or last station is never lone.
+  at the first or last station is never lone. Keeping a lone height doesn't make it a crossing.
 - A leading minus covers the whole value, so -0-6-0+ is a sixteenth lower than -0-6-0. A lost or added
   minus is never suggested. A half-width can't have one, even on 0-0-0 or in an `accept` line.
-- Accepting the value that a cell already has succeeds, and changes nothing.
+- Accepting the value that a cell already has succeeds, and changes nothing, even if it's kept.
+- A `keep` line's value, like an `accept` line's old one, is matched by its figures and signs, not by
+  its length. So 2-03-4 matches 2-3-4, but 2-3-4- doesn't match 2-3-3+.
 - `--csv /dev/stdout` and `/dev/stderr`, or their names in /dev/fd and /proc/self/fd, add to that
   stream even if it goes to an ordinary file. Any other link is judged by the file that it leads to.
 - In the CSV, a station name that a spreadsheet would run as a formula gets a `'` in front.
