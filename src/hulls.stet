@@ -33,13 +33,15 @@ pub fn begins_with_letter(word: Str) -> Bool { word.get(0) is some('a'..='z' | '
 
 pub type RowName = Text where begins_with_letter(it)
 
-// For each row, `height_rows` has the index of the row with its line's heights.
+// For each row, `height_rows` has the index of the row with its line's heights. `kept` has the
+// places whose values the designer says were copied correctly.
 pub data Hull {
   heights: List<Length>,
   stations: List<Station>,
   edges: List<Edge>,
   rows: List<Row> = [],
   height_rows: List<Size> = [],
+  kept: Set<Place> = Set(),
 }
   where every station in stations { station.cells.size == heights.size },
     every edge in edges {

@@ -760,3 +760,23 @@ test "a slip across an edge at an end, or twice in a row, is listed as unchecked
       """
   })
 }
+
+// A flat waterline of 11 stations, but for this value at station 5.
+fn flat_but_for(middle: Str) -> Text {
+  flat = "2-0-0 ".repeat(5)
+  waterline("{flat}{middle} {flat}")
+}
+
+test "a keep line stops the run if its value was retyped or accepted away, or is impossible"
+    with scenarios {
+  stale = "station 5 doesn't have 2-3-0 at height 1-0-0"
+  (middle, records, problem) = each(
+    ("2-4-0", "keep 5 1-0-0 2-3-0\n", stale),
+    ("2-3-0", "keep 5 1-0-0 2-3-0\naccept 5 1-0-0 2-3-0 2-4-0\n", stale),
+    ("2-0-8", "keep 5 1-0-0 2-0-8\n", "2-0-8 is impossible"),
+  )
+  with_table(flat_but_for(middle) + records, () => {
+    expect run_command("check boat --csv metric") == refused("line 13: {problem}")
+    expect read_file("metric") is none
+  })
+}

@@ -33,7 +33,7 @@ type Draft {
   height_row_by_line: Map<Text, Size> = Map(),
 }
 
-// Returns the hull with its accepted corrections in place.
+// Returns the hull with its accepted corrections in place, and its kept values marked.
 pub fn read_hull(text: Str) -> Hull {
   spec lines = records_in(text)
   claim if succeeds {
@@ -61,6 +61,7 @@ pub fn read_hull(text: Str) -> Hull {
   records = records_of(text)
   var hull = as_written(records)
   apply_corrections(edit hull, records)
+  hull.kept = kept_places(hull, records)
   hull
 }
 
@@ -166,6 +167,20 @@ fn apply_corrections(edit hull: Hull, records: [List<Str>]) {
   }
 }
 
+fn kept_places(hull: Hull, records: [List<Str>]) -> Set<Place> {
+  var kept = Set<Place>()
+  for index, words in records {
+    if words is not ["keep", ..] { continue }
+    place = kept_place(hull, words) catch e {
+      fail Unreadable { line: index + 1, problem: e.problem }
+    }
+
+    kept.add(place)
+  }
+
+  kept
+}
+
 fn Draft.add(edit self, words: [Str]) {
   claim if succeeds { format.is_known(words) }
   claim if succeeds {
@@ -204,7 +219,7 @@ fn Draft.add(edit self, words: [Str]) {
   }
 
   match words {
-    [] | ["accept", ..] => {}  // Corrections wait until the whole hull has been read.
+    [] | ["accept", ..] | ["keep", ..] => {}  // These wait until the whole hull has been read.
     ["heights", ..] => @add_heights(words[1..])
     ["station", name, position, ..] => @add_station(name, position, words[3..])
     ["station", ..] => fail BadLine { problem: "expected station NAME POSITION HALF-WIDTH..." }
@@ -212,7 +227,7 @@ fn Draft.add(edit self, words: [Str]) {
     ["line"] => fail BadLine { problem: "expected line NAME.height or NAME.half-width, and values" }
     ["edge", ..] => @add_edge(words[1..])
     [word, ..] => fail BadLine {
-      problem: "expected heights, station, line, edge or accept, but found {word}",
+      problem: "expected heights, station, line, edge, accept or keep, but found {word}",
     }
   }
 }
@@ -371,11 +386,7 @@ fn apply_correction(edit hull: Hull, words: [Str]) {
 
   [_, name, column_word, copied, meant] = words
     else fail BadLine { problem: "expected accept STATION HEIGHT OLD NEW" }
-  column = Column.read(column_word) else fail not_a_length(column_word)
-  place = hull.find_place(name, column) else fail BadLine {
-    problem: "the table has no station {name} with a {column.kind()} {column_word}",
-  }
-
+  (place, column) = read_place(hull, name, column_word)
   is_height = hull.holds_height(place)
   correction = Correction {
     place,
@@ -384,11 +395,33 @@ fn apply_correction(edit hull: Hull, words: [Str]) {
   }
 
   if correction.meant.length() is none { fail BadLine { problem: "{meant} is impossible" } }
-  if not hull.correct(correction) {
-    fail BadLine {
-      problem: "station {name} doesn't have {copied} at {column.kind()} {column_word}",
-    }
+  if not hull.correct(correction) { fail not_in_cell(copied, name, column, column_word) }
+}
+
+// The line repeats the cell's value, so that it can't let off another that's typed there later.
+fn kept_place(hull: Hull, words: [Str]) -> Place {
+  require words is ["keep", ..]
+
+  [_, name, column_word, value] = words
+    else fail BadLine { problem: "expected keep STATION HEIGHT VALUE" }
+  (place, column) = read_place(hull, name, column_word)
+  reading = read_figures(value, hull.holds_height(place))
+  if reading.length() is none { fail BadLine { problem: "{value} is impossible" } }
+  if hull.cell(place) != :written(reading) { fail not_in_cell(value, name, column, column_word) }
+  place
+}
+
+fn read_place(hull: Hull, name: Str, column_word: Str) -> (Place, Column) {
+  column = Column.read(column_word) else fail not_a_length(column_word)
+  place = hull.find_place(name, column) else fail BadLine {
+    problem: "the table has no station {name} with a {column.kind()} {column_word}",
   }
+
+  (place, column)
+}
+
+fn not_in_cell(value: Str, name: Str, column: Column, column_word: Str) -> BadLine {
+  BadLine { problem: "station {name} doesn't have {value} at {column.kind()} {column_word}" }
 }
 
 fn read_figures(word: Str, is_height: Bool) -> Reading {

@@ -56,7 +56,7 @@ test "bad stations are refused" {
 test "a table needs a station, and has no other records" {
   expect problem(each("", "heights 1-0-0")) == "there are no stations"
   expect problem("sheer 1-0-0")
-    == "line 1: expected heights, station, line, edge or accept, but found sheer"
+    == "line 1: expected heights, station, line, edge, accept or keep, but found sheer"
 }
 
 const three_stations: Str =
@@ -177,6 +177,53 @@ test "bad accept lines for a row are refused" {
     ("b keel.half-width 0-6-0 -0-6-0", "-0-6-0 isn't feet-inches-eighths, such as 2-3-4"),
   )
   expect accept_problem("{words}\n{keel}") == "line 4: {reason}"
+}
+
+test "a keep line marks its one cell, wherever it is and however often it's given" {
+  (words, place) = each(
+    ("b 1-0-0 2-8-4", Place { station: 1, level: 0 }),
+    ("a 02-0-0 2-08-4", Place { station: 0, level: 1 }),
+    ("a keel.height -0-6-0", Place { station: 0, level: 2 }),
+    ("b keel.half-width 0-6-0", Place { station: 1, level: 3 }),
+  )
+  plain = two_stations + keel
+  var lines: List<Text> = plain.lines().map(line => "{line}\n")
+  lines.insert(each(0..6), "keep {words}\n".repeat(each(1, 2)))
+  expect read_hull(lines.join("")) == Hull { ..read_hull(plain), kept: Set.of([place]) }
+}
+
+test "a keep line has to give the value that the last accept line leaves" {
+  value = each("2-8-4", "2-3-4", "2-3-5")
+  at = each(0..3)
+  var lines: List<Text> = ["accept b 1-0-0 2-8-4 2-3-4", "accept b 1-0-0 2-3-4 2-3-5"]
+  lines.insert(at, "keep b 1-0-0 {value}")
+  stale = "line {4 + at}: station b doesn't have {value} at height 1-0-0"
+  expect problem(two_stations + lines.join("\n")) == if value == "2-3-5" { "none" } else { stale }
+}
+
+test "bad keep lines are refused" {
+  (words, reason) = each(
+    ("", "expected keep STATION HEIGHT VALUE"),
+    ("b 1-0-0", "expected keep STATION HEIGHT VALUE"),
+    ("b 1-0-0 2-8-4 2-8-4", "expected keep STATION HEIGHT VALUE"),
+    ("c 1-0-0 2-8-4", "the table has no station c with a height 1-0-0"),
+    ("b 3-0-0 2-8-4", "the table has no station b with a height 3-0-0"),
+    ("b keel 0-6-0", "the table has no station b with a row keel"),
+    ("b 1-0 2-8-4", "1-0 isn't a length in feet-inches-eighths, such as 2-3-4"),
+    ("b 1-0-0 2-8-4+", "station b doesn't have 2-8-4+ at height 1-0-0"),
+    ("a keel.height 0-6-0", "station a doesn't have 0-6-0 at row keel.height"),
+    ("a 1-0-0 0-0-0", "station a doesn't have 0-0-0 at height 1-0-0"),
+    ("a 1-0-0 -", "- isn't feet-inches-eighths, such as 2-3-4"),
+    ("b keel.half-width -0-6-0", "-0-6-0 isn't feet-inches-eighths, such as 2-3-4"),
+  )
+  expect problem("{two_stations}keep {words}\n{keel}") == "line 4: {reason}"
+}
+
+test "impossible figures can't be kept, and nor can the same length in other figures" {
+  start = "heights 1-0-0 2-0-0\nstation a 0-0-0 2-3-8 2-3-4-\n"
+  expect problem("{start}keep a 1-0-0 2-3-8") == "line 3: 2-3-8 is impossible"
+  expect problem("{start}keep a 2-0-0 2-3-3+")
+    == "line 3: station a doesn't have 2-3-3+ at height 2-0-0"
 }
 
 // Unicode's line breaks, all of which some editor shows as a new line.
