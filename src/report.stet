@@ -9,10 +9,12 @@ pub fn describe(hull: Hull, findings: Findings) -> Text {
   claim every suspect in findings.suspects { result.contains(opening(hull, suspect)) }
   claim every place in findings.unchecked { result.contains("{label(hull, place)}\n") }
   claim every place in findings.loose { result.contains("{label(hull, place)}\n") }
+  claim every place in findings.kept_far { result.contains("{label(hull, place)}\n") }
 
   describe_suspects(hull, findings.suspects)
-    + describe_unchecked(hull, findings.unchecked, "too few neighbors")
-    + describe_unchecked(hull, findings.loose, "curves too loose")
+    + describe_places(hull, findings.unchecked, "with too few neighbors to check")
+    + describe_places(hull, findings.loose, "with curves too loose to check")
+    + describe_places(hull, findings.kept_far, "kept, though over six inches from the curves")
 }
 
 fn describe_suspects(hull: Hull, found: [Suspect]) -> Text {
@@ -28,11 +30,11 @@ fn describe_suspects(hull: Hull, found: [Suspect]) -> Text {
   text
 }
 
-fn describe_unchecked(hull: Hull, places: [Place], reason: Str) -> Text {
+fn describe_places(hull: Hull, places: [Place], reason: Str) -> Text {
   claim every place in places { result.contains("{label(hull, place)}\n") }
 
   if places.is_empty() { return "" }
-  var text = "\n{places.size.with_noun("value", "values")} with {reason} to check:\n"
+  var text = "\n{places.size.with_noun("value", "values")} {reason}:\n"
   for place in places { text.add("{label(hull, place)}\n") }
   text
 }

@@ -22,10 +22,16 @@ pub fn Suspect.suggestions(self) -> List<Suggestion> {
 }
 
 // `unchecked` has the values that no curve reaches, and `loose` has those that fit their curves but
-// have over six inches of room. Each list is in the table's order, with the lines last.
-pub data Findings { suspects: List<Suspect>, unchecked: List<Place>, loose: List<Place> }
+// have over six inches of room. `kept_far` has the bumps that the designer kept, if they're over
+// six inches from their curves. Each list is in the table's order, with the lines last.
+pub data Findings {
+  suspects: List<Suspect>,
+  unchecked: List<Place>,
+  loose: List<Place>,
+  kept_far: List<Place> = [],
+}
 
-type Verdict = no_hull | fair | loose | unchecked | suspect(Suspect)
+type Verdict = no_hull | fair | loose | unchecked | kept_close | kept_far | suspect(Suspect)
 
 // One value or a few that don't fit. The strain is the least of theirs.
 data Bump { places: List<Place>, strain: F64 }
@@ -68,6 +74,22 @@ spec fn is_held_close(
     and fairing.fit(hull, place, set_aside, tolerance) is some(fit)
     and (F64(value.sixteenths) - fit.combined.center).abs() <= 96.0
     and fit.combined.allowance <= 96.000001
+}
+
+// The designer kept the value, which is set aside, and has curves that it doesn't fit.
+spec fn is_kept_bump(
+  hull: Hull,
+  place: Place,
+  set_aside: Set<Place>,
+  tolerance: Tolerance,
+) -> Bool {
+  require hull.has(place)
+
+  hull.kept.has(place)
+    and set_aside.has(place)
+    and hull.cell(place).value() is some(value)
+    and fairing.fit(hull, place, set_aside, tolerance) is some(fit)
+    and not fit.combined.admits(value)
 }
 
 // The suspect has the table's own figures, and the fit of the curves that leave out `set_aside`,
@@ -139,6 +161,7 @@ pub fn find(hull: Hull, tolerance: Tolerance) -> Findings {
     suspects: in_table.suspects + in_lines.suspects,
     unchecked: in_table.unchecked + in_lines.unchecked,
     loose: in_table.loose + in_lines.loose,
+    kept_far: in_table.kept_far + in_lines.kept_far,
   }
 }
 
@@ -218,9 +241,10 @@ fn Search.findings(self, hull: Hull, within: Part) -> Findings {
     }
 
     match @verdict(hull, place) {
-      :no_hull | :fair => {}
+      :no_hull | :fair | :kept_close => {}
       :loose => findings.loose.push(place)
       :unchecked => findings.unchecked.push(place)
+      :kept_far => findings.kept_far.push(place)
       :suspect(suspect) => findings.suspects.push(suspect)
     }
   }
@@ -316,7 +340,8 @@ fn within_reach(hull: Hull, place: Place) -> List<Place> {
   places.filter(other => other != place and hull.has_in(within, other))
 }
 
-// A value that was set aside early is cleared here, if it fits now that all the bumps are out.
+// A value that was set aside early is cleared here, if it fits now that all the bumps are out. A
+// kept bump is let off only here, so that it stays out of its neighbors' curves.
 fn Search.verdict(self, hull: Hull, place: Place) -> Verdict {
   require hull.has(place)
   claim match result {
@@ -327,6 +352,10 @@ fn Search.verdict(self, hull: Hull, place: Place) -> Verdict {
       and not is_held_close(hull, place, @set_aside, @tolerance)
     :unchecked =>
       hull.cell(place) is not :dash and fairing.fit(hull, place, @set_aside, @tolerance) is none
+    :kept_close => is_kept_bump(hull, place, @set_aside, @tolerance)
+      and is_held_close(hull, place, @set_aside, @tolerance)
+    :kept_far => is_kept_bump(hull, place, @set_aside, @tolerance)
+      and not is_held_close(hull, place, @set_aside, @tolerance)
     :suspect(suspect) =>
       suspect.place == place and is_justified(hull, suspect, @set_aside, @tolerance)
   }
@@ -338,9 +367,14 @@ fn Search.verdict(self, hull: Hull, place: Place) -> Verdict {
     return if found.combined.holds_close(value) { :fair } else { :loose }
   }
 
-  if @set_aside.has(place) { return :suspect(Suspect { place, reading, fit }) }
-  if fit is not none { panic("the search sets every bump aside") }
-  :unchecked
+  if not @set_aside.has(place) {
+    if fit is not none { panic("the search sets every bump aside") }
+    return :unchecked
+  }
+
+  if not hull.kept.has(place) { return :suspect(Suspect { place, reading, fit }) }
+  missed = fit else return :unchecked
+  if missed.combined.holds_close(value) { :kept_close } else { :kept_far }
 }
 
 // `find` judges the main table in the hull `marked`. There, no sound curve reaches or passes a

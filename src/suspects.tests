@@ -388,12 +388,50 @@ test "each row is judged as a waterline by itself, and changes nothing in the ma
   expect find(hull, default_tolerance) == expected
 }
 
+// Whether to keep each value, by its station and its level.
+type Keeps = [[Bool; 10]; 7]
+
+fn with_keeps(hull: Hull, keeps: Keeps) -> Hull {
+  places = (hull.places() + hull.places(:lines)).filter(
+    place => keeps[place.station][place.level] and hull.cell(place).value() is not none
+  )
+  Hull { ..hull, kept: Set.of(places) }
+}
+
+test "keeping values takes just those out of the suspects, and changes no other verdict" (
+  top_level: Index,
+  damages: List<Damage>,
+  entries: [[Entry; 7]; 3],
+  keeps: Keeps,
+) {
+  plain = with_lines(damaged(top_level + 1, damages), entries)
+  hull = with_keeps(plain, keeps)
+  var expected = find(plain, default_tolerance)
+  let_off = expected.suspects.filter(suspect => hull.kept.has(suspect.place))
+  expected.suspects.retain(suspect => not hull.kept.has(suspect.place))
+  for suspect in let_off {
+    value = suspect.reading.length() else panic("it's possible")
+    if suspect.fit is some(fit) {
+      inches_off = (F64(value.sixteenths) - fit.combined.center).abs() / 16.0
+      if inches_off > 6.0 { expected.kept_far.push(suspect.place) }
+    } else {
+      expected.unchecked.push(suspect.place)
+    }
+  }
+
+  order = hull.places() + hull.places(:lines)
+  expected.unchecked = order.filter(place => expected.unchecked.has(place))
+  expect find(hull, default_tolerance) == expected
+}
+
 test "a line that's an edge is like its heights written out, with dashes at each suspect's station" (
   top_level: Index,
   damages: List<Damage>,
   entries: [[Entry; 7]; 3],
+  keeps: Keeps,
 ) {
-  lined = with_lines(damaged(top_level + 1, damages), entries)
+  plain = with_lines(damaged(top_level + 1, damages), entries)
+  lined = if each(false, true) { with_keeps(plain, keeps) } else { plain }
   hull = Hull { ..lined, edges: lined.edges + [Edge.along_line("chine", 1)] }
   var model = Hull {
     ..lined,
