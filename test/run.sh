@@ -119,3 +119,17 @@ expect_text out 'station 700, height 99-0-0'
 expect_exit 0 "$PROGRAM" accept ship 700 l0.height 0-6-0
 expect_exit 0 "$PROGRAM" check ship --csv ship.csv
 expect_text ship.csv ',l19.height,l19.half-width'
+
+# The same with a new bump in the edge, and keep lines for it and nearly all of the main table.
+awk '$2 == "l0.height" { $303 = "0-9-0" } { print }' ship > kept_ship
+expect_exit 1 "$PROGRAM" check kept_ship --csv before.csv
+expect_text out 'station 300, height 99-0-0'
+awk '$1 == "station" && $2 != 500 {
+  for (level = 0; level < 100; level++) printf "keep %s %d-0-0 %s\n", $2, level, $(4 + level)
+}' ship >> kept_ship
+printf 'keep 500 50-0-0 19-9-4\nkeep 300 l0.height 0-9-0\n' >> kept_ship
+expect_exit 0 "$PROGRAM" check kept_ship --csv after.csv
+[ "$(tail -n 1 out)" = 'No suspects.' ]
+cmp before.csv after.csv
+expect_exit 2 "$PROGRAM" accept kept_ship 300 l0.height 0-6-0
+expect_text err "isn't a suspect"
