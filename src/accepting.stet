@@ -47,6 +47,14 @@ pub fn accept(text: Str, request: Request, tolerance: Tolerance) -> Text {
     is_suggested(request, reader.read_hull(text), suspects.find(reader.read_hull(text), tolerance))
   }
 
+  // A kept value is never changed.
+  claim if succeeds
+      and reader.read_hull(text) returns before
+      and before.find_place(request.station, request.column) is some(named)
+      and before.kept.has(named) {
+    result == text
+  }
+
   hull = reader.read_hull(text)
   place = hull.find_place(request.station, request.column) else fail Refused {
     reason: "the table has no station {request.station} with a {request.column.kind()} {request.column}",

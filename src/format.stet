@@ -116,7 +116,7 @@ pub spec fn transcribes(
     and has_rows(rows, records)
 }
 
-// The hull has just what the records say, in their order, leaving the `accept` lines aside.
+// The hull has just what the records say, in their order, leaving `accept` and `keep` lines aside.
 pub spec fn is_transcript(hull: Hull, records: [[[u8]]]) -> Bool {
   transcribes(hull.heights, hull.stations, hull.edges, hull.rows, records)
 }
@@ -171,7 +171,7 @@ spec fn agrees_on_dash(cell: Cell, records: [[[u8]]], record: Int, at: Int) -> B
     and (cell is :dash) == is_dash(word)
 }
 
-// The record is blank, or of one of the five kinds.
+// The record is blank, or of one of the six kinds.
 pub spec fn is_known(words: [[u8]]) -> Bool {
   words.size == 0
     or words[0] == "heights"
@@ -179,23 +179,33 @@ pub spec fn is_known(words: [[u8]]) -> Bool {
     or words[0] == "line"
     or words[0] == "edge"
     or words[0] == "accept"
+    or words[0] == "keep"
 }
 
 pub spec fn is_accept(words: [[u8]]) -> Bool { words.size > 0 and words[0] == "accept" }
+
+pub spec fn is_keep(words: [[u8]]) -> Bool { words.size > 0 and words[0] == "keep" }
+
+// The cell that a station's name and a height or a row's name pick out.
+pub spec fn place_in(hull: Hull, name: [u8], column: [u8]) -> Place? {
+  claim if result is some(place) { hull.has(place) }
+
+  station = try hull.stations.find_where(each => each.name == name)
+  level = if column.first() is some('a'..='z' | 'A'..='Z') {
+    hull.heights.size + (try hull.rows.find_where(each => each.name == column))
+  } else {
+    try hull.heights.find(try length_in(column))
+  }
+
+  Place { station, level }
+}
 
 // What an `accept` line asks for, or none if it's any other line, or a faulty one.
 pub spec fn correction_in(hull: Hull, words: [[u8]]) -> Correction? {
   claim if result is some(correction) { hull.has(correction.place) }
 
   if not is_accept(words) or words.size != 5 { return none }
-  station = try hull.stations.find_where(each => each.name == words[1])
-  level = if words[2].first() is some('a'..='z' | 'A'..='Z') {
-    hull.heights.size + (try hull.rows.find_where(each => each.name == words[2]))
-  } else {
-    try hull.heights.find(try length_in(words[2]))
-  }
-
-  place = Place { station, level }
+  place = try place_in(hull, words[1], words[2])
   copied = try reading_in(words[3])
   meant = try reading_in(words[4])
   if meant.length() is none { return none }
@@ -228,6 +238,32 @@ pub spec fn can_be_corrected(written: Hull, records: [[[u8]]]) -> Bool {
 pub spec fn is_corrected(hull: Hull, written: Hull, records: [[[u8]]]) -> Bool {
   have_same_frame(hull, written) and every place: Place {
     if hull.has(place) { hull.cell(place) == latest_cell(written, records, place) }
+  }
+}
+
+// The cell that a `keep` line covers. That's none if it's any other line, or a faulty one, or if
+// the cell doesn't have just the figures that it gives.
+pub spec fn kept_by(hull: Hull, words: [[u8]]) -> Place? {
+  claim if result is some(place) { hull.has(place) and hull.cell(place).value() is not none }
+
+  if not is_keep(words) or words.size != 4 { return none }
+  place = try place_in(hull, words[1], words[2])
+  reading = try reading_in(words[3])
+  if reading.length() is none or hull.cell(place) != :written(reading) { return none }
+  if reading.is_negative and not hull.holds_height(place) { return none }
+  place
+}
+
+pub spec fn can_be_kept(hull: Hull, records: [[[u8]]]) -> Bool {
+  every words in records {
+    if is_keep(words) { kept_by(hull, words) is not none }
+  }
+}
+
+// The places are just those that the `keep` lines cover.
+pub spec fn are_kept(kept: Set<Place>, hull: Hull, records: [[[u8]]]) -> Bool {
+  every place: Place {
+    kept.has(place) == any words in records { kept_by(hull, words) == place }
   }
 }
 

@@ -4,8 +4,9 @@ part proofs/reader
 import ./hulls { Cell, Column, Correction, Edge, Hull, Place, Row, Station }
 import ./lengths { Length, Reading, length_in }
 import ./format {
-  are_heights, can_be_corrected, correction_in, have_same_dashes, have_same_frame, is_corrected,
-  is_edge, is_row, is_station, is_transcript, records_in, spells, spells_edge_height, transcribes,
+  are_heights, are_kept, can_be_corrected, can_be_kept, kept_by, correction_in, have_same_dashes,
+  have_same_frame, is_corrected, is_edge, is_row, is_station, is_transcript, records_in, spells,
+  spells_edge_height, transcribes,
 }
 
 pub data Unreadable { line: Int?, problem: Text }
@@ -52,10 +53,20 @@ pub fn read_hull(text: Str) -> Hull {
     is_transcript(result, lines)
   }
 
-  // Once the other lines have been read, only a faulty `accept` line is refused.
+  // A cell is kept just if a `keep` line gives the value that it ends up with, and none is stale.
+  claim if succeeds {
+    are_kept(result.kept, result, lines) and can_be_kept(result, lines)
+  }
+
+  // Once the other lines have been read, only a faulty `accept` or `keep` line is refused.
   claim if records_of(text) returns split and as_written(split) returns written {
-    succeeds == can_be_corrected(written, lines)
-      and if succeeds { is_corrected(result, written, lines) }
+    if succeeds {
+      can_be_corrected(written, lines) and is_corrected(result, written, lines)
+    } else {
+      not can_be_corrected(written, lines) or any corrected: Hull {
+        is_corrected(corrected, written, lines) and not can_be_kept(corrected, lines)
+      }
+    }
   }
 
   records = records_of(text)
@@ -168,6 +179,9 @@ fn apply_corrections(edit hull: Hull, records: [List<Str>]) {
 }
 
 fn kept_places(hull: Hull, records: [List<Str>]) -> Set<Place> {
+  claim succeeds == can_be_kept(hull, records)
+  claim if succeeds { are_kept(result, hull, records) }
+
   var kept = Set<Place>()
   for index, words in records {
     if words is not ["keep", ..] { continue }
@@ -401,6 +415,7 @@ fn apply_correction(edit hull: Hull, words: [Str]) {
 // The line repeats the cell's value, so that it can't let off another that's typed there later.
 fn kept_place(hull: Hull, words: [Str]) -> Place {
   require words is ["keep", ..]
+  claim if succeeds { kept_by(hull, words) == result } else { kept_by(hull, words) is none }
 
   [_, name, column_word, value] = words
     else fail BadLine { problem: "expected keep STATION HEIGHT VALUE" }
@@ -412,6 +427,9 @@ fn kept_place(hull: Hull, words: [Str]) -> Place {
 }
 
 fn read_place(hull: Hull, name: Str, column_word: Str) -> (Place, Column) {
+  spec named = format.place_in(hull, name, column_word)
+  claim if succeeds { named == result.0 } else { named is none }
+
   column = Column.read(column_word) else fail not_a_length(column_word)
   place = hull.find_place(name, column) else fail BadLine {
     problem: "the table has no station {name} with a {column.kind()} {column_word}",

@@ -93,7 +93,8 @@ spec fn is_kept_bump(
 }
 
 // The suspect has the table's own figures, and the fit of the curves that leave out `set_aside`,
-// which it doesn't meet. None of those curves goes through it, as it's set aside or impossible.
+// which it doesn't meet. None of those curves goes through it, as it's set aside or impossible. It
+// isn't a kept value.
 spec fn is_justified(
   hull: Hull,
   suspect: Suspect,
@@ -104,15 +105,27 @@ spec fn is_justified(
     and hull.cell(suspect.place) == :written(suspect.reading)
     and identical(suspect.fit, fairing.fit(hull, suspect.place, set_aside, tolerance))
     and not fits_a_curve(hull, suspect.place, set_aside, tolerance)
-    and (set_aside.has(suspect.place) or suspect.reading.length() is none)
+    and ((set_aside.has(suspect.place) and not hull.kept.has(suspect.place))
+      or suspect.reading.length() is none)
 }
 
 spec fn Findings.lists(self, place: Place) -> Bool {
-  @unchecked.has(place) or @loose.has(place) or any suspect in @suspects { suspect.place == place }
+  @unchecked.has(place)
+    or @loose.has(place)
+    or @kept_far.has(place)
+    or any suspect in @suspects { suspect.place == place }
 }
 
-// Every value in one part of the table fits a curve closely, or else is listed, and for a true
-// reason.
+// A value that goes unlisted is close to its curves, and fits them unless it's kept.
+spec fn may_pass(hull: Hull, place: Place, set_aside: Set<Place>, tolerance: Tolerance) -> Bool {
+  require hull.has(place)
+
+  is_held_close(hull, place, set_aside, tolerance)
+    and (fits_a_curve(hull, place, set_aside, tolerance)
+      or is_kept_bump(hull, place, set_aside, tolerance))
+}
+
+// Every value in one part of the table may pass, or else is listed, and for a true reason.
 spec fn accounts_for_all(
   hull: Hull,
   within: Part,
@@ -133,12 +146,16 @@ spec fn accounts_for_all(
         and fits_a_curve(hull, place, set_aside, tolerance)
         and not is_held_close(hull, place, set_aside, tolerance)
     })
+    and (every place in findings.kept_far {
+      hull.has_in(within, place)
+        and is_kept_bump(hull, place, set_aside, tolerance)
+        and not is_held_close(hull, place, set_aside, tolerance)
+    })
     and every place: Place {
       if hull.has_in(within, place)
           and hull.cell(place) is not :dash
           and not findings.lists(place) {
-        fits_a_curve(hull, place, set_aside, tolerance)
-          and is_held_close(hull, place, set_aside, tolerance)
+        may_pass(hull, place, set_aside, tolerance)
       }
     }
 }
@@ -150,9 +167,15 @@ pub fn find(hull: Hull, tolerance: Tolerance) -> Findings {
   claim identical(result.suspects, first.suspects + second.suspects)
   claim result.unchecked == first.unchecked + second.unchecked
   claim result.loose == first.loose + second.loose
+  claim result.kept_far == first.kept_far + second.kept_far
 
   claim every suspect in result.suspects {
     hull.has(suspect.place) and hull.cell(suspect.place) == :written(suspect.reading)
+  }
+
+  // A kept value is never a suspect. The reader keeps none that's impossible.
+  claim every suspect in result.suspects {
+    not hull.kept.has(suspect.place) or suspect.reading.length() is none
   }
 
   in_lines = judge(hull, :lines, tolerance)
@@ -178,6 +201,7 @@ spec fn casts_doubt(hull: Hull, found: [Suspect], station: Int) -> Bool {
 fn with_doubts(hull: Hull, found: [Suspect]) -> Hull {
   claim result.heights == hull.heights and result.edges == hull.edges
   claim result.rows == hull.rows and result.height_rows == hull.height_rows
+  claim result.kept == hull.kept
   claim are_marked(result.stations, hull, found)
 
   var stations = hull.stations
@@ -236,8 +260,7 @@ fn Search.findings(self, hull: Hull, within: Part) -> Findings {
     invariant every earlier in places[..done] {
       hull.cell(earlier) is :dash
         or findings.lists(earlier)
-        or (fits_a_curve(hull, earlier, @set_aside, @tolerance)
-          and is_held_close(hull, earlier, @set_aside, @tolerance))
+        or may_pass(hull, earlier, @set_aside, @tolerance)
     }
 
     match @verdict(hull, place) {

@@ -1,4 +1,4 @@
-// Lemmas about `accept` lines.
+// Lemmas about `accept` and `keep` lines.
 part of reader
 
 proof fn same_frame_same_correction(a: Hull, b: Hull, words: [[u8]]) {
@@ -7,7 +7,7 @@ proof fn same_frame_same_correction(a: Hull, b: Hull, words: [[u8]]) {
 }
 
 // A table that can be read can still be read with one more `accept` line, if that repeats its
-// cell's value. The line then changes that cell, and nothing else.
+// cell's value and the cell isn't kept. The line then changes that cell, and nothing else.
 pub proof fn one_more_accept(
   text: Str,
   longer: Str,
@@ -17,9 +17,10 @@ pub proof fn one_more_accept(
 ) {
   require records_in(longer) == records_in(text) + [words]
   require format.has_hidden_line(longer) == format.has_hidden_line(text)
-  require read_hull(text) returns hull and hull == before
+  require read_hull(text) returns hull and identical(hull, before)
   require correction_in(before, words) == correction
   require before.cell(correction.place) == :written(correction.copied)
+  require not before.kept.has(correction.place)
   claim read_hull(longer) never fails
   claim if read_hull(longer) returns after {
     format.differs_only_at(after, before, correction.place)
@@ -35,6 +36,33 @@ pub proof fn one_more_accept(
   prove if read_hull(longer) returns after { is_corrected(after, written, more) }
   prove written.has(correction.place)
   prove format.latest_cell(written, more, correction.place) == :written(correction.meant)
+  prove can_be_corrected(written, more)
+  prove every after: Hull {
+    if is_corrected(after, written, more) {
+      format.differs_only_at(after, before, correction.place) and can_be_kept(after, more)
+    }
+  } by {
+    if is_corrected(after, written, more) {
+      prove format.differs_only_at(after, before, correction.place)
+      other_keeps_stand(after, before, correction.place, records)
+    }
+  }
+}
+
+// Changing a cell that isn't kept makes no `keep` line stale.
+proof fn other_keeps_stand(after: Hull, before: Hull, changed: Place, records: [[[u8]]]) {
+  require format.differs_only_at(after, before, changed), not before.kept.has(changed)
+  require are_kept(before.kept, before, records), can_be_kept(before, records)
+  claim can_be_kept(after, records)
+
+  prove every words in records {
+    if format.is_keep(words) { kept_by(after, words) is not none }
+  } by {
+    if words.size == 4 {
+      prove format.place_in(after, words[1], words[2])
+        == format.place_in(before, words[1], words[2])
+    }
+  }
 }
 
 proof fn accept_is_not_copied(records: [List<Str>], more: [List<Str>]) {
