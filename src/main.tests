@@ -414,16 +414,22 @@ test "any table is printed and saved cell for cell" (
   has_returns: Bool,
 ) with scenarios {
   ending = if has_returns { "\r\n" } else { "\n" }
-  var text = "heights -0-0-0+ 0-0-0 100-11-7-"
+  heights = "-0-0-0+ 0-0-0 100-11-7-"
+  var text = "heights {heights}"
   var printed: List<List<Text>> = [["station", "position", "-1.5875", "0.0000", "30780.0375"]]
   var saved = copy printed
+  var keep_lines = ""
   for number, station in [first] + others {
     position = Figures { feet: u32(number), inches: 1, eighths: 7, mark: 1 }
     text.add("{ending}station {station.name.written}{number}\t{position.written()}")
     var numbers: List<Text> = [position.converted()]
-    for cell in station.cells {
+    for level, cell in station.cells {
       text.add(" {cell?.written() else "—"}")
       numbers.push(cell?.converted() else "-")
+      if cell is some(figures) and figures.converted() != "?" {
+        height = heights.words().list()[level]
+        keep_lines.add("keep {station.name.written}{number} {height} {figures.written()}{ending}")
+      }
     }
 
     printed.push(["{station.name.written}{number}"] + numbers)
@@ -438,6 +444,11 @@ test "any table is printed and saved cell for cell" (
 
     // Whatever CSV was saved can be saved over.
     expect run_command("check boat --csv metric").stderr == ""
+
+    // Keeping every value that can be kept changes neither by a byte.
+    write_file("boat", keep_lines + text)
+    expect run_command("check boat --csv kept").stdout.starts_with("{metric_table}\n\n")
+    expect read_file("kept") == read_file("metric")
   })
 }
 
