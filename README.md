@@ -36,6 +36,7 @@ a file that's reached through a link too. A new file, a device or a pipe is simp
     edge across 3-0-0          # a step, at this position
 
     accept 2 1-0-0 1-6-6 1-5-6 # station, height, old value, new value
+    keep 1 1-6-0 1-0-2         # station, height, and a value that's really right
 
 - A length is feet-inches-eighths. A `+` or `-` after it adds or takes off a sixteenth.
 - Heights and positions may rise or fall, may be unevenly spaced, and may be negative.
@@ -45,6 +46,28 @@ a file that's reached through a link too. A new file, a device or a pipe is simp
   it a sixteenth away, as in `edge across 2-0-0+`, leaving the station on the side that was measured.
 - `hull accept` only adds an `accept` line, so the copied value stays on record. Delete the line to
   undo it, or write one yourself for a value that wasn't suggested.
+
+## Keeping a suspect that's really right
+
+If a suspect was copied correctly, type a `keep` line anywhere in the table, with its station, its
+height or row, and its value:
+
+    keep 3 2-0-0 2-1-4
+    keep 4 chine.height 1-8-6
+
+It's then no suspect, so it doesn't make the exit code 1, and `hull accept` won't change it. It still
+serves in no curve, so the other values are judged as before, unless it's an edge's height (see below).
+Keeping a value that wouldn't be a suspect changes nothing, and nor does keeping one twice.
+
+The value has to be what the cell has after all the `accept` lines, and can't be a dash or impossible.
+So if you later type another value there, the run stops until you change or delete the `keep` line.
+
+A kept suspect drops out of the report, with two exceptions that don't change the exit code. If it has
+no curve, it's listed as having too few neighbors. And if it's over six inches from its curves, the
+report ends by naming it:
+
+    1 value kept, though over six inches from the curves:
+    station 6, height 0-8-0
 
 ## The sheer, chine, keel and other lines
 
@@ -75,9 +98,8 @@ it's likely to be listed as unchecked and not as a suspect.
 there. While one of those heights is a suspect, no waterline or section curve reaches or passes its
 station. That station's half-widths are still converted, and are listed as having too few neighbors,
 or as suspects if they're impossible. A height that's only loose or unchecked is trusted. **If the
-suspect is really right,** write the heights out in place of the name, as in
-`edge along 1-9-4 1-7-3 1-5-6`, since those are trusted too. The suspect stays in the report, but its
-station is checked again.
+suspect is really right,** keep it, as in `keep 4 chine.height 1-8-6`. A kept height is trusted too, so
+its station is checked again. So are heights that are written out in the `edge` line.
 
 ## How it judges
 
@@ -92,8 +114,7 @@ unchecked.
 it for a roughly measured hull, and give `accept` the same one.
 
 A value's room is how far it may lie from its curves' combined estimate without making a bump. If
-that's more than six inches, at any tolerance, and the value isn't a suspect, the report ends by
-listing it:
+that's more than six inches, at any tolerance, and the value makes no bump, the report lists it:
 
     2 values with curves too loose to check:
     station 0, height 1-0-0
@@ -126,7 +147,9 @@ A cell or a value here may be the main table's or a line's.
 **Reading.** If a table can be read, the hull has just the heights, stations, rows and edges that its
 text gives, in their order. A cell is a dash just where a dash is written. Any other cell has the
 figures that are written, or those of the last `accept` line that names it. No half-width is negative.
-src/format.stet says what the text means.
+A cell is kept just if a `keep` line names it, and each `keep` line gives the very figures that its cell
+ends up with, which are possible. So no other value is ever kept. `keep` lines have no part in what a
+cell holds, and so none in the millimeters. src/format.stet says what the text means.
 
 **The metric table.** Feet, inches and eighths become exact millimeters, for heights and positions as
 well as half-widths. A dash is `-`, and impossible figures are `?`. For the CSV, that's proved of its
@@ -139,11 +162,12 @@ value has neighbors only in its own row, and serves in no other curve. No waterl
 reaches or passes a station where an edge's height is a suspect. Once a cell's curves are chosen, its
 estimate depends on no values but theirs.
 
-**Verdicts.** A value that the report doesn't name has such a curve, passed the test for a bump, and is
-within six inches of its curves' combined estimate. Its room is at most six inches too, plus a
-millionth of a sixteenth for rounding. A value that's listed as loose passed the test for a bump, but
-is over one of those two limits. One that's listed as unchecked was given no curve. The estimate's
-arithmetic is only tested, so this doesn't prove that any mistake is found.
+**Verdicts.** A value that the report doesn't name has such a curve, passed the test for a bump or is
+kept, and is within six inches of its curves' combined estimate. Its room is at most six inches too,
+plus a millionth of a sixteenth for rounding. A value that's listed as loose passed the test for a bump,
+but is over one of those two limits. One that's listed as kept is kept, failed that test, and is over
+one of them too. One that's listed as unchecked was given no curve. A kept value is never a suspect.
+The estimate's arithmetic is only tested, so this doesn't prove that any mistake is found.
 
 **Suggestions.** Each is a possible length, passes the same test for a bump against its suspect's
 curves, and differs from what's written by one changed, dropped or added digit, leading zeros aside.
@@ -151,7 +175,7 @@ It keeps a leading minus.
 
 **Accepting.** The new text begins with all of the old, and can be read. In it, the cell that you
 named has the value that you gave, and every other cell, height, station and edge is as it was. The
-text changes only if that value was a suggestion for that cell.
+text changes only if that value was a suggestion for that cell, and never if the cell is kept.
 
 **The commands.** Unless it fails, `check` prints the metric table and the report for the file that
 it read. It writes no file but the CSV, and only after finding that that isn't the table. If it
@@ -166,7 +190,8 @@ memory.
 ## What's checked on every run
 
 The search has set every bump aside by the time that it ends, or else the program panics. Given that,
-it's proved that no curve behind a verdict or a suggestion goes through a suspect.
+it's proved that no curve behind a verdict or a suggestion goes through a suspect, or through a kept
+value that has curves and doesn't fit them.
 
 Each row, and each `edge along NAME`, is tied to a height row of its own line, or else the program
 panics.
@@ -177,6 +202,8 @@ panics.
 - That a row with a bad or repeated name, or a record that's out of order, is refused.
 - That a row gets just the verdicts of a lone waterline, and that a station with a suspect edge acts
   just as dashes would. Both are compared with slow models, on drawn lines and edges.
+- That `keep` lines change no other value's verdict, but for trusting an edge's height. This is compared
+  with slow models too. That they leave the metric tables and the CSV the same to the byte.
 - The command line and the exit codes.
 - The padding of the printed table, when a name gets a `'` in the CSV, and the report's wording,
   including how it names a cell, the headings and order of its lists, and how it prints its estimates
