@@ -132,7 +132,8 @@ positions are taken on trust, so if suspects crowd around one height or station,
 A value that isn't listed is within six inches of its curves' combined estimate, which may itself be
 wrong. So these can still pass unlisted:
 
-- A mistake that's within its room, which may be up to six inches.
+- A mistake that leaves the value within its room, which may be up to six inches. If the estimate is
+  off too, the mistake may be larger: a single slip of eight inches has been seen to pass.
 - A mistake of any size, if its neighbors are wrong in the same way and so carry its curves along. In
   the example, that has been seen with a block of two by two that's a foot out, and with four in a row
   or a whole waterline that's six feet out. Often only a part of such a patch is listed, so check the
@@ -147,42 +148,50 @@ A cell or a value here may be the main table's or a line's.
 **Reading.** If a table can be read, the hull has just the heights, stations, rows and edges that its
 text gives, in their order. A cell is a dash just where a dash is written. Any other cell has the
 figures that are written, or those of the last `accept` line that names it. No half-width is negative.
-A cell is kept just if a `keep` line names it, and each `keep` line gives the very figures that its cell
-ends up with, which are possible. So no other value is ever kept. `keep` lines have no part in what a
-cell holds, and so none in the millimeters. src/format.stet says what the text means.
+src/format.stet says what the text means.
+
+**Keeping.** A cell is kept just if a `keep` line names it. A table is refused unless each `keep` line
+gives the figures that its cell has after the `accept` lines, and those figures are possible. A kept
+value is never a suspect. `keep` lines change no cell's value, and so none of the millimeters.
 
 **The metric table.** Feet, inches and eighths become exact millimeters, for heights and positions as
 well as half-widths. A dash is `-`, and impossible figures are `?`. For the CSV, that's proved of its
-text. For the printed table, it's proved of the cells that go to the library that lines them up.
+text. For the printed table, it's proved of the cells before they're lined up in columns.
 
-**Curves.** A curve goes through the values of three or four different cells in its row or column,
-none of them set aside or more than four cells away. The stretch that it covers has no dash, and no
-two cells on opposite sides of a declared edge, where a line's side is as described above. A line's
-value has neighbors only in its own row, and serves in no other curve. No waterline or section curve
-reaches or passes a station where an edge's height is a suspect. Once a cell's curves are chosen, its
-estimate depends on no values but theirs.
+**Curves.** A curve goes through three or four different cells in its row or column, each at most four
+cells away, and none of them set aside as a bump. It passes no dash, and never covers two cells on
+opposite sides of a declared edge. (A line's lone height counts as on the edge, as described above.) A
+line's value has neighbors only in its own row, and serves in no other curve. No waterline or section
+curve reaches or passes a station where an edge's height is a suspect. Once a cell's curves are chosen,
+no other cell's value affects its estimate.
 
-**Verdicts.** A value that the report doesn't name has such a curve, passed the test for a bump or is
-kept, and is within six inches of its curves' combined estimate. Its room is at most six inches too,
-plus a millionth of a sixteenth for rounding. A value that's listed as loose passed the test for a bump,
-but is over one of those two limits. One that's listed as kept is kept, failed that test, and is over
-one of them too. One that's listed as unchecked was given no curve. A kept value is never a suspect.
-The estimate's arithmetic is only tested, so this doesn't prove that any mistake is found.
+**Verdicts.** Call a value *close* if it's within six inches of its curves' combined estimate, and its
+room is at most six inches too. (The room may be a millionth of a sixteenth over, for rounding.)
 
-**Suggestions.** Each is a possible length, passes the same test for a bump against its suspect's
-curves, and differs from what's written by one changed, dropped or added digit, leading zeros aside.
-It keeps a leading minus.
+- A value that the report doesn't name has a curve and is close. It makes no bump, unless you kept it.
+- A value that's listed as loose makes no bump, but isn't close.
+- A value that's listed as kept has a `keep` line, makes a bump, and isn't close.
+- A value that's listed as having too few neighbors was given no curve.
 
-**Accepting.** The new text begins with all of the old, and can be read. In it, the cell that you
-named has the value that you gave, and every other cell, height, station and edge is as it was. The
-text changes only if that value was a suggestion for that cell, and never if the cell is kept.
+The six inches are from the estimate, and not from the true hull. The estimate and the test for a bump
+are only tested, and so is the choice of which values to set aside. So it isn't proved that any mistake
+is found, or that a suspect is the value that's wrong.
+
+**Suggestions.** Each is a possible length, makes no bump against its suspect's curves, and differs
+from what's written by one changed, dropped or added digit, leading zeros aside. It keeps a leading
+minus.
+
+**Accepting.** If `accept` succeeds, the table's new text begins with all of the old, and can be read.
+In it, the cell that you named has the value that you gave, and every other cell, height, station and
+edge is as it was. The text changes only if that value was a suggestion for that cell, and never if
+the cell is kept.
 
 **The commands.** Unless it fails, `check` prints the metric table and the report for the file that
-it read. It writes no file but the CSV, and only after finding that that isn't the table. If it
-finds an ordinary file there, it goes on only after reading that the file is empty or begins with
-`station,position,`, and no such file can be read as a table of offsets. Standard output and standard
-error are let off. It takes no lock, so it could miss a file that another program puts there during
-the save. The only other write is `accept`'s, of that new text, through the library's `io.update`.
+it read. The only file that it writes is the CSV, and it first makes sure that this isn't the table.
+It replaces an ordinary file only after reading that the file is empty or begins with
+`station,position,`, and no such file can be read as a table of offsets. That check is skipped for
+standard output and standard error. It takes no lock, so it could miss a file that another program puts
+there during the save. `accept` writes only the table, and only the new text that's described above.
 
 These cover the runs that finish. They take it on trust that the program doesn't panic or run out of
 memory.
