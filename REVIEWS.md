@@ -43,8 +43,8 @@ It happens in whole tables too, to a line's row or a waterline that has no secti
 be 1-3-6. Stations 2, 3 and 4 are blamed, and each gets suggestions that would spoil it.
 
 In the made-up hulls, a single slip of over six inches was no suspect while a good value was in 188 of
-14,052 tries with 6 or 7 stations, and in 54 of 109,608 with 10 or more. Most of the latter blame just
-one neighbor of a value at the end of a curve, which may be unavoidable.
+14,052 tries with 6 or 7 stations, and in 54 of 109,608 with 10 or more. Nearly all of the latter blame
+just one neighbor of the slip, which may be unavoidable.
 
 ### For the owner to decide
 These follow the tickets or README.md, but could hurt. Unless it gives a table, each starts from
