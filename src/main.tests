@@ -349,6 +349,23 @@ test "nor does it overwrite another table, even one that's half typed" with scen
   })
 }
 
+test "nor a spreadsheet of offsets in feet, inches and eighths" with scenarios {
+  with_table(waterline("2-0-0 ".repeat(7)), () => {
+    mine = "station,position,0-4-0,0-8-0\r\n0,0-0-0,-,0-0-6\r\n1,2-0-0,0-3-2,0-6-5\r\n"
+    write_file("mine.csv", mine)
+    expect run_command("check boat --csv mine.csv") == refused(not_metric)
+    expect read_file("mine.csv") == mine
+  })
+}
+
+test "another hull's metric table is replaced" with scenarios {
+  with_table(waterline("2-0-0 ".repeat(7)), () => {
+    write_file("metric.csv", "station,position,-152.4000,304.8000\r\nbow,0.0000,-,19.0500\r\n")
+    expect checked("--csv metric.csv") == CommandResult { stdout: "No suspects.\n" }
+    expect (read_file("metric.csv") else "").starts_with("station,position,304.8000\r\n0,0.0000,")
+  })
+}
+
 // Some of the CSV's start comes first, since chance would never spell it.
 test "whatever a file holds, it's replaced just if it's empty or begins as the CSV does" (
   rest: List<u8>,
