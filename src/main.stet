@@ -100,7 +100,7 @@ fn save_csv(path: Path, text: Str) {
       or (any io.stat(seen) returned found { seen == path and found?.kind != :file })
       or every contents: List<u8> {
         if io.holds(path.display(), contents) {
-          contents.is_empty() or contents.starts_with("station,position,")
+          contents.is_empty() or metric.is_headed_as_csv(contents)
         }
       }
   }

@@ -366,15 +366,21 @@ test "another hull's metric table is replaced" with scenarios {
   })
 }
 
-// Some of the CSV's start comes first, since chance would never spell it.
-test "whatever a file holds, it's replaced just if it's empty or begins as the CSV does" (
-  rest: List<u8>,
-) with scenarios {
-  held = concat(["station,position,".first_bytes(each(0, 7, 16, 17)), rest])
+// A slow model, from the ticket's words.
+fn is_metric_csv(held: [u8]) -> Bool {
+  (line, after) = held.cut('\n')
+  header = if after is none { line } else { line.strip_suffix("\r") else line }
+  fields = header.strip_prefix("station,position,") else return false
+  heading = fields.cut(',').0
+  (whole, some(fraction)) = (heading.strip_prefix("-") else heading).cut('.') else return false
+  whole.size > 0 and fraction.size == 4 and concat([whole, fraction]).all(byte => byte.is_digit())
+}
+
+fn expect_replaced_just_if_metric(held: [u8]) {
   with_table(tiny, () => {
     write_file("metric", held)
     outcome = run_command("check boat --csv metric")
-    if held.is_empty() or held.starts_with("station,position,") {
+    if held.is_empty() or is_metric_csv(held) {
       expect outcome == run_command("check boat --csv fresh")
       expect read_file("metric") == read_file("fresh")
     } else {
@@ -384,12 +390,32 @@ test "whatever a file holds, it's replaced just if it's empty or begins as the C
   })
 }
 
+// Some of the CSV's start comes first, since chance would never spell it.
+test "whatever a file holds, it's replaced just if it's empty or headed as the CSV is" (
+  rest: List<u8>,
+) with scenarios {
+  start = "station,position,-1.0000,".first_bytes(each(0, 7, 16, 17, 20, 24, 25))
+  expect_replaced_just_if_metric(concat([start, rest]))
+}
+
+test "each part of the heading counts" with scenarios {
+  number = each("", "-", "+1", "--1", " 1", "1-0-0", "0", "-152")
+  fraction = each("", ".000", ".4000", ".40000", ",4000", ".4e00")
+  ending = each("", ",", "\n", "\r\n", "\r", "\r0", " mm")
+  expect_replaced_just_if_metric("station,position,{number}{fraction}{ending}")
+}
+
+test "a heading is read to its end, however long it is" with scenarios {
+  number = "1".repeat(each(1..120))
+  expect_replaced_just_if_metric("station,position,{number}.0000{each("\r\n", "0")}")
+}
+
 test "a file that can't be read is left alone, though it could be written" with scenarios {
   with_table(tiny, () => {
-    write_file("metric", "station,position,")
+    write_file("metric", "station,position,0.0000")
     set_mode("metric", 0o200)
     expect run_command("check boat --csv metric") == refused(not_metric)
-    expect read_file("metric") == "station,position,"
+    expect read_file("metric") == "station,position,0.0000"
   })
 }
 
@@ -471,7 +497,7 @@ test "any table is printed and saved cell for cell" (
 
 test "whatever fails while the CSV is saved, no file is left half written" with scenarios {
   with_table(plank("2-3-4"), () => {
-    write_file("metric", "station,position,an earlier one")
+    write_file("metric", "station,position,0.0000,an earlier one")
     check_all_or_nothing("check boat --csv metric")
   })
 }

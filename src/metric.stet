@@ -129,6 +129,20 @@ fn alignments(count: Size) -> List<unicode.Align> {
 // Every CSV begins with this, and no table of offsets can.
 pub const csv_start: Str = "station,position,"
 
+// The CSV's two labels, and then a whole heading in millimeters, such as -152.4000.
+pub spec fn is_headed_as_csv(text: [u8]) -> Bool {
+  first = if text.get(17) == '-' { 18 } else { 17 }
+  text.starts_with("station,position,") and any point in first + 1..text.size - 4 {
+    text[point] == '.'
+      and (every at in first..point + 5 { at == point or '0' <= text[at] <= '9' })
+      and begins_with_separator(text[point + 5..])
+  }
+}
+
+spec fn begins_with_separator(rest: [u8]) -> Bool {
+  rest.size == 0 or rest.starts_with(",") or rest.starts_with("\n") or rest.starts_with("\r\n")
+}
+
 // A dash stays a dash here too, since a spreadsheet takes an empty cell for zero.
 pub fn as_csv(hull: Hull) -> Text {
   claim shows_levels(csv.table_of(result, ','), hull, 0, hull.level_count())

@@ -52,7 +52,7 @@ done
 ln -s linked.csv csv_link
 expect_exit 0 "$PROGRAM" check boat --csv csv_link
 cmp linked.csv boat.csv
-echo 'station,position,stale' > linked.csv
+echo 'station,position,0.0000,stale' > linked.csv
 expect_exit 0 "$PROGRAM" check boat --csv csv_link
 cmp linked.csv boat.csv
 [ -L csv_link ]
