@@ -24,6 +24,8 @@ Each rule about values holds for a line's values as well as the main table's.
 11. A `keep` line changes nothing in the metric tables or the CSV.
 12. A `keep` line covers only the cell and the value that it gives. If I later type another value
     there, it's never let off.
+13. `--csv` never replaces an ordinary file that has something in it, unless it's headed as the metric
+    CSV is.
 
 ## Other rules
 - `check` exits with 0 if there's no suspect, however many values are listed as unchecked or loose.
@@ -59,4 +61,5 @@ Each rule about values holds for a line's values as well as the main table's.
   its length. So 2-03-4 matches 2-3-4, but 2-3-4- doesn't match 2-3-3+.
 - `--csv /dev/stdout` and `/dev/stderr`, or their names in /dev/fd and /proc/self/fd, add to that
   stream even if it goes to an ordinary file. Any other link is judged by the file that it leads to.
+- A lone CR doesn't end the heading that lets `--csv` replace a file, as it's no line ending.
 - In the CSV, a station name that a spreadsheet would run as a formula gets a `'` in front.

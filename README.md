@@ -19,9 +19,11 @@ A suspect looks like this:
 
 The exit code is 0 if all is well, 1 if `check` found suspects, and 2 if the command failed.
 
-`--csv` replaces an ordinary file only if it's empty, or begins with `station,position,` as the metric
-CSV does. Any other, or one that can't be read, is left as it is, and the command fails. That goes for
-a file that's reached through a link too. A new file, a device or a pipe is simply written.
+`--csv` replaces an ordinary file only if it's empty, or is headed as the metric CSV is. That means
+`station,position,` and then a whole heading in millimeters, such as `-152.4000`: an optional minus,
+digits, a point and four digits, ended by a comma, a line ending or the file's end. Any other file, or
+one that can't be read, is left as it is, and the command fails. That goes for a file that's reached
+through a link too. A new file, a device or a pipe is simply written.
 
 ## The table
 
@@ -188,10 +190,10 @@ the cell is kept.
 
 **The commands.** Unless it fails, `check` prints the metric table and the report for the file that
 it read. The only file that it writes is the CSV, and it first makes sure that this isn't the table.
-It replaces an ordinary file only after reading that the file is empty or begins with
-`station,position,`, and no such file can be read as a table of offsets. That check is skipped for
-standard output and standard error. It takes no lock, so it could miss a file that another program puts
-there during the save. `accept` writes only the table, and only the new text that's described above.
+It replaces an ordinary file only after reading that the file is empty or is headed as the metric CSV
+is, and no such file can be read as a table of offsets. That check is skipped for standard output and
+standard error. It takes no lock, so it could miss a file that another program puts there during the
+save. `accept` writes only the table, and only the new text that's described above.
 
 These cover the runs that finish. They take it on trust that the program doesn't panic or run out of
 memory.

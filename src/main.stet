@@ -112,9 +112,22 @@ fn save_csv(path: Path, text: Str) {
 fn may_write_csv(path: Path) -> Bool {
   if standard_streams.has(path.display()) or io.stat(path)?.kind != :file { return true }
 
-  var start = List.filled(metric.csv_start.size, u8(0))
-  count = io.open(path).read_at(0, edit start) catch _ { return false }
-  count == 0 or start[..count] == metric.csv_start.bytes
+  is_empty_or_metric(io.open(path)) catch _ { false }
+}
+
+// The file may be huge, so this reads only as far as it takes to tell.
+fn is_empty_or_metric(file: io.File) -> Bool {
+  var size: Size = 64
+  loop {
+    var start = List.filled(size, u8(0))
+    count = file.read_at(0, edit start)
+    if count == 0 { return true }
+    if metric.begins_as_csv(start[..count], is_whole: count < size) is some(answer) {
+      return answer
+    }
+
+    size *= 2
+  }
 }
 
 // `update` replaces the file all at once, and makes other runs wait their turn.
