@@ -1,10 +1,7 @@
 # Notes
 
 ## Open questions about the spec
-- Should `keep` be an exception to rules 6 and 8? Its ticket says that a kept suspect drops out of the
-  report, but doesn't name those rules, so they stand. A kept value that's over six inches from its
-  curves is still named, in a list of its own, and one that has no curve is listed as having too few
-  neighbors. Neither is a suspect, or changes the exit code.
+None.
 
 ## Rules that must always hold
 Each rule about values holds for a line's values as well as the main table's.
@@ -26,6 +23,7 @@ Each rule about values holds for a line's values as well as the main table's.
     there, it's never let off.
 13. `--csv` never replaces an ordinary file that has something in it, unless it's headed as the metric
     CSV is.
+14. `keep` is no exception to rules 6 and 8.
 
 ## Other rules
 - `check` exits with 0 if there's no suspect, however many values are listed as unchecked or loose.
