@@ -970,3 +970,75 @@ test "a kept value that has no curve isn't passed off as checked" with scenarios
     }
   })
 }
+
+fn corrected_launch() -> Text {
+  lined_launch.replace("2-1-4", "2-5-4").replace("1-8-6 1-3-1", "1-3-6 1-3-1")
+}
+
+test "a good value between two slips still serves in its neighbors' curves" with scenarios {
+  with_table(corrected_launch().replace("2-7-7 2-7-6 2-6-5", "1-7-7 2-7-6 1-6-5"), () => {
+    expect checked() == CommandResult {
+      exit_code: 1,
+      stdout: """
+        2 suspects:
+        station 5, chine.half-width: 1-7-7 makes a bump
+          the line gives 2-7-6
+          perhaps 2-7-7, with 2 copied as 1 in the feet
+        station 7, chine.half-width: 1-6-5 makes a bump
+          the line gives 2-6-5+
+          perhaps 2-6-5, with 2 copied as 1 in the feet
+
+        2 values with too few neighbors to check:
+        station 0, height 1-8-0
+        station 9, chine.half-width
+
+        7 values with curves too loose to check:
+        station 0, height 1-0-0
+        station 0, height 1-4-0
+        station 0, height 2-0-0
+        station 0, height 2-4-0
+        station 0, height 2-8-0
+        station 1, height 0-8-0
+        station 0, chine.half-width
+
+        """,
+    }
+  })
+}
+
+test "a suspect's section goes through the neighbors that are no suspects" with scenarios {
+  with_table(corrected_launch().replace("1-7-6   2-1-6", "1-8-6   2-9-6"), () => {
+    expect checked() == CommandResult {
+      exit_code: 1,
+      stdout: """
+        1 suspect:
+        station 3, height 1-0-0: 1-8-6 makes a bump
+          the waterline gives 1-7-5+, and the section gives 1-10-3+
+          perhaps 1-7-6, with 7 copied as 8 in the inches
+          perhaps 1-8-0, with 0 copied as 6 in the eighths
+          perhaps 1-8-1, with 1 copied as 6 in the eighths
+          perhaps 1-8-2, with 2 copied as 6 in the eighths
+          perhaps 1-8-3, with 3 copied as 6 in the eighths
+          perhaps 1-8-4, with 4 copied as 6 in the eighths
+          perhaps 1-8-5, with 5 copied as 6 in the eighths
+          perhaps 1-6-6, with 6 copied as 8 in the inches
+          perhaps 1-8-7, with 7 copied as 6 in the eighths
+
+        1 value with too few neighbors to check:
+        station 0, height 1-8-0
+
+        9 values with curves too loose to check:
+        station 0, height 1-0-0
+        station 0, height 1-4-0
+        station 0, height 2-0-0
+        station 0, height 2-4-0
+        station 0, height 2-8-0
+        station 1, height 0-8-0
+        station 1, height 1-4-0
+        station 3, height 1-4-0
+        station 0, chine.half-width
+
+        """,
+    }
+  })
+}
