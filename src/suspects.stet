@@ -109,11 +109,12 @@ spec fn is_justified(
       or suspect.reading.length() is none)
 }
 
+spec fn Findings.blames(self, place: Place) -> Bool {
+  any suspect in @suspects { suspect.place == place }
+}
+
 spec fn Findings.lists(self, place: Place) -> Bool {
-  @unchecked.has(place)
-    or @loose.has(place)
-    or @kept_far.has(place)
-    or any suspect in @suspects { suspect.place == place }
+  @unchecked.has(place) or @loose.has(place) or @kept_far.has(place) or @blames(place)
 }
 
 // A value that goes unlisted is close to its curves, and fits them unless it's kept.
@@ -125,7 +126,8 @@ spec fn may_pass(hull: Hull, place: Place, set_aside: Set<Place>, tolerance: Tol
       or is_kept_bump(hull, place, set_aside, tolerance))
 }
 
-// Every value in one part of the table may pass, or else is listed, and for a true reason.
+// Every value in one part of the table may pass, or else is listed, and for a true reason. The
+// curves leave out no value but those that are suspect or kept.
 spec fn accounts_for_all(
   hull: Hull,
   within: Part,
@@ -150,6 +152,11 @@ spec fn accounts_for_all(
       hull.has_in(within, place)
         and is_kept_bump(hull, place, set_aside, tolerance)
         and not is_held_close(hull, place, set_aside, tolerance)
+    })
+    and (every place: Place {
+      if hull.has_in(within, place) and hull.cell(place) is not :dash and set_aside.has(place) {
+        hull.kept.has(place) or findings.blames(place)
+      }
     })
     and every place: Place {
       if hull.has_in(within, place)

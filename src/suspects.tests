@@ -314,6 +314,69 @@ test "whatever the damage, each value is judged by curves that avoid the suspect
   expect findings == expected
 }
 
+// A side that curves in toward both ends, with a few slips in it. With under four lines, values are
+// blamed in twos and threes.
+data Side {
+  direction: Direction,
+  size: SideSize,
+  line_count: LineCount,
+  bulge: u8,
+  has_middle_body: Bool,
+  slips: [SideSlip?; 3],
+}
+
+data SideSlip { along: Along, line: Index, count: i8 }
+type SideSize = Int where 5 <= it <= 12
+type LineCount = Int where 1 <= it <= 4
+
+fn Side.hull(self) -> Hull {
+  long = List.filled_by(@size, index => 24 * index)
+  short = long[..@line_count]
+  var hull = if @direction is :waterline {
+    measure(long, short, (x, _) => @half_width(x))
+  } else {
+    measure(short, long, (_, z) => @half_width(z))
+  }
+
+  for drawn in @slips {
+    slip = drawn else continue
+    (along, line) = (slip.along % @size, slip.line % @line_count)
+    place = if @direction is :waterline { at(along, line) } else { at(line, along) }
+    hull = shifted(hull, place, slip.count) else continue
+  }
+
+  hull
+}
+
+fn Side.half_width(self, distance: F64) -> F64 {
+  from_middle = (distance / F64(12 * (@size - 1)) - 1.0).abs()
+  taper = if @has_middle_body { max(0.0, 1.5 * from_middle - 0.5) } else { from_middle }
+  200.0 - F64(@bulge) / 4.0 * taper * taper
+}
+
+// Curves pass over impossible figures and nothing else in the second table, as it has no bumps.
+fn expect_only_suspects_left_out(hull: Hull) {
+  findings = find(hull, default_tolerance)
+  var spoiled = hull
+  for suspect in findings.suspects {
+    spoiled = with_cell(spoiled, suspect.place, :written(samples.reading("0-0-8")))
+  }
+
+  again = find(spoiled, default_tolerance)
+  expect again.suspects.map(suspect => (suspect.place, suspect.fit))
+    == findings.suspects.map(suspect => (suspect.place, suspect.fit))
+  expect again.unchecked == findings.unchecked and again.loose == findings.loose
+}
+
+test "a table is judged just as if its suspects were impossible figures" (
+  side: Side,
+  top_level: Index,
+  damages: List<Damage>,
+) {
+  expect_only_suspects_left_out(side.hull())
+  expect_only_suspects_left_out(damaged(top_level + 1, damages))
+}
+
 // What a drawn test has at one station of a row, which would be level at 6 inches.
 type Entry = level | near(Nudge) | odd(Oddity)
 type Nudge = Int where -2 <= it <= 2
