@@ -24,6 +24,8 @@ Each rule about values holds for a line's values as well as the main table's.
 13. `--csv` never replaces an ordinary file that has something in it, unless it's headed as the metric
     CSV is.
 14. `keep` is no exception to rules 6 and 8.
+15. Curves leave out only suspects, kept suspects and impossible figures. Every other value serves
+    wherever it's a neighbor.
 
 ## Other rules
 - `check` exits with 0 if there's no suspect, however many values are listed as unchecked or loose.
@@ -34,6 +36,9 @@ Each rule about values holds for a line's values as well as the main table's.
   suggested, and nor is 3 for 103.
 - A value such as 2-3-8 is a suspect, and doesn't stop the run.
 - A bump that loses its only curve stays a suspect, with no suggestions.
+- When a value is tried back in, two or three that are blamed together count as a bump too. After
+  one goes back in, the next in the table is tried, and the earlier ones wait for another pass.
+- A kept suspect that's within six inches of its curves is in no list, however much room it has.
 - A neighbor is at most four cells away. Curves pass over suspects without using them.
 - A room that's over six inches by a millionth of a sixteenth or less is taken for exactly six, since
   the curves' arithmetic rounds.

@@ -112,6 +112,11 @@ aside before its neighbors are judged. Nearby values that have only one curve ar
 and threes, so that they don't cover for each other. Values that no curve reaches are listed as
 unchecked.
 
+A value that was set aside, but fits its curves in the end, goes back in. Those are taken in the
+table's order, until no more can be. If putting one back would make a bump anywhere, it's a suspect,
+even though it's within its own room. So curves leave out only suspects, kept suspects and impossible
+figures.
+
 `--tolerance 0-0-3` says how far off a good value may be. The default is 0-0-1+, or 3/16 inch. Raise
 it for a roughly measured hull, and give `accept` the same one.
 
@@ -170,10 +175,12 @@ no other cell's value affects its estimate.
 **Verdicts.** Call a value *close* if it's within six inches of its curves' combined estimate, and its
 room is at most six inches too. (The room may be a millionth of a sixteenth over, for rounding.)
 
-- A value that the report doesn't name has a curve and is close. It makes no bump, unless you kept it.
-- A value that's listed as loose makes no bump, but isn't close.
-- A value that's listed as kept has a `keep` line, makes a bump, and isn't close.
+- A value that the report doesn't name has a curve, and is within six inches of the estimate. Unless
+  it's a kept suspect, it's also close, and within its room.
+- A value that's listed as loose is within its room, but isn't close.
+- A value that's listed as kept has a `keep` line, was set aside, and isn't within six inches.
 - A value that's listed as having too few neighbors was given no curve.
+- Every value that's set aside from the curves is reported as a suspect, or has a `keep` line.
 
 The six inches are from the estimate, and not from the true hull. The estimate and the test for a bump
 are only tested, and so is the choice of which values to set aside. So it isn't proved that any mistake

@@ -27,7 +27,11 @@ const rounding = 1e-6
 // Whether the allowance is narrow enough for a value that it admits to count as checked. What's
 // forgiven for rounding is never granted to the value itself.
 pub fn Estimate.holds_close(self, value: Length) -> Bool {
-  @allowance <= max_room + rounding and (F64(value.sixteenths) - @center).abs() <= max_room
+  @allowance <= max_room + rounding and @is_near(value)
+}
+
+pub fn Estimate.is_near(self, value: Length) -> Bool {
+  (F64(value.sixteenths) - @center).abs() <= max_room
 }
 
 // What each direction gives for one cell, and the two together.

@@ -1042,3 +1042,17 @@ test "a suspect's section goes through the neighbors that are no suspects" with 
     }
   })
 }
+
+// Station 4 is an inch out, and has over six inches of room, but it would make a bump of others.
+test "a suspect that's within its own room is reported, accepted and kept like any other"
+    with scenarios {
+  text = waterline("2-2-0 2-0-0 2-0-0 2-4-0 2-1-0 2-0-0 2-0-0 2-0-0")
+  with_table(text, () => {
+    expect checked().stdout.starts_with("1 suspect:\nstation 4, height 1-0-0: 2-1-0 makes a bump\n")
+    expect run_command("accept boat 4 1-0-0 2-0-0") == CommandResult {}
+    expect read_file("boat") == "{text}accept 4 1-0-0 2-1-0 2-0-0\n"
+
+    write_file("boat", "{text}keep 4 1-0-0 2-1-0\n")
+    expect checked() == loose_at("0 1 5 6 7")
+  })
+}

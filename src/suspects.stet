@@ -6,7 +6,8 @@ import ./lengths { Reading }
 import ./slips { Suggestion }
 
 // There's no fit if no curve reaches the place. Impossible figures are suspect even then, and so is
-// a bump whose neighbors turned out to be bumps too.
+// a bump whose neighbors turned out to be bumps too. A suspect may be within its own room, if it
+// would make a bump elsewhere.
 pub data Suspect { place: Place, reading: Reading, fit: Fit? }
 
 pub fn Suspect.suggestions(self) -> List<Suggestion> {
@@ -22,7 +23,7 @@ pub fn Suspect.suggestions(self) -> List<Suggestion> {
 }
 
 // `unchecked` has the values that no curve reaches, and `loose` has those that fit their curves but
-// have over six inches of room. `kept_far` has the bumps that the designer kept, if they're over
+// have over six inches of room. `kept_far` has the suspects that the designer kept, if they're over
 // six inches from their curves. Each list is in the table's order, with the lines last.
 pub data Findings {
   suspects: List<Suspect>,
@@ -43,7 +44,7 @@ const group_shapes: List<List<Int>> = [[0, 1], [0, 2], [0, 3], [0, 1, 2], [0, 1,
 // room.
 const max_group_strain = 2.0
 
-// The bumps that have been found, which later curves leave out.
+// `set_aside` has the values that are blamed so far, which curves leave out.
 type Search { tolerance: Tolerance, set_aside: Set<Place> = Set() }
 
 // Whether the value is within the allowance of the curves that leave out `set_aside`.
@@ -76,25 +77,24 @@ spec fn is_held_close(
     and fit.combined.allowance <= 96.000001
 }
 
-// The designer kept the value, which is set aside, and has curves that it doesn't fit.
-spec fn is_kept_bump(
+// How many sixteenths a kept suspect is from its curves. Any other value has none, and so does one
+// with no curve.
+spec fn kept_distance(
   hull: Hull,
   place: Place,
   set_aside: Set<Place>,
   tolerance: Tolerance,
-) -> Bool {
+) -> F64? {
   require hull.has(place)
 
-  hull.kept.has(place)
-    and set_aside.has(place)
-    and hull.cell(place).value() is some(value)
-    and fairing.fit(hull, place, set_aside, tolerance) is some(fit)
-    and not fit.combined.admits(value)
+  if not hull.kept.has(place) or not set_aside.has(place) { return none }
+  value = try hull.cell(place).value()
+  fit = try fairing.fit(hull, place, set_aside, tolerance)
+  (F64(value.sixteenths) - fit.combined.center).abs()
 }
 
-// The suspect has the table's own figures, and the fit of the curves that leave out `set_aside`,
-// which it doesn't meet. None of those curves goes through it, as it's set aside or impossible. It
-// isn't a kept value.
+// The suspect has the table's own figures, and the fit of the curves that leave out `set_aside`.
+// None of those curves goes through it, as it's set aside or impossible. It isn't a kept value.
 spec fn is_justified(
   hull: Hull,
   suspect: Suspect,
@@ -104,7 +104,6 @@ spec fn is_justified(
   hull.has(suspect.place)
     and hull.cell(suspect.place) == :written(suspect.reading)
     and identical(suspect.fit, fairing.fit(hull, suspect.place, set_aside, tolerance))
-    and not fits_a_curve(hull, suspect.place, set_aside, tolerance)
     and ((set_aside.has(suspect.place) and not hull.kept.has(suspect.place))
       or suspect.reading.length() is none)
 }
@@ -117,13 +116,17 @@ spec fn Findings.lists(self, place: Place) -> Bool {
   @unchecked.has(place) or @loose.has(place) or @kept_far.has(place) or @blames(place)
 }
 
-// A value that goes unlisted is close to its curves, and fits them unless it's kept.
+// A value that goes unlisted fits its curves and is held close by them, or else it's a kept suspect
+// that's within six inches of them.
 spec fn may_pass(hull: Hull, place: Place, set_aside: Set<Place>, tolerance: Tolerance) -> Bool {
   require hull.has(place)
 
-  is_held_close(hull, place, set_aside, tolerance)
-    and (fits_a_curve(hull, place, set_aside, tolerance)
-      or is_kept_bump(hull, place, set_aside, tolerance))
+  if set_aside.has(place) {
+    kept_distance(hull, place, set_aside, tolerance) is some(distance) and distance <= 96.0
+  } else {
+    fits_a_curve(hull, place, set_aside, tolerance)
+      and is_held_close(hull, place, set_aside, tolerance)
+  }
 }
 
 // Every value in one part of the table may pass, or else is listed, and for a true reason. The
@@ -145,13 +148,14 @@ spec fn accounts_for_all(
     })
     and (every place in findings.loose {
       hull.has_in(within, place)
+        and not set_aside.has(place)
         and fits_a_curve(hull, place, set_aside, tolerance)
         and not is_held_close(hull, place, set_aside, tolerance)
     })
     and (every place in findings.kept_far {
       hull.has_in(within, place)
-        and is_kept_bump(hull, place, set_aside, tolerance)
-        and not is_held_close(hull, place, set_aside, tolerance)
+        and kept_distance(hull, place, set_aside, tolerance) is some(distance)
+        and not distance <= 96.0
     })
     and (every place: Place {
       if hull.has_in(within, place) and hull.cell(place) is not :dash and set_aside.has(place) {
@@ -255,6 +259,7 @@ fn searched(hull: Hull, within: Part, tolerance: Tolerance) -> Search {
 
   var search = Search { tolerance }
   search.set_bumps_aside(hull, within)
+  search.put_good_values_back(hull, within)
   search
 }
 
@@ -268,6 +273,13 @@ fn Search.findings(self, hull: Hull, within: Part) -> Findings {
       hull.cell(earlier) is :dash
         or findings.lists(earlier)
         or may_pass(hull, earlier, @set_aside, @tolerance)
+    }
+
+    invariant every earlier in places[..done] {
+      hull.cell(earlier) is :dash
+        or not @set_aside.has(earlier)
+        or hull.kept.has(earlier)
+        or findings.blames(earlier)
     }
 
     match @verdict(hull, place) {
@@ -357,6 +369,33 @@ fn Search.group_bump(self, hull: Hull, places: [Place], direction: Direction) ->
   Bump { places, strain: least }
 }
 
+// A value that was set aside early may fit, now that all the bumps are out. Each one that goes back
+// in changes its neighbors' curves, so this goes through the table until no more can.
+fn Search.put_good_values_back(edit self, hull: Hull, within: Part) {
+  places = hull.places(within).filter(place => @set_aside.has(place))
+  loop {
+    count = @set_aside.size
+    for place in places {
+      if not @set_aside.has(place) or not @fits(hull, place) { continue }
+      @set_aside.swap_remove(place)
+      if @has_bump_near(hull, place) { @set_aside.add(place) }
+    }
+
+    if @set_aside.size == count { return }
+  }
+}
+
+fn Search.fits(self, hull: Hull, place: Place) -> Bool {
+  hull.cell(place).value() is some(value)
+    and fairing.fit(hull, place, @set_aside, @tolerance) is some(fit)
+    and fit.combined.admits(value)
+}
+
+// Looks at every value that could be affected by whether this one is set aside.
+fn Search.has_bump_near(self, hull: Hull, place: Place) -> Bool {
+  ([place] + within_reach(hull, place)).any(other => not @bumps_at(hull, other).is_empty())
+}
+
 // Returns every place whose curves could pass through this one.
 fn within_reach(hull: Hull, place: Place) -> List<Place> {
   within = hull.part_of(place)
@@ -370,22 +409,20 @@ fn within_reach(hull: Hull, place: Place) -> List<Place> {
   places.filter(other => other != place and hull.has_in(within, other))
 }
 
-// A value that was set aside early is cleared here, if it fits now that all the bumps are out. A
-// kept bump is let off only here, so that it stays out of its neighbors' curves.
+// A kept suspect is let off only here, so that it stays out of its neighbors' curves.
 fn Search.verdict(self, hull: Hull, place: Place) -> Verdict {
   require hull.has(place)
   claim match result {
     :no_hull => hull.cell(place) is :dash
-    :fair => fits_a_curve(hull, place, @set_aside, @tolerance)
-      and is_held_close(hull, place, @set_aside, @tolerance)
-    :loose => fits_a_curve(hull, place, @set_aside, @tolerance)
+    :fair | :kept_close => may_pass(hull, place, @set_aside, @tolerance)
+    :loose => not @set_aside.has(place)
+      and fits_a_curve(hull, place, @set_aside, @tolerance)
       and not is_held_close(hull, place, @set_aside, @tolerance)
-    :unchecked =>
-      hull.cell(place) is not :dash and fairing.fit(hull, place, @set_aside, @tolerance) is none
-    :kept_close => is_kept_bump(hull, place, @set_aside, @tolerance)
-      and is_held_close(hull, place, @set_aside, @tolerance)
-    :kept_far => is_kept_bump(hull, place, @set_aside, @tolerance)
-      and not is_held_close(hull, place, @set_aside, @tolerance)
+    :unchecked => hull.cell(place) is not :dash
+      and fairing.fit(hull, place, @set_aside, @tolerance) is none
+      and (hull.kept.has(place) or not @set_aside.has(place))
+    :kept_far =>
+      kept_distance(hull, place, @set_aside, @tolerance) is some(distance) and not distance <= 96.0
     :suspect(suspect) =>
       suspect.place == place and is_justified(hull, suspect, @set_aside, @tolerance)
   }
@@ -393,18 +430,16 @@ fn Search.verdict(self, hull: Hull, place: Place) -> Verdict {
   :written(reading) = hull.cell(place) else return :no_hull
   fit = fairing.fit(hull, place, @set_aside, @tolerance)
   value = reading.length() else return :suspect(Suspect { place, reading, fit })
-  if fit is some(found) and found.combined.admits(value) {
-    return if found.combined.holds_close(value) { :fair } else { :loose }
+  is_blamed = @set_aside.has(place)
+  if is_blamed and not hull.kept.has(place) { return :suspect(Suspect { place, reading, fit }) }
+
+  estimate = fit?.combined else return :unchecked
+  if is_blamed {
+    return if estimate.is_near(value) { :kept_close } else { :kept_far }
   }
 
-  if not @set_aside.has(place) {
-    if fit is not none { panic("the search sets every bump aside") }
-    return :unchecked
-  }
-
-  if not hull.kept.has(place) { return :suspect(Suspect { place, reading, fit }) }
-  missed = fit else return :unchecked
-  if missed.combined.holds_close(value) { :kept_close } else { :kept_far }
+  if not estimate.admits(value) { panic("the search sets every bump aside") }
+  if estimate.holds_close(value) { :fair } else { :loose }
 }
 
 // `find` judges the main table in the hull `marked`. There, no sound curve reaches or passes a

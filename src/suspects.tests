@@ -206,6 +206,30 @@ fn set_aside_slowly(hull: Hull) -> Set<Place> {
   }
 }
 
+fn has_no_bump(hull: Hull, groups: [List<Place>], set_aside: Set<Place>) -> Bool {
+  groups.all(group => strain_of(hull, group, set_aside) is none)
+}
+
+// A slow model, from the ticket's words. It looks for bumps in the whole table.
+fn put_back_slowly(hull: Hull, take set_aside: Set<Place>) -> Set<Place> {
+  groups = candidates(hull)
+  var has_changed = true
+  while has_changed {
+    has_changed = false
+    for place in hull.places() {
+      if not set_aside.has(place) { continue }
+      others = set_aside.difference(Set.of([place]))
+      has_curve = fairing.fit(hull, place, others, default_tolerance) is not none
+      if has_curve and has_no_bump(hull, groups, others) {
+        set_aside = others
+        has_changed = true
+      }
+    }
+  }
+
+  set_aside
+}
+
 type Station = Size where it < 11
 type Level = Size where it < 7
 
@@ -217,7 +241,9 @@ test "the search sets aside what a slow one does" (shifts: List<(Station, Level,
 
   var search = Search { tolerance: default_tolerance }
   search.set_bumps_aside(hull, :main_table)
-  expect search.set_aside == set_aside_slowly(hull)
+  bumps = set_aside_slowly(hull)
+  expect search.set_aside == bumps
+  expect Set.of(suspected(hull)) == put_back_slowly(hull, bumps)
 }
 
 // The stations from 6 on are behind the step, and the heights from level 4 up are above the chine.
@@ -279,8 +305,15 @@ test "whatever the damage, each value is judged by curves that avoid the suspect
   top_level: Index,
   damages: List<Damage>,
 ) {
-  hull = damaged(top_level + 1, damages)
-  set_aside = set_aside_slowly(hull)
+  expect_as_modeled(damaged(top_level + 1, damages))
+}
+
+test "so is each value of a curved side with a few slips" (side: Side) {
+  expect_as_modeled(side.hull())
+}
+
+fn expect_as_modeled(hull: Hull) {
+  set_aside = put_back_slowly(hull, set_aside_slowly(hull))
   findings = find(hull, default_tolerance)
 
   // No curve can go through a suspect here, whatever was set aside.
@@ -296,13 +329,7 @@ test "whatever the damage, each value is judged by curves that avoid the suspect
     fit = fairing.fit(without_suspects, place, set_aside, default_tolerance)
     expect (fit is not none) == (most_neighbors(hull, place, set_aside) >= 3)
 
-    is_suspect = match (reading.length(), fit) {
-      (none, _) => true
-      (some(_), none) => set_aside.has(place)
-      (some(half_width), some(found)) => not found.combined.admits(half_width)
-    }
-
-    if is_suspect {
+    if reading.length() is none or set_aside.has(place) {
       expected.suspects.push(Suspect { place, reading, fit })
     } else if fit is none {
       expected.unchecked.push(place)
