@@ -220,11 +220,12 @@ test "a block of values that are six feet out is named" with scenarios {
   })
 }
 
-// One waterline, with its stations two feet apart and named from 0.
-fn waterline(half_widths: Str) -> Text {
+// One waterline, with its stations named from 0, and `spacing` inches apart.
+fn waterline(half_widths: Str, spacing: Int = 24) -> Text {
   var text = "heights 1-0-0\n"
   for number, half_width in half_widths.words().list() {
-    text.add("station {number} {2 * number}-0-0 {half_width}\n")
+    position = spacing * number
+    text.add("station {number} {position / 12}-{position % 12}-0 {half_width}\n")
   }
 
   text
@@ -1054,5 +1055,41 @@ test "a suspect that's within its own room is reported, accepted and kept like a
 
     write_file("boat", "{text}keep 4 1-0-0 2-1-0\n")
     expect checked() == loose_at("0 1 5 6 7")
+  })
+}
+
+// Station 2 should be 8-10-1.
+fn barge() -> Text {
+  waterline("0-0-6 5-6-5 9-10-1 {"9-11-3 ".repeat(5)} 9-2-4 7-0-0 3-3-6", spacing: 72)
+}
+
+test "suspects that were blamed together name the one value that could explain them"
+    with scenarios {
+  with_table(barge(), () => {
+    expect checked() == CommandResult {
+      exit_code: 1,
+      stdout: """
+        2 suspects:
+        station 0, height 1-0-0: 0-0-6 makes a bump
+          the waterline gives 9-3-7, and the section has no curve
+          perhaps 9-0-6, with 9 copied as 0 in the feet
+          perhaps 10-0-6, with 10 copied as 0 in the feet
+          perhaps 8-0-6, with 8 copied as 0 in the feet
+          perhaps 7-0-6, with 7 copied as 0 in the feet
+          or the mistake may be at station 2, height 1-0-0
+        station 1, height 1-0-0: 5-6-5 makes a bump
+          the waterline gives 9-7-5, and the section has no curve
+          perhaps 9-6-5, with 9 copied as 5 in the feet
+          or the mistake may be at station 2, height 1-0-0
+
+        5 values with curves too loose to check:
+        station 6, height 1-0-0
+        station 7, height 1-0-0
+        station 8, height 1-0-0
+        station 9, height 1-0-0
+        station 10, height 1-0-0
+
+        """,
+    }
   })
 }
