@@ -7,8 +7,9 @@ import ./slips { Suggestion }
 
 // There's no fit if no curve reaches the place. Impossible figures are suspect even then, and so is
 // a bump whose neighbors turned out to be bumps too. A suspect may be within its own room, if it
-// would make a bump elsewhere.
-pub data Suspect { place: Place, reading: Reading, fit: Fit? }
+// would make a bump elsewhere. If it was blamed together with others, `stand_in` is the one value
+// that could be the mistake in their place.
+pub data Suspect { place: Place, reading: Reading, fit: Fit?, stand_in: Place? = none }
 
 pub fn Suspect.suggestions(self) -> List<Suggestion> {
   claim every suggestion in result {

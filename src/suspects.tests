@@ -189,9 +189,9 @@ fn strain_of(hull: Hull, group: [Place], set_aside: Set<Place>) -> F64? {
 }
 
 // Looks at the whole table again after each bump, with no heap.
-fn set_aside_slowly(hull: Hull) -> Set<Place> {
+fn bumps_found_slowly(hull: Hull) -> List<List<Place>> {
   groups = candidates(hull)
-  var set_aside = Set<Place>()
+  var set_aside = Set<Place>(), bumps = List<List<Place>>()
   loop {
     var worst = List<Place>(), worst_strain = 0.0
     for group in groups {
@@ -201,10 +201,13 @@ fn set_aside_slowly(hull: Hull) -> Set<Place> {
       }
     }
 
-    if worst.is_empty() { return set_aside }
+    if worst.is_empty() { return bumps }
     set_aside.extend(worst)
+    bumps.push(worst)
   }
 }
+
+fn places_in(bumps: [List<Place>]) -> Set<Place> { Set.of(bumps.flat_map(bump => bump)) }
 
 fn has_no_bump(hull: Hull, groups: [List<Place>], set_aside: Set<Place>) -> Bool {
   groups.all(group => strain_of(hull, group, set_aside) is none)
@@ -230,6 +233,48 @@ fn put_back_slowly(hull: Hull, take set_aside: Set<Place>) -> Set<Place> {
   set_aside
 }
 
+fn shares_line(group: [Place], place: Place) -> Bool {
+  group.all(other => other.level == place.level)
+    or group.all(other => other.station == place.station)
+}
+
+fn cells_apart(a: Place, b: Place) -> Int {
+  (a.station - b.station).abs() + (a.level - b.level).abs()
+}
+
+// A slow model, from the ticket's words.
+fn stand_in_slowly(hull: Hull, group: [Place], set_aside: Set<Place>) -> Place? {
+  groups = candidates(hull)
+  others = set_aside.difference(Set.of(group))
+  var strains = List<(Place, F64)>()
+  for place in hull.places() {
+    if set_aside.has(place) or not shares_line(group, place) { continue }
+    if group.all(member => cells_apart(member, place) > 4) { continue }
+    value = hull.cell(place).value() else continue
+    fit = fairing.fit(hull, place, others, default_tolerance) else continue
+    if has_no_bump(hull, groups, others.union(Set.of([place]))) {
+      strains.push((place, fit.combined.strain(value)))
+    }
+  }
+
+  furthest = (try strains.max_by(entry => entry.1)).1
+  (try strains.first_where(entry => furthest - entry.1 < 1e-9)).0
+}
+
+// Returns each place that's blamed in the end, with the stand-in that it names.
+fn blamed_slowly(hull: Hull) -> Map<Place, Place?> {
+  bumps = bumps_found_slowly(hull)
+  set_aside = put_back_slowly(hull, places_in(bumps))
+  var blamed = Map<Place, Place?>()
+  for bump in bumps {
+    group = bump.filter(place => set_aside.has(place))
+    stand_in = if group.size > 1 { stand_in_slowly(hull, group, set_aside) } else { none }
+    for place in group { blamed[place] = stand_in }
+  }
+
+  blamed
+}
+
 type Station = Size where it < 11
 type Level = Size where it < 7
 
@@ -241,9 +286,8 @@ test "the search sets aside what a slow one does" (shifts: List<(Station, Level,
 
   var search = Search { tolerance: default_tolerance }
   search.set_bumps_aside(hull, :main_table)
-  bumps = set_aside_slowly(hull)
-  expect search.set_aside == bumps
-  expect Set.of(suspected(hull)) == put_back_slowly(hull, bumps)
+  expect search.set_aside == places_in(bumps_found_slowly(hull))
+  expect Set.of(suspected(hull)) == Set.of(blamed_slowly(hull).keys())
 }
 
 // The stations from 6 on are behind the step, and the heights from level 4 up are above the chine.
@@ -313,7 +357,8 @@ test "so is each value of a curved side with a few slips" (side: Side) {
 }
 
 fn expect_as_modeled(hull: Hull) {
-  set_aside = put_back_slowly(hull, set_aside_slowly(hull))
+  blamed = blamed_slowly(hull)
+  set_aside = Set.of(blamed.keys())
   findings = find(hull, default_tolerance)
 
   // No curve can go through a suspect here, whatever was set aside.
@@ -329,8 +374,10 @@ fn expect_as_modeled(hull: Hull) {
     fit = fairing.fit(without_suspects, place, set_aside, default_tolerance)
     expect (fit is not none) == (most_neighbors(hull, place, set_aside) >= 3)
 
-    if reading.length() is none or set_aside.has(place) {
+    if reading.length() is none {
       expected.suspects.push(Suspect { place, reading, fit })
+    } else if blamed.get(place) is some(stand_in) {
+      expected.suspects.push(Suspect { place, reading, fit, stand_in })
     } else if fit is none {
       expected.unchecked.push(place)
     } else if fit is some(found) and found.combined.allowance / 16.0 > 6.0 + 1e-9 {
@@ -404,6 +451,46 @@ test "a table is judged just as if its suspects were impossible figures" (
   expect_only_suspects_left_out(damaged(top_level + 1, damages))
 }
 
+// Tries a slip in each cell of lone lines of many shapes, which have no suspects without it.
+fn for_each_lone_slip(size: SideSize, check: fn(Hull, Place)) {
+  for direction in Direction.all {
+    for bulge in 0..=250 by 50 {
+      for has_middle_body in [false, true] {
+        fair = Side {
+          direction,
+          size,
+          line_count: 1,
+          bulge: u8(bulge),
+          has_middle_body,
+          slips: [none; 3],
+        }.hull()
+
+        if not suspected(fair).is_empty() { continue }
+        for place in fair.places() {
+          for count in [-12, -6, 6, 12] { check(shifted(fair, place, count) else continue, place) }
+        }
+      }
+    }
+  }
+}
+
+// Whether the rest of the table is fair without this place's value.
+fn explains_all(hull: Hull, place: Place) -> Bool {
+  suspected(with_cell(hull, place, :written(samples.reading("0-0-8")))) == [place]
+}
+
+test "good values that are blamed together for one slip name a value that explains them" {
+  for_each_lone_slip(each(5..=12), (hull, slip) => {
+    found = find(hull, default_tolerance).suspects
+    if found.size < 2 or not explains_all(hull, slip) { return }
+    [group] = bumps_found_slowly(hull) else return
+    if group.has(slip) { return }
+    for suspect in found {
+      expect suspect.stand_in is some(place) and explains_all(hull, place)
+    }
+  })
+}
+
 // What a drawn test has at one station of a row, which would be level at 6 inches.
 type Entry = level | near(Nudge) | odd(Oddity)
 type Nudge = Int where -2 <= it <= 2
@@ -446,7 +533,8 @@ fn as_waterline(hull: Hull, row: Row) -> Hull {
 
 fn Findings.add_at_level(edit self, more: Findings, level: Size) {
   for suspect in more.suspects {
-    @suspects.push(Suspect { ..suspect, place: at(suspect.place.station, level) })
+    stand_in = suspect.stand_in.map(place => at(place.station, level))
+    @suspects.push(Suspect { ..suspect, place: at(suspect.place.station, level), stand_in })
   }
 
   @unchecked.append(more.unchecked.map(place => at(place.station, level)))
