@@ -36,8 +36,14 @@ Each rule about values holds for a line's values as well as the main table's.
   suggested, and nor is 3 for 103.
 - A value such as 2-3-8 is a suspect, and doesn't stop the run.
 - A bump that loses its only curve stays a suspect, with no suggestions.
-- When a value is tried back in, two or three that are blamed together count as a bump too. After
-  one goes back in, the next in the table is tried, and the earlier ones wait for another pass.
+- When a value is tried back in, or a stand-in is tried, two or three that would be blamed together
+  count as a bump too.
+- After a value goes back in, the next in the table is tried. Earlier ones wait for another pass.
+- Stand-ins are looked for once good values have gone back in. So if one of three went back, the
+  other two were blamed together, and a suspect that's left by itself has no stand-in.
+- A stand-in is never a suspect already, or impossible. It may have a `keep` line, and keeping one of
+  the suspects doesn't take the extra line from the others.
+- Two stand-ins tie if their distances from their curves differ by a billionth of their rooms or less.
 - A kept suspect that's within six inches of its curves is in no list, however much room it has.
 - A neighbor is at most four cells away. Curves pass over suspects without using them.
 - A room that's over six inches by a millionth of a sixteenth or less is taken for exactly six, since

@@ -117,6 +117,15 @@ table's order, until no more can be. If putting one back would make a bump anywh
 even though it's within its own room. So curves leave out only suspects, kept suspects and impossible
 figures.
 
+A table can't always tell one slip from two. So where two or three suspects were blamed together, the
+program looks for a *stand-in*. That's another value in their row or column, within four cells of one
+of them, that has a curve once they're back in. With it left out in their place, nothing makes a bump.
+If several would do, it's the one that's furthest from its curves for its room, and on a tie the first
+in the table. The suspects stay as they are, and each gets a last line, which changes no verdict, list
+or count:
+
+      or the mistake may be at station 2, height 1-0-0
+
 `--tolerance 0-0-3` says how far off a good value may be. The default is 0-0-1+, or 3/16 inch. Raise
 it for a roughly measured hull, and give `accept` the same one.
 

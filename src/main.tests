@@ -1093,3 +1093,27 @@ test "suspects that were blamed together name the one value that could explain t
     }
   })
 }
+
+test "a stand-in is no suspect, and is still named once a suspect or the stand-in is kept"
+    with scenarios {
+  with_table(barge(), () => {
+    expect run_command("accept boat 2 1-0-0 8-10-1")
+      == refused("station 2, height 1-0-0 isn't a suspect")
+
+    write_file("boat", barge() + "keep 0 1-0-0 0-0-6\nkeep 2 1-0-0 9-10-1\n")
+    expect checked().stdout.starts_with("""
+      1 suspect:
+      station 1, height 1-0-0: 5-6-5 makes a bump
+        the waterline gives 9-7-5, and the section has no curve
+        perhaps 9-6-5, with 9 copied as 5 in the feet
+        or the mistake may be at station 2, height 1-0-0
+
+      """)
+  })
+}
+
+test "a stand-in in a line is named by its row" with scenarios {
+  with_table(slab(5, "line keel.height 2-0-0 2-4-0 2-4-0 2-0-0 2-0-0"), () => {
+    expect checked().stdout.count("\n  or the mistake may be at station 4, keel.height\n") == 2
+  })
+}

@@ -25,6 +25,9 @@ fn describe_suspects(hull: Hull, found: [Suspect]) -> Text {
   for suspect in found {
     text.add(opening(hull, suspect))
     text.add(advice(hull, suspect))
+    if suspect.stand_in is some(place) {
+      text.add("  or the mistake may be at {label(hull, place)}\n")
+    }
   }
 
   text

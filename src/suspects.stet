@@ -45,8 +45,17 @@ const group_shapes: List<List<Int>> = [[0, 1], [0, 2], [0, 3], [0, 1, 2], [0, 1,
 // room.
 const max_group_strain = 2.0
 
-// `set_aside` has the values that are blamed so far, which curves leave out.
-type Search { tolerance: Tolerance, set_aside: Set<Place> = Set() }
+// Strains that are this close are a tie, since the curves' arithmetic rounds.
+const strain_rounding = 1e-9
+
+// `set_aside` has the values that are blamed so far, which curves leave out. `groups` has the twos
+// and threes among them that were blamed together, each in the table's order.
+type Search {
+  tolerance: Tolerance,
+  set_aside: Set<Place> = Set(),
+  groups: List<List<Place>> = [],
+  stand_ins: Map<Place, Place> = Map(),
+}
 
 // Whether the value is within the allowance of the curves that leave out `set_aside`.
 spec fn fits_a_curve(
@@ -261,6 +270,7 @@ fn searched(hull: Hull, within: Part, tolerance: Tolerance) -> Search {
   var search = Search { tolerance }
   search.set_bumps_aside(hull, within)
   search.put_good_values_back(hull, within)
+  search.name_stand_ins(hull)
   search
 }
 
@@ -304,6 +314,7 @@ fn Search.set_bumps_aside(edit self, hull: Hull, within: Part) {
     if not @bumps_at(hull, worst.places[0]).has(worst) { continue }
 
     @set_aside.extend(worst.places)
+    if worst.places.size > 1 { @groups.push(worst.places) }
     for place in worst.places.flat_map(place => within_reach(hull, place)) {
       for bump in @bumps_at(hull, place) { bumps.push(bump, is_worse) }
     }
@@ -382,8 +393,11 @@ fn Search.put_good_values_back(edit self, hull: Hull, within: Part) {
       if @has_bump_near(hull, place) { @set_aside.add(place) }
     }
 
-    if @set_aside.size == count { return }
+    if @set_aside.size == count { break }
   }
+
+  for edit group in @groups { group.retain(place => @set_aside.has(place)) }
+  @groups.retain(group => group.size > 1)
 }
 
 fn Search.fits(self, hull: Hull, place: Place) -> Bool {
@@ -395,6 +409,48 @@ fn Search.fits(self, hull: Hull, place: Place) -> Bool {
 // Looks at every value that could be affected by whether this one is set aside.
 fn Search.has_bump_near(self, hull: Hull, place: Place) -> Bool {
   ([place] + within_reach(hull, place)).any(other => not @bumps_at(hull, other).is_empty())
+}
+
+fn Search.name_stand_ins(edit self, hull: Hull) {
+  for group in copy @groups {
+    stand_in = @stand_in(hull, group) else continue
+    for place in group { @stand_ins[place] = stand_in }
+  }
+}
+
+// One slip can bend its neighbors' curves so far that they look like the mistakes. This returns a
+// value near the group that leaves no bump if it's set aside in their place. Of several, it's the
+// first with the most strain. What's set aside ends up as it was.
+fn Search.stand_in(edit self, hull: Hull, group: [Place]) -> Place? {
+  line = line_of(group)
+  last = Line { ..line, through: group[group.size - 1] }.origin()
+  for place in group { @set_aside.swap_remove(place) }
+
+  var best: Place? = none, most_strain = -F64.infinity()
+  for at in max(line.origin() - reach, 0)..=min(last + reach, line.size(hull) - 1) {
+    place = line.place(at)
+    if group.has(place) or @set_aside.has(place) { continue }
+    value = hull.cell(place).value() else continue
+    fit = fairing.fit(hull, place, @set_aside, @tolerance) else continue
+    strain = fit.combined.strain(value)
+    if strain <= most_strain + strain_rounding { continue }
+
+    @set_aside.add(place)
+    if not (group + [place]).any(changed => @has_bump_near(hull, changed)) {
+      (best, most_strain) = (place, strain)
+    }
+
+    @set_aside.swap_remove(place)
+  }
+
+  @set_aside.extend(group)
+  best
+}
+
+// The row or column that a group lies in, through its first place.
+fn line_of(group: [Place]) -> Line {
+  direction: Direction = if group[0].level == group[1].level { :waterline } else { :section }
+  Line { through: group[0], direction }
 }
 
 // Returns every place whose curves could pass through this one.
@@ -432,7 +488,9 @@ fn Search.verdict(self, hull: Hull, place: Place) -> Verdict {
   fit = fairing.fit(hull, place, @set_aside, @tolerance)
   value = reading.length() else return :suspect(Suspect { place, reading, fit })
   is_blamed = @set_aside.has(place)
-  if is_blamed and not hull.kept.has(place) { return :suspect(Suspect { place, reading, fit }) }
+  if is_blamed and not hull.kept.has(place) {
+    return :suspect(Suspect { place, reading, fit, stand_in: @stand_ins.get(place) })
+  }
 
   estimate = fit?.combined else return :unchecked
   if is_blamed {

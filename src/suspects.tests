@@ -491,6 +491,17 @@ test "good values that are blamed together for one slip name a value that explai
   })
 }
 
+// Stations 5 and 6 would do equally well. With 7 inches between stations, rounding favors the
+// later.
+test "a tie between stand-ins goes to the first in the table" {
+  spacing = each(7, 24)
+  flat = measure(List.filled_by(8, index => spacing * index), [0], (_, _) => 24.0)
+  hull = with_shifts(flat, [(at(1, 0), 3), (at(2, 0), 2), (at(4, 0), 5)])
+  expect has_no_bump(hull, candidates(hull), Set.of([at(4, 0), at(each(5, 6), 0)]))
+  expect find(hull, default_tolerance).suspects.filter_map(suspect => suspect.stand_in)
+    == [at(5, 0), at(5, 0)]
+}
+
 // What a drawn test has at one station of a row, which would be level at 6 inches.
 type Entry = level | near(Nudge) | odd(Oddity)
 type Nudge = Int where -2 <= it <= 2
