@@ -1117,3 +1117,61 @@ test "a stand-in in a line is named by its row" with scenarios {
     expect checked().stdout.count("\n  or the mistake may be at station 4, keel.height\n") == 2
   })
 }
+
+test "one slip in a row of six is the only suspect" with scenarios {
+  with_table(waterline("0-0-6 0-11-1 0-4-7 1-6-1 1-4-0 0-11-0", spacing: 30), () => {
+    expect checked() == CommandResult {
+      exit_code: 1,
+      stdout: """
+        1 suspect:
+        station 2, height 1-0-0: 0-4-7 makes a bump
+          the waterline gives 1-4-5+, and the section has no curve
+          perhaps 1-4-7, with 1 copied as 0 in the feet
+
+        3 values with curves too loose to check:
+        station 0, height 1-0-0
+        station 1, height 1-0-0
+        station 5, height 1-0-0
+
+        """,
+    }
+  })
+}
+
+test "so is one in a keel of six stations, and it can be accepted" with scenarios {
+  text = waterline("- ".repeat(6), spacing: 36)
+    + "line keel.height 0-3-6 0-5-5 0-0-5 0-0-5 0-5-5 1-3-6\n"
+  with_table(text, () => {
+    expect checked() == CommandResult {
+      exit_code: 1,
+      stdout: """
+        1 suspect:
+        station 0, keel.height: 0-3-6 makes a bump
+          the line gives 1-3-5
+          perhaps 1-3-6, with 1 copied as 0 in the feet
+          perhaps 0-9-6, with 9 copied as 3 in the inches
+          perhaps 0-8-6, with 8 copied as 3 in the inches
+          perhaps 0-7-6, with 7 copied as 3 in the inches
+          perhaps 0-6-6, with 6 copied as 3 in the inches
+          perhaps 0-5-6, with 5 copied as 3 in the inches
+          perhaps 0-4-6, with 4 copied as 3 in the inches
+          perhaps 0-3-7, with 7 copied as 6 in the eighths
+          perhaps 0-3-5, with 5 copied as 6 in the eighths
+          perhaps 2-3-6, with 2 copied as 0 in the feet
+          perhaps 0-3-4, with 4 copied as 6 in the eighths
+          perhaps 0-3-3, with 3 copied as 6 in the eighths
+          perhaps 0-3-2, with 2 copied as 6 in the eighths
+          perhaps 0-3-1, with 1 copied as 6 in the eighths
+          perhaps 0-3-0, with 0 copied as 6 in the eighths
+
+        2 values with curves too loose to check:
+        station 1, keel.height
+        station 5, keel.height
+
+        """,
+    }
+
+    expect run_command("accept boat 0 keel.height 1-3-6") == CommandResult {}
+    expect read_file("boat") == "{text}accept 0 keel.height 0-3-6 1-3-6\n"
+  })
+}
