@@ -261,14 +261,31 @@ fn stand_in_slowly(hull: Hull, group: [Place], set_aside: Set<Place>) -> Place? 
   (try strains.first_where(entry => furthest - entry.1 < 1e-9)).0
 }
 
+fn leaves_no_curve_slowly(hull: Hull, group: [Place], set_aside: Set<Place>) -> Bool {
+  others = hull.places().filter(place => shares_line(group, place) and not group.has(place))
+  others.all(
+    place => hull.cell(place).value() is none or most_neighbors(hull, place, set_aside) < 3
+  )
+}
+
 // Returns each place that's blamed in the end, with the stand-in that it names.
 fn blamed_slowly(hull: Hull) -> Map<Place, Place?> {
-  bumps = bumps_found_slowly(hull)
-  set_aside = put_back_slowly(hull, places_in(bumps))
+  var bumps = bumps_found_slowly(hull), has_changed = true
+  while has_changed {
+    has_changed = false
+    left = put_back_slowly(hull, places_in(bumps))
+    bumps = bumps.map(bump => bump.filter(place => left.has(place)))
+    for index in 0..bumps.size {
+      (group, set_aside) = (bumps[index], places_in(bumps))
+      if group.size != 3 or not leaves_no_curve_slowly(hull, group, set_aside) { continue }
+      bumps[index] = [stand_in_slowly(hull, group, set_aside) else continue]
+      has_changed = true
+    }
+  }
+
   var blamed = Map<Place, Place?>()
-  for bump in bumps {
-    group = bump.filter(place => set_aside.has(place))
-    stand_in = if group.size > 1 { stand_in_slowly(hull, group, set_aside) } else { none }
+  for group in bumps {
+    stand_in = if group.size > 1 { stand_in_slowly(hull, group, places_in(bumps)) } else { none }
     for place in group { blamed[place] = stand_in }
   }
 
@@ -454,7 +471,7 @@ test "a table is judged just as if its suspects were impossible figures" (
 // Tries a slip in each cell of lone lines of many shapes, which have no suspects without it.
 fn for_each_lone_slip(size: SideSize, check: fn(Hull, Place)) {
   for direction in Direction.all {
-    for bulge in 0..=250 by 50 {
+    for bulge in 0..=250 by 10 {
       for has_middle_body in [false, true] {
         fair = Side {
           direction,
@@ -489,6 +506,19 @@ test "good values that are blamed together for one slip name a value that explai
       expect suspect.stand_in is some(place) and explains_all(hull, place)
     }
   })
+}
+
+test "three values are never blamed for one slip if that leaves nothing else checked" {
+  for_each_lone_slip(each(5..=8), (hull, slip) => {
+    findings = find(hull, default_tolerance)
+    if findings.suspects.size == 3 and findings.unchecked.size == hull.places().size - 3 {
+      expect not explains_all(hull, slip)
+    }
+  })
+}
+
+test "each slip in a line of six is judged as the slow model judges it" {
+  for_each_lone_slip(6, (hull, _) => expect_as_modeled(hull))
 }
 
 // Stations 5 and 6 would do equally well. With 7 inches between stations, rounding favors the
