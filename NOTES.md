@@ -1,7 +1,11 @@
 # Notes
 
 ## Open questions about the spec
-None.
+- Is rule 16 meant for lines of only five or six cells? There, two mistakes can be just what a bent line
+  with other mistakes would look like, as with five feet and four feet at the first two of six stations.
+  Good values are then blamed, as they always were. I took the rule to be about longer lines.
+- Should a stand-in still be named once all its suspects are kept? A kept suspect drops out of the
+  report, and its last line goes with it, so the slip may then be named nowhere.
 
 ## Rules that must always hold
 Each rule about values holds for a line's values as well as the main table's.
@@ -26,6 +30,7 @@ Each rule about values holds for a line's values as well as the main table's.
 14. `keep` is no exception to rules 6 and 8.
 15. Curves leave out only suspects, kept suspects and impossible figures. Every other value serves
     wherever it's a neighbor.
+16. Two large mistakes on a flat side are both found, with no good value blamed.
 
 ## Other rules
 - `check` exits with 0 if there's no suspect, however many values are listed as unchecked or loose.
@@ -43,6 +48,9 @@ Each rule about values holds for a line's values as well as the main table's.
   other two were blamed together, and a suspect that's left by itself has no stand-in.
 - A stand-in is never a suspect already, or impossible. It may have a `keep` line, and keeping one of
   the suspects doesn't take the extra line from the others.
+- Three suspects give way to their stand-in only if no other value in the whole row or column has a
+  curve in either direction, even beyond a dash or an edge. Other suspects count, but impossible figures
+  don't. Values that fit after that go back in too.
 - Two stand-ins tie if their distances from their curves differ by a billionth of their rooms or less.
 - A kept suspect that's within six inches of its curves is in no list, however much room it has.
 - A neighbor is at most four cells away. Curves pass over suspects without using them.

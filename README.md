@@ -126,6 +126,11 @@ or count:
 
       or the mistake may be at station 2, height 1-0-0
 
+There's one exception. If three that were blamed together leave every other value in their row or
+column with no curve, their stand-in is the suspect in their place, and they go back in. There's then
+no extra line. This suspect may be within its own room too. Either kind is reported, accepted and kept
+like any other.
+
 `--tolerance 0-0-3` says how far off a good value may be. The default is 0-0-1+, or 3/16 inch. Raise
 it for a roughly measured hull, and give `accept` the same one.
 
@@ -155,7 +160,9 @@ wrong. So these can still pass unlisted:
   or a whole waterline that's six feet out. Often only a part of such a patch is listed, so check the
   values around a listed one too. If a whole table is out by one amount, nothing shows it.
 
-Many mistakes together can also get a good value blamed.
+A good value can still be blamed for a neighbor's slip, with or without a line that names the slip. So
+if a suspect matches the original, look up its neighbors before you keep it. Several mistakes together
+can get a good value blamed too, and in a line of only five or six cells, so can two.
 
 ## What's proved
 

@@ -1175,3 +1175,27 @@ test "so is one in a keel of six stations, and it can be accepted" with scenario
     expect read_file("boat") == "{text}accept 0 keel.height 0-3-6 1-3-6\n"
   })
 }
+
+test "a stand-in that's blamed can be kept, and while it's not, casts doubt on its edge"
+    with scenarios {
+  text = waterline("2-0-0 ".repeat(6), spacing: 36).replace("heights 1-0-0", "heights 3-0-0")
+    + "line chine.height 0-3-6 0-5-5 0-0-5 0-0-5 0-5-5 1-3-6\nedge along chine\n"
+  with_table(text, () => {
+    expect checked().stdout.contains("1 value with too few neighbors to check:\nstation 0, height")
+
+    write_file("boat", "{text}keep 0 chine.height 0-3-6\n")
+    expect checked() == CommandResult {
+      stdout: """
+        No suspects.
+
+        2 values with curves too loose to check:
+        station 1, chine.height
+        station 5, chine.height
+
+        1 value kept, though over six inches from the curves:
+        station 0, chine.height
+
+        """,
+    }
+  })
+}

@@ -270,6 +270,7 @@ fn searched(hull: Hull, within: Part, tolerance: Tolerance) -> Search {
   var search = Search { tolerance }
   search.set_bumps_aside(hull, within)
   search.put_good_values_back(hull, within)
+  while search.blame_stand_ins(hull) { search.put_good_values_back(hull, within) }
   search.name_stand_ins(hull)
   search
 }
@@ -409,6 +410,34 @@ fn Search.fits(self, hull: Hull, place: Place) -> Bool {
 // Looks at every value that could be affected by whether this one is set aside.
 fn Search.has_bump_near(self, hull: Hull, place: Place) -> Bool {
   ([place] + within_reach(hull, place)).any(other => not @bumps_at(hull, other).is_empty())
+}
+
+// If three values leave no curve for the rest of their line, nothing confirms that they're the
+// mistakes, so their stand-in is blamed in their place. Returns true if any was.
+fn Search.blame_stand_ins(edit self, hull: Hull) -> Bool {
+  groups = replace(edit @groups, [])
+  for group in groups {
+    if group.size == 3 and @leaves_no_curve(hull, group) and @stand_in(hull, group) is some(slip) {
+      for place in group { @set_aside.swap_remove(place) }
+      @set_aside.add(slip)
+    } else {
+      @groups.push(group)
+    }
+  }
+
+  @groups.size < groups.size
+}
+
+// This goes round from the group, so that a long line's groups don't all search the same stretch.
+fn Search.leaves_no_curve(self, hull: Hull, group: [Place]) -> Bool {
+  line = line_of(group)
+  for step in 1..line.size(hull) {
+    place = line.place((line.origin() + step) % line.size(hull))
+    if group.has(place) or hull.cell(place).value() is none { continue }
+    if fairing.fit(hull, place, @set_aside, @tolerance) is not none { return false }
+  }
+
+  true
 }
 
 fn Search.name_stand_ins(edit self, hull: Hull) {

@@ -53,15 +53,15 @@ test "mistakes that are side by side are each found" {
   expect suspected(hull) == [at(5, 4), second]
 }
 
-// A mistake of two feet or more, in a hull that has 12 cells in each of up to 7 lines.
+// A mistake of two feet or more, in a hull that has up to 12 cells in each of up to 7 lines.
 data Blunder { along: Along, line: Index, feet: Feet }
 type Along = Size where it < 12
 type Feet = Int where 2 <= it.abs() <= 100
 
 // Makes the mistakes on flat sides, and expects just those to be found. With under four lines, no
 // value has a curve across them.
-fn expect_found(direction: Direction, line_count: Int, blunders: [Blunder]) {
-  long = List.filled_by(12, index => 24 * index)
+fn expect_found(direction: Direction, line_count: Int, blunders: [Blunder], size: Size = 12) {
+  long = List.filled_by(size, index => 24 * index)
   is_waterline = direction is :waterline
   (positions, heights) = if is_waterline {
     (long, long[..line_count])
@@ -110,6 +110,21 @@ test "so are three within four cells, in the middle of a line" (
   })
 
   expect_found(direction, top_line + 1, blunders)
+}
+
+test "two large mistakes are both found in a shorter line too, and no stand-in takes their place" {
+  size = each(7..12)
+  for last in 1..size {
+    for first in 0..last {
+      for (a, b) in [(2, 2), (2, -2), (5, 4), (-4, -5), (10, 2), (3, -100)] {
+        blunders = [
+          Blunder { along: first, line: 0, feet: a },
+          Blunder { along: last, line: 0, feet: b },
+        ]
+        expect_found(:waterline, 1, blunders, size)
+      }
+    }
+  }
 }
 
 test "a wider tolerance lets a small bump pass" {

@@ -133,3 +133,18 @@ expect_exit 0 "$PROGRAM" check kept_ship --csv after.csv
 cmp before.csv after.csv
 expect_exit 2 "$PROGRAM" accept kept_ship 300 l0.height 0-6-0
 expect_text err "isn't a suspect"
+
+# One waterline of 70,000 stations. The first half has no curves, and the rest is 5,000 runs of six,
+# each with a slip that gets three good values blamed.
+awk 'BEGIN {
+  split("0-0-6 0-11-1 0-4-7 1-6-1 1-4-0 0-11-0 -", run)
+  print "heights 1-0-0"
+  for (station = 0; station < 70000; station++) {
+    value = station >= 35000 ? run[station % 7 + 1] : station % 3 == 1 ? "-" : "2-0-0"
+    printf "station %d %d-0-0 %s\n", station, station, value
+  }
+}' > plank
+expect_exit 1 "$PROGRAM" check plank
+expect_text out '15,000 suspects:'
+[ "$(grep -c 'or the mistake may be at' out)" -eq 15000 ]
+expect_text out 'or the mistake may be at station 69995, height 1-0-0'
