@@ -4,6 +4,9 @@
 - Is rule 16 meant for lines of only five or six cells? There, two mistakes can be just what a bent line
   with other mistakes would look like, as with five feet and four feet at the first two of six stations.
   Good values are then blamed, as they always were. I took the rule to be about longer lines.
+- Should a stand-in have to be on its suspects' side of any edge or dash? The ticket doesn't say so, so
+  it needn't be. Among many mistakes, suspects that have lost their curves may make no bump when they're
+  back in, and then a value beyond an edge can be named, though it can't explain them.
 - Should a stand-in still be named once all its suspects are kept? A kept suspect drops out of the
   report, and its last line goes with it, so the slip may then be named nowhere.
 

@@ -326,6 +326,14 @@ test "the search sets aside what a slow one does" (shifts: List<(Station, Level,
 test "no mistake beyond an edge changes what's found before it" (
   shifts: List<(Station, Level, i8)>,
 ) {
+  expect_edges_shield(shifts)
+}
+
+test "that holds even where a stand-in lies beyond the step" {
+  expect_edges_shield([(0, 2, 3), (2, 1, 3), (4, 2, 16), (6, 0, 4), (3, 2, 21), (5, 2, 7)])
+}
+
+fn expect_edges_shield(shifts: [(Station, Level, i8)]) {
   fair = Hull {
     ..round_bilge(),
     edges: [:across(inches(130)), :along(List.filled(11, inches(22)))],
@@ -340,8 +348,14 @@ test "no mistake beyond an edge changes what's found before it" (
     }
   }
 
-  expect find(with_all, default_tolerance).suspects.filter(suspect => is_near(suspect.place))
-    == find(with_near, default_tolerance).suspects.filter(suspect => is_near(suspect.place))
+  expect near_suspects(with_all) == near_suspects(with_near)
+  expect_as_modeled(with_near)
+}
+
+// This leaves out their stand-ins, which the ticket lets be on either side of an edge.
+fn near_suspects(hull: Hull) -> List<Suspect> {
+  found = find(hull, default_tolerance).suspects.filter(suspect => is_near(suspect.place))
+  found.map(suspect => Suspect { ..suspect, stand_in: none })
 }
 
 fn is_near(place: Place) -> Bool { place.station < 6 and place.level < 4 }
