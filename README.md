@@ -135,7 +135,7 @@ like any other.
 it for a roughly measured hull, and give `accept` the same one.
 
 A value's room is how far it may lie from its curves' combined estimate without making a bump. If
-that's more than six inches, at any tolerance, and the value makes no bump, the report lists it:
+that's more than six inches, at any tolerance, and the value isn't suspect, the report lists it:
 
     2 values with curves too loose to check:
     station 0, height 1-0-0
@@ -154,7 +154,8 @@ A value that isn't listed is within six inches of its curves' combined estimate,
 wrong. So these can still pass unlisted:
 
 - A mistake that leaves the value within its room, which may be up to six inches. If the estimate is
-  off too, the mistake may be larger: a single slip of eight inches has been seen to pass.
+  off too, the mistake may be larger: a single slip of eight inches has been seen to pass, and one
+  of a foot has been named only as a stand-in.
 - A mistake of any size, if its neighbors are wrong in the same way and so carry its curves along. In
   the example, that has been seen with a block of two by two that's a foot out, and with four in a row
   or a whole waterline that's six feet out. Often only a part of such a patch is listed, so check the
@@ -191,8 +192,8 @@ no other cell's value affects its estimate.
 **Verdicts.** Call a value *close* if it's within six inches of its curves' combined estimate, and its
 room is at most six inches too. (The room may be a millionth of a sixteenth over, for rounding.)
 
-- A value that the report doesn't name has a curve, and is within six inches of the estimate. Unless
-  it's a kept suspect, it's also close, and within its room.
+- A value that's in none of the report's lists has a curve, and is within six inches of the estimate.
+  Unless it has a `keep` line and was set aside, it's also close, and within its room.
 - A value that's listed as loose is within its room, but isn't close.
 - A value that's listed as kept has a `keep` line, was set aside, and isn't within six inches.
 - A value that's listed as having too few neighbors was given no curve.
@@ -200,7 +201,7 @@ room is at most six inches too. (The room may be a millionth of a sixteenth over
 
 The six inches are from the estimate, and not from the true hull. The estimate and the test for a bump
 are only tested, and so is the choice of which values to set aside. So it isn't proved that any mistake
-is found, or that a suspect is the value that's wrong.
+is found, or that a suspect or a stand-in is the value that's wrong.
 
 **Suggestions.** Each is a possible length, makes no bump against its suspect's curves, and differs
 from what's written by one changed, dropped or added digit, leading zeros aside. It keeps a leading
@@ -246,7 +247,10 @@ panics.
   drawn dashes, edges, impossible figures and bumps, and so is every verdict.
 - The curves' arithmetic and the test for a bump, which are in floating point, and so which values
   are suspect. On flat sides with 12 cells in a line, any two drawn mistakes of two feet or more have
-  to be found, with no good value blamed.
+  to be found, with no good value blamed. So do some chosen pairs, in lines of 7 to 11.
+- Which values go back in, which stand-in is named, and when it's blamed. These are compared with a
+  slow model. A drawn table is also judged just as if its suspects were impossible figures, so every
+  other value serves in its neighbors' curves.
 - That no fitting value that's one digit away is left out of the suggestions, and their order.
 - That `--csv` does write a new, empty or metric file, a device or a pipe, that it follows links, and
   that it only adds to standard output or standard error.
