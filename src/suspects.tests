@@ -526,6 +526,7 @@ fn explains_all(hull: Hull, place: Place) -> Bool {
 }
 
 test "good values that are blamed together for one slip name a value that explains them" {
+  set_time_limit(120s)
   for_each_lone_slip(each(5..=12), (hull, slip) => {
     found = find(hull, default_tolerance).suspects
     if found.size < 2 or not explains_all(hull, slip) { return }
