@@ -163,7 +163,10 @@ wrong. So these can still pass unlisted:
 
 A good value can still be blamed for a neighbor's slip, with or without a line that names the slip. So
 if a suspect matches the original, look up its neighbors before you keep it. Several mistakes together
-can get a good value blamed too, and in a line of only five or six cells, so can two.
+can get a good value blamed too, and in a row or column of only five or six cells, so can two.
+
+A stand-in may lie beyond an edge or a dash, where it can't explain its suspects. It's named as long as
+one of them is still a suspect, so once you've kept them all, the slip may be named nowhere.
 
 ## What's proved
 
