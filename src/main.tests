@@ -4,6 +4,7 @@ import file_details
 import server/scenarios {
   CommandResult, check_all_or_nothing, check_concurrent, read_file, run_command, write_file,
 }
+import ./command_tests/tables { fair_slope, flat, slipped_slope, waterline }
 
 // Runs a test's commands on a machine that has this table in the file `boat`.
 fn with_table(text: Str, scene: fn()) {
@@ -49,31 +50,19 @@ fn checked(arguments: Str = "") -> CommandResult {
   CommandResult { ..outcome, stdout: findings else "" }
 }
 
-// One waterline, which is straight but for its middle value.
-fn plank(middle: Str) -> Text {
-  """
-    heights 1-0-0
-    station a 0-0-0 2-1-4
-    station b 2-0-0 2-2-4
-    station c 4-0-0 {middle}
-    station d 6-0-0 2-4-4
-    station e 8-0-0 2-5-4
-    """
-}
-
 test "a fair table has no suspects" with scenarios {
-  with_table(plank("2-3-4"), () => {
+  with_table(waterline(fair_slope), () => {
     expect checked() == CommandResult { stdout: "No suspects.\n" }
   })
 }
 
 test "a suspect is listed with its slip, and keeps its value in the metric table" with scenarios {
-  with_table(plank("2-8-4"), () => {
+  with_table(waterline(slipped_slope), () => {
     expect checked() == CommandResult {
       exit_code: 1,
       stdout: """
         1 suspect:
-        station c, height 1-0-0: 2-8-4 makes a bump
+        station 2, height 1-0-0: 2-8-4 makes a bump
           the waterline gives 2-3-4, and the section has no curve
           perhaps 2-3-4, with 3 copied as 8 in the inches
 
@@ -81,19 +70,19 @@ test "a suspect is listed with its slip, and keeps its value in the metric table
     }
 
     expect run_command("check boat").stdout.contains("1219.2000  825.5000\n")
-    expect read_file("boat") == plank("2-8-4")
+    expect read_file("boat") == waterline(slipped_slope)
   })
 }
 
 test "a bump may have no slip to explain it" with scenarios {
-  with_table(plank("3-8-4"), () => {
+  with_table(waterline("2-1-4 2-2-4 3-8-4 2-4-4 2-5-4"), () => {
     expect checked().stdout.ends_with("\n  no single-digit slip explains it\n")
   })
 }
 
 test "the tolerance can be set, but not to zero" with scenarios {
-  with_table(plank("2-8-4"), () => {
-    expect checked("--tolerance 0-2-0") == loose_at("a b c d e")
+  with_table(waterline(slipped_slope), () => {
+    expect checked("--tolerance 0-2-0") == loose_at("0 1 2 3 4")
     expect checked("--tolerance 0-0-0")
       == refused("--tolerance: must be more than 0-0-0 (see --help)")
   })
@@ -220,17 +209,6 @@ test "a block of values that are six feet out is named" with scenarios {
   })
 }
 
-// One waterline, with its stations named from 0, and `spacing` inches apart.
-fn waterline(half_widths: Str, spacing: Int = 24) -> Text {
-  var text = "heights 1-0-0\n"
-  for number, half_width in half_widths.words().list() {
-    position = spacing * number
-    text.add("station {number} {position / 12}-{position % 12}-0 {half_width}\n")
-  }
-
-  text
-}
-
 // What `checked` gives for one waterline with no suspects, if just these stations are loose.
 fn loose_at(stations: Str) -> CommandResult {
   lines = stations.words().map(station => "station {station}, height 1-0-0\n")
@@ -241,7 +219,7 @@ fn loose_at(stations: Str) -> CommandResult {
 }
 
 test "so are three at the end of a lone waterline" with scenarios {
-  with_table(waterline("2-0-0 ".repeat(6) + "8-0-0 ".repeat(3)), () => {
+  with_table(waterline(flat(6) + "8-0-0 ".repeat(3)), () => {
     expect checked() == loose_at("4 5 6 7 8")
   })
 }
@@ -283,7 +261,7 @@ test "an accepted suggestion reaches the metric table, and the others don't" wit
 }
 
 test "a station and a height may be negative" with scenarios {
-  with_table(plank("2-8-4").replace("1-0-0", "-1-0-0").replace("station c", "station -1"), () => {
+  with_table(waterline(slipped_slope, height: "-1-0-0", first_station: -3), () => {
     expect run_command("accept boat -1 -1-0-0 2-3-4") == CommandResult {}
     expect checked().exit_code == 0
   })
@@ -306,7 +284,7 @@ test "a refused accept changes nothing" with scenarios {
 }
 
 test "whatever fails during an accept, the table is the old one or the new one" with scenarios {
-  with_table(plank("2-8-4"), () => check_all_or_nothing("accept boat c 1-0-0 2-3-4"))
+  with_table(waterline(slipped_slope), () => check_all_or_nothing("accept boat 2 1-0-0 2-3-4"))
 }
 
 table Concurrent   | arguments: Str {
@@ -343,7 +321,7 @@ const not_metric: Str = "--csv would overwrite a file that isn't a metric table"
 
 test "nor does it overwrite another table, even one that's half typed" with scenarios {
   with_table(tiny, () => {
-    other = each(plank("2-3-4"), "# It can't be read yet.\nstation 0 0-0-0 1-2\n")
+    other = each(waterline(fair_slope), "# It can't be read yet.\nstation 0 0-0-0 1-2\n")
     write_file("raft", other)
     expect run_command("check boat --csv raft") == refused(not_metric)
     expect read_file("raft") == other
@@ -351,7 +329,7 @@ test "nor does it overwrite another table, even one that's half typed" with scen
 }
 
 test "nor a spreadsheet of offsets in feet, inches and eighths" with scenarios {
-  with_table(waterline("2-0-0 ".repeat(7)), () => {
+  with_table(waterline(flat(7)), () => {
     mine = "station,position,0-4-0,0-8-0\r\n0,0-0-0,-,0-0-6\r\n1,2-0-0,0-3-2,0-6-5\r\n"
     write_file("mine.csv", mine)
     expect run_command("check boat --csv mine.csv") == refused(not_metric)
@@ -360,7 +338,7 @@ test "nor a spreadsheet of offsets in feet, inches and eighths" with scenarios {
 }
 
 test "another hull's metric table is replaced" with scenarios {
-  with_table(waterline("2-0-0 ".repeat(7)), () => {
+  with_table(waterline(flat(7)), () => {
     write_file("metric.csv", "station,position,-152.4000,304.8000\r\nbow,0.0000,-,19.0500\r\n")
     expect checked("--csv metric.csv") == CommandResult { stdout: "No suspects.\n" }
     expect (read_file("metric.csv") else "").starts_with("station,position,304.8000\r\n0,0.0000,")
@@ -497,7 +475,7 @@ test "any table is printed and saved cell for cell" (
 }
 
 test "whatever fails while the CSV is saved, no file is left half written" with scenarios {
-  with_table(plank("2-3-4"), () => {
+  with_table(waterline(fair_slope), () => {
     write_file("metric", "station,position,0.0000,an earlier one")
     check_all_or_nothing("check boat --csv metric")
   })
@@ -523,18 +501,13 @@ test "lines get a metric table of their own, and columns on the right of the CSV
   })
 }
 
-// A flat waterline at 3-0-0, and then these records.
-fn slab(station_count: Int, records: Str) -> Text {
-  waterline("2-0-0 ".repeat(station_count)).replace("heights 1-0-0", "heights 3-0-0") + records
-}
-
 const keel: Str = """
   line keel.half-width  0-2-0 0-2-0 - 0-2-0 0-2-0 0-2-0 0-12-0 0-2-0 0-2-0+
   line keel.height      -0-6-0 -0-8-0 -0-10-0 -1-0-0 -7-2-0 -1-4-0 -1-6-0 -1-8-0 -
   """
 
 test "each row of a line is checked, and a suggestion keeps its minus" with scenarios {
-  with_table(slab(9, keel), () => {
+  with_table(waterline(flat(9), height: "3-0-0") + keel, () => {
     expect checked("--csv metric") == CommandResult {
       exit_code: 1,
       stdout: """
@@ -580,7 +553,7 @@ const knuckle: Str = """
   """
 
 test "a line's curves stop where it crosses an edge, but not at a lone height" with scenarios {
-  with_table(slab(10, knuckle), () => {
+  with_table(waterline(flat(10), height: "3-0-0") + knuckle, () => {
     expect checked() == CommandResult {
       exit_code: 1,
       stdout: """
@@ -603,22 +576,21 @@ test "a line's curves stop where it crosses an edge, but not at a lone height" w
 }
 
 test "half-widths without heights stop the run" with scenarios {
-  with_table(
-    slab(3, "line sheer.height 4-0-0 4-0-0 4-0-0\nline chine.half-width 1-0-0 1-0-0 1-0-0"),
-    () => {
-      expect run_command("check boat --csv metric")
-        == refused("line 6: chine.half-width needs a height row")
-      expect read_file("metric") is none
-    },
-  )
+  records = "line sheer.height 4-0-0 4-0-0 4-0-0\nline chine.half-width 1-0-0 1-0-0 1-0-0"
+  with_table(waterline(flat(3), height: "3-0-0") + records, () => {
+    expect run_command("check boat --csv metric")
+      == refused("line 6: chine.half-width needs a height row")
+    expect read_file("metric") is none
+  })
 }
 
 test "a negative height can be accepted" with scenarios {
-  with_table(slab(9, keel), () => {
+  text = waterline(flat(9), height: "3-0-0") + keel
+  with_table(text, () => {
     expect run_command("accept boat 4 keel.height 1-2-0")
       == refused("1-2-0 isn't a suggestion for station 4, keel.height")
     expect run_command("accept boat 4 keel.height -1-2-0") == CommandResult {}
-    expect read_file("boat") == slab(9, "{keel}\naccept 4 keel.height -7-2-0 -1-2-0\n")
+    expect read_file("boat") == "{text}\naccept 4 keel.height -7-2-0 -1-2-0\n"
     expect checked().stdout.starts_with("1 suspect:\nstation 6, keel.half-width:")
   })
 }
@@ -786,7 +758,7 @@ test "where an edge's height is a suspect, impossible figures are still suspect"
 test "a stale accept line for an edge's height stops the run" with scenarios {
   records =
     "line chine.height 1-0-0 1-0-0 1-0-0\nedge along chine\naccept 1 chine.height 7-0-0 1-0-0"
-  with_table(slab(3, records), () => {
+  with_table(waterline(flat(3), height: "3-0-0") + records, () => {
     expect run_command("check boat")
       == refused("line 7: station 1 doesn't have 7-0-0 at row chine.height")
   })
@@ -803,7 +775,8 @@ test "heights that are written out in the edge are trusted, though the row's is 
 
 test "a slip across an edge at an end, or twice in a row, is listed as unchecked" with scenarios {
   fair = "0-3-0 ".repeat(5)
-  with_table(slab(13, "line keel.height 6-3-0 {fair} 6-3-0 6-3-0 {fair}\nedge along 1-9-0"), () => {
+  records = "line keel.height 6-3-0 {fair} 6-3-0 6-3-0 {fair}\nedge along 1-9-0"
+  with_table(waterline(flat(13), height: "3-0-0") + records, () => {
     expect checked().stdout == """
       No suspects.
 
@@ -816,12 +789,6 @@ test "a slip across an edge at an end, or twice in a row, is listed as unchecked
   })
 }
 
-// A flat waterline of 11 stations, but for this value at station 5.
-fn flat_but_for(middle: Str) -> Text {
-  flat = "2-0-0 ".repeat(5)
-  waterline("{flat}{middle} {flat}")
-}
-
 test "a keep line stops the run if its value was retyped or accepted away, or is impossible"
     with scenarios {
   stale = "station 5 doesn't have 2-3-0 at height 1-0-0"
@@ -830,7 +797,7 @@ test "a keep line stops the run if its value was retyped or accepted away, or is
     ("2-3-0", "keep 5 1-0-0 2-3-0\naccept 5 1-0-0 2-3-0 2-4-0\n", stale),
     ("2-0-8", "keep 5 1-0-0 2-0-8\n", "2-0-8 is impossible"),
   )
-  with_table(flat_but_for(middle) + records, () => {
+  with_table(waterline("{flat(5)} {middle} {flat(5)}") + records, () => {
     expect run_command("check boat --csv metric") == refused("line 13: {problem}")
     expect read_file("metric") is none
   })
@@ -868,8 +835,7 @@ test "a kept suspect drops out of the report, and changes neither the metric tab
 }
 
 test "a kept suspect still serves in no curve" with scenarios {
-  flat = "2-0-0 ".repeat(4)
-  with_table(waterline("{flat} 2-3-0 2-0-0 7-0-0 {flat}") + "keep 4 1-0-0 2-3-0\n", () => {
+  with_table(waterline("{flat(4)} 2-3-0 2-0-0 7-0-0 {flat(4)}") + "keep 4 1-0-0 2-3-0\n", () => {
     expect checked() == CommandResult {
       exit_code: 1,
       stdout: """
@@ -886,7 +852,7 @@ test "a kept suspect still serves in no curve" with scenarios {
 test "a kept height of an edge no longer stops its station from being checked" with scenarios {
   fair = "1-2-0 ".repeat(5)
   records = "line chine.height {fair} 1-5-0 {fair}\nedge along chine\nkeep 5 chine.height 1-5-0\n"
-  with_table(flat_but_for("2-5-0").replace("heights 1-0-0", "heights 3-0-0") + records, () => {
+  with_table(waterline("{flat(5)} 2-5-0 {flat(5)}", height: "3-0-0") + records, () => {
     expect checked() == CommandResult {
       exit_code: 1,
       stdout: """
@@ -903,7 +869,8 @@ test "a kept height of an edge no longer stops its station from being checked" w
 test "but it does while another edge's height there is a suspect" with scenarios {
   fair = "1-2-0 ".repeat(5)
   rows = "line a.height {fair} 1-5-0 {fair}\nline b.height {fair} 1-5-0 {fair}\n"
-  with_table(slab(11, "{rows}edge along a\nedge along b\nkeep 5 a.height 1-5-0\n"), () => {
+  records = "{rows}edge along a\nedge along b\nkeep 5 a.height 1-5-0\n"
+  with_table(waterline(flat(11), height: "3-0-0") + records, () => {
     expect checked().stdout.starts_with("1 suspect:\nstation 5, b.height: 1-5-0 makes a bump\n")
     expect checked().stdout.contains("too few neighbors to check:\nstation 5, height 3-0-0\n")
   })
@@ -911,8 +878,8 @@ test "but it does while another edge's height there is a suspect" with scenarios
 
 test "an accepted value may be kept, by a line that comes first or is repeated" with scenarios {
   fair = "-0-6-0 ".repeat(5)
-  accepted =
-    slab(11, "line keel.height {fair} -0-9-0+ {fair}\naccept 5 keel.height -0-9-0+ -0-8-0+\n")
+  accepted = waterline(flat(11), height: "3-0-0")
+    + "line keel.height {fair} -0-9-0+ {fair}\naccept 5 keel.height -0-9-0+ -0-8-0+\n"
   with_table(accepted, () => {
     (metric_tables, _) = run_command("check boat").stdout.cut_text("1 suspect:")
     write_file("boat", "keep 5 keel.height -0-08-0+\n{accepted}keep 5 keel.height -0-8-0+\n")
@@ -947,7 +914,7 @@ test "keeping a value that isn't a suspect changes nothing" with scenarios {
 }
 
 test "a kept value can't be changed by accepting a suggestion" with scenarios {
-  text = flat_but_for("2-3-0") + "keep 5 1-0-0 2-3-0\n"
+  text = waterline("{flat(5)} 2-3-0 {flat(5)}") + "keep 5 1-0-0 2-3-0\n"
   with_table(text, () => {
     expect run_command("accept boat 5 1-0-0 2-0-0")
       == refused("station 5, height 1-0-0 isn't a suspect")
@@ -959,7 +926,7 @@ test "a kept value can't be changed by accepting a suggestion" with scenarios {
 test "a kept value is still named if it's over six inches from its curves" with scenarios {
   far = "\n1 value kept, though over six inches from the curves:\nstation 5, height 1-0-0\n"
   (value, named) = each(("2-6-0", ""), ("1-6-0", ""), ("2-6-0+", far), ("1-6-0-", far))
-  with_table(flat_but_for(value) + "keep 5 1-0-0 {value}\n", () => {
+  with_table(waterline("{flat(5)} {value} {flat(5)}") + "keep 5 1-0-0 {value}\n", () => {
     expect checked() == CommandResult { stdout: "No suspects.\n{named}" }
   })
 }
@@ -1113,7 +1080,8 @@ test "a stand-in is no suspect, and is still named once a suspect or the stand-i
 }
 
 test "a stand-in in a line is named by its row" with scenarios {
-  with_table(slab(5, "line keel.height 2-0-0 2-4-0 2-4-0 2-0-0 2-0-0"), () => {
+  records = "line keel.height 2-0-0 2-4-0 2-4-0 2-0-0 2-0-0"
+  with_table(waterline(flat(5), height: "3-0-0") + records, () => {
     expect checked().stdout.count("\n  or the mistake may be at station 4, keel.height\n") == 2
   })
 }
@@ -1178,7 +1146,7 @@ test "so is one in a keel of six stations, and it can be accepted" with scenario
 
 test "a stand-in that's blamed can be kept, and while it's not, casts doubt on its edge"
     with scenarios {
-  text = waterline("2-0-0 ".repeat(6), spacing: 36).replace("heights 1-0-0", "heights 3-0-0")
+  text = waterline(flat(6), height: "3-0-0", spacing: 36)
     + "line chine.height 0-3-6 0-5-5 0-0-5 0-0-5 0-5-5 1-3-6\nedge along chine\n"
   with_table(text, () => {
     expect checked().stdout.contains("1 value with too few neighbors to check:\nstation 0, height")
