@@ -4,7 +4,10 @@ import file_details
 import server/scenarios {
   CommandResult, check_all_or_nothing, check_concurrent, read_file, run_command, write_file,
 }
-import ./command_tests/tables { fair_slope, flat, slipped_slope, waterline }
+import ./command_tests/tables {
+  fair_launch, fair_lined_launch, fair_slope, flat, launch, lined_launch, retyped, slipped_slope,
+  waterline,
+}
 
 // Runs a test's commands on a machine that has this table in the file `boat`.
 fn with_table(text: Str, scene: fn()) {
@@ -142,8 +145,6 @@ test "a curve that runs far beyond any length is called off the scale" with scen
   )
 }
 
-const launch: Str = embed "../examples/launch.txt"
-
 test "the example's three mistakes are found, and nothing else" with scenarios {
   with_table(launch, () => {
     lines = checked().stdout.lines()
@@ -164,7 +165,7 @@ test "the example's three mistakes are found, and nothing else" with scenarios {
 }
 
 test "the same slip at two stations in a row is found at both" with scenarios {
-  with_table(launch.replace("0-8-0   1-5-2", "0-8-0   7-5-2"), () => {
+  with_table(retyped(launch, ["5 0-8-0 7-5-2"]), () => {
     findings = checked().stdout
     expect findings.contains("station {each(5, 6)}, height 0-8-0: 7-5-2 makes a bump\n")
     expect findings.starts_with("4 suspects:\n")
@@ -172,18 +173,9 @@ test "the same slip at two stations in a row is found at both" with scenarios {
   })
 }
 
-// The example without its mistakes, but with six feet added to a block of two by two.
-fn launch_with_block() -> Text {
-  launch
-    .replace("2-1-4", "2-5-4")
-    .replace("7-5-2", "1-5-2")
-    .replace("2-11-8", "2-11-5")
-    .replace("2-9-6   2-11-1", "8-9-6   8-11-1")
-    .replace("2-11-4  3-0-7   3-2-1", "8-11-4  9-0-7   3-2-1")
-}
-
 test "a block of values that are six feet out is named" with scenarios {
-  with_table(launch_with_block(), () => {
+  block: List<Str> = ["4 2-0-0 8-9-6", "4 2-4-0 8-11-1", "5 2-0-0 8-11-4", "5 2-4-0 9-0-7"]
+  with_table(retyped(fair_launch(), block), () => {
     expect checked() == CommandResult {
       stdout: """
         No suspects.
@@ -595,8 +587,6 @@ test "a negative height can be accepted" with scenarios {
   })
 }
 
-const lined_launch: Str = embed "../examples/lines.txt"
-
 const lined_launch_in_millimeters: Str = """
   Half-widths in millimeters, with a column for each height:
   station   position  101.6000  203.2000  304.8000  406.4000  508.0000  609.6000  711.2000  812.8000
@@ -805,7 +795,7 @@ test "a keep line stops the run if its value was retyped or accepted away, or is
 
 test "a kept suspect drops out of the report, and changes neither the metric table nor the CSV"
     with scenarios {
-  copied = launch.replace("2-1-4", "2-4-4").replace("7-5-2", "1-5-2").replace("2-11-8", "2-11-5")
+  copied = retyped(fair_launch(), ["3 2-0-0 2-4-4"])
   with_table(copied, () => {
     before = run_command("check boat --csv before")
     expect before.exit_code == 1
@@ -939,12 +929,9 @@ test "a kept value that has no curve isn't passed off as checked" with scenarios
   })
 }
 
-fn corrected_launch() -> Text {
-  lined_launch.replace("2-1-4", "2-5-4").replace("1-8-6 1-3-1", "1-3-6 1-3-1")
-}
-
 test "a good value between two slips still serves in its neighbors' curves" with scenarios {
-  with_table(corrected_launch().replace("2-7-7 2-7-6 2-6-5", "1-7-7 2-7-6 1-6-5"), () => {
+  text = retyped(fair_lined_launch(), ["5 chine.half-width 1-7-7", "7 chine.half-width 1-6-5"])
+  with_table(text, () => {
     expect checked() == CommandResult {
       exit_code: 1,
       stdout: """
@@ -975,7 +962,7 @@ test "a good value between two slips still serves in its neighbors' curves" with
 }
 
 test "a suspect's section goes through the neighbors that are no suspects" with scenarios {
-  with_table(corrected_launch().replace("1-7-6   2-1-6", "1-8-6   2-9-6"), () => {
+  with_table(retyped(fair_lined_launch(), ["3 1-0-0 1-8-6", "3 1-4-0 2-9-6"]), () => {
     expect checked() == CommandResult {
       exit_code: 1,
       stdout: """
