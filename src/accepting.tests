@@ -49,7 +49,7 @@ test "a row's suggestion is accepted once, and its minus is kept even on a zero"
   expect outcome(once, "c", "keel.height", "0-0-0") == once
 }
 
-test "in a row too, only a suggestion can be accepted" {
+test "only a suggestion can be accepted for a line's row" {
   text = "{plank}\n{keel}"
   expect outcome(text, "c", "keel.height", "-1-0-0")
     == "-1-0-0 isn't a suggestion for station c, keel.height"

@@ -46,11 +46,13 @@ test "a table that can't be read is refused" with scenarios {
   })
 }
 
-// Runs `check`, and keeps only what follows the metric tables.
+// Runs `check`, and keeps only the report. A blank line follows the main metric table, and another
+// follows the lines' table if the hull has one.
 fn checked(arguments: Str = "") -> CommandResult {
   outcome = run_command("check boat {arguments}")
-  (_, findings) = outcome.stdout.replace("\nLines in", "Lines in").cut_text("\n\n")
-  CommandResult { ..outcome, stdout: findings else "" }
+  var rest = outcome.stdout.cut_text("\n\n").1 else ""
+  if rest.starts_with("Lines in millimeters:") { rest = rest.cut_text("\n\n").1 else "" }
+  CommandResult { ..outcome, stdout: rest }
 }
 
 test "a fair table has no suspects" with scenarios {
@@ -210,7 +212,7 @@ fn loose_at(stations: Str) -> CommandResult {
   }
 }
 
-test "so are three at the end of a lone waterline" with scenarios {
+test "three values that are six feet out at the end of a lone waterline are named" with scenarios {
   with_table(waterline(flat(6) + "8-0-0 ".repeat(3)), () => {
     expect checked() == loose_at("4 5 6 7 8")
   })
@@ -225,7 +227,7 @@ test "exactly six inches of room is fine, at any tolerance" with scenarios {
   })
 }
 
-test "a fair value is loose too, where the hull bends hard" with scenarios {
+test "a fair value is loose where the hull bends hard" with scenarios {
   with_table(waterline("1-0-0 1-6-0 1-10-0 2-0-0 2-1-0 2-1-4 2-1-6"), () => {
     expect checked() == loose_at("0")
   })
@@ -311,7 +313,7 @@ test "the CSV never overwrites the table" with scenarios {
 
 const not_metric: Str = "--csv would overwrite a file that isn't a metric table"
 
-test "nor does it overwrite another table, even one that's half typed" with scenarios {
+test "the CSV never overwrites another table, even one that's half typed" with scenarios {
   with_table(tiny, () => {
     other = each(waterline(fair_slope), "# It can't be read yet.\nstation 0 0-0-0 1-2\n")
     write_file("raft", other)
@@ -320,7 +322,7 @@ test "nor does it overwrite another table, even one that's half typed" with scen
   })
 }
 
-test "nor a spreadsheet of offsets in feet, inches and eighths" with scenarios {
+test "the CSV never overwrites a spreadsheet in feet, inches and eighths" with scenarios {
   with_table(waterline(flat(7)), () => {
     mine = "station,position,0-4-0,0-8-0\r\n0,0-0-0,-,0-0-6\r\n1,2-0-0,0-3-2,0-6-5\r\n"
     write_file("mine.csv", mine)
@@ -329,7 +331,7 @@ test "nor a spreadsheet of offsets in feet, inches and eighths" with scenarios {
   })
 }
 
-test "another hull's metric table is replaced" with scenarios {
+test "the CSV replaces another hull's metric table" with scenarios {
   with_table(waterline(flat(7)), () => {
     write_file("metric.csv", "station,position,-152.4000,304.8000\r\nbow,0.0000,-,19.0500\r\n")
     expect checked("--csv metric.csv") == CommandResult { stdout: "No suspects.\n" }
@@ -337,7 +339,7 @@ test "another hull's metric table is replaced" with scenarios {
   })
 }
 
-// A slow model, from the ticket's words.
+// A slow model of the heading that lets `--csv` replace a file, as README.md gives it.
 fn is_metric_csv(held: [u8]) -> Bool {
   (line, after) = held.cut('\n')
   header = if after is none { line } else { line.strip_suffix("\r") else line }
@@ -362,26 +364,27 @@ fn expect_replaced_just_if_metric(held: [u8]) {
 }
 
 // Some of the CSV's start comes first, since chance would never spell it.
-test "whatever a file holds, it's replaced just if it's empty or headed as the CSV is" (
+test "the CSV replaces a file just if it's empty or headed as the CSV is, whatever it holds" (
   rest: List<u8>,
 ) with scenarios {
   start = "station,position,-1.0000,".first_bytes(each(0, 7, 16, 17, 20, 24, 25))
   expect_replaced_just_if_metric(concat([start, rest]))
 }
 
-test "each part of the heading counts" with scenarios {
+test "each part of a file's heading counts toward whether the CSV replaces it" with scenarios {
   number = each("", "-", "+1", "--1", " 1", "1-0-0", "0", "-152")
   fraction = each("", ".000", ".4000", ".40000", ",4000", ".4e00")
   ending = each("", ",", "\n", "\r\n", "\r", "\r0", " mm")
   expect_replaced_just_if_metric("station,position,{number}{fraction}{ending}")
 }
 
-test "a heading is read to its end, however long it is" with scenarios {
+test "a file's heading is read to its end, however long, before the CSV replaces it"
+    with scenarios {
   number = "1".repeat(each(1..120))
   expect_replaced_just_if_metric("station,position,{number}.0000{each("\r\n", "0")}")
 }
 
-test "a file that can't be read is left alone, though it could be written" with scenarios {
+test "the CSV never overwrites a file that can be written but not read" with scenarios {
   with_table(tiny, () => {
     write_file("metric", "station,position,0.0000")
     set_mode("metric", 0o200)
@@ -856,7 +859,8 @@ test "a kept height of an edge no longer stops its station from being checked" w
   })
 }
 
-test "but it does while another edge's height there is a suspect" with scenarios {
+test "keeping one edge's height leaves its station unchecked while another's is a suspect"
+    with scenarios {
   fair = "1-2-0 ".repeat(5)
   rows = "line a.height {fair} 1-5-0 {fair}\nline b.height {fair} 1-5-0 {fair}\n"
   records = "{rows}edge along a\nedge along b\nkeep 5 a.height 1-5-0\n"
@@ -1093,7 +1097,7 @@ test "one slip in a row of six is the only suspect" with scenarios {
   })
 }
 
-test "so is one in a keel of six stations, and it can be accepted" with scenarios {
+test "one slip in a keel of six stations is the only suspect, and can be accepted" with scenarios {
   text = waterline("- ".repeat(6), spacing: 36)
     + "line keel.height 0-3-6 0-5-5 0-0-5 0-0-5 0-5-5 1-3-6\n"
   with_table(text, () => {

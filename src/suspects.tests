@@ -95,7 +95,7 @@ test "any two large mistakes are both found, and no good value is blamed" (
   expect_found(direction, top_line + 1, [first, twin])
 }
 
-test "so are three within four cells, in the middle of a line" (
+test "three large mistakes within four cells, away from the ends, are all found" (
   direction: Direction,
   top_line: Index,
   line: Index,
@@ -112,7 +112,7 @@ test "so are three within four cells, in the middle of a line" (
   expect_found(direction, top_line + 1, blunders)
 }
 
-test "two large mistakes are both found in a shorter line too, and no stand-in takes their place" {
+test "two large mistakes among 7 to 11 cells are both found, and no stand-in takes their place" {
   size = each(7..12)
   for last in 1..size {
     for first in 0..last {
@@ -228,7 +228,7 @@ fn has_no_bump(hull: Hull, groups: [List<Place>], set_aside: Set<Place>) -> Bool
   groups.all(group => strain_of(hull, group, set_aside) is none)
 }
 
-// A slow model, from the ticket's words. It looks for bumps in the whole table.
+// Puts back each value that has a curve, if the whole table then has no bump, until no more can be.
 fn put_back_slowly(hull: Hull, take set_aside: Set<Place>) -> Set<Place> {
   groups = candidates(hull)
   var has_changed = true
@@ -257,7 +257,7 @@ fn cells_apart(a: Place, b: Place) -> Int {
   (a.station - b.station).abs() + (a.level - b.level).abs()
 }
 
-// A slow model, from the ticket's words.
+// Tries each value near the group in its place, and looks for bumps in the whole table.
 fn stand_in_slowly(hull: Hull, group: [Place], set_aside: Set<Place>) -> Place? {
   groups = candidates(hull)
   others = set_aside.difference(Set.of(group))
@@ -329,7 +329,7 @@ test "no mistake beyond an edge changes what's found before it" (
   expect_edges_shield(shifts)
 }
 
-test "that holds even where a stand-in lies beyond the step" {
+test "a stand-in beyond a step doesn't change which suspects are found before it" {
   expect_edges_shield([(0, 2, 3), (2, 1, 3), (4, 2, 16), (6, 0, 4), (3, 2, 21), (5, 2, 7)])
 }
 
@@ -352,7 +352,7 @@ fn expect_edges_shield(shifts: [(Station, Level, i8)]) {
   expect_as_modeled(with_near)
 }
 
-// This leaves out their stand-ins, which the ticket lets be on either side of an edge.
+// This leaves out their stand-ins, which may lie on either side of an edge.
 fn near_suspects(hull: Hull) -> List<Suspect> {
   found = find(hull, default_tolerance).suspects.filter(suspect => is_near(suspect.place))
   found.map(suspect => Suspect { ..suspect, stand_in: none })
@@ -398,7 +398,7 @@ test "whatever the damage, each value is judged by curves that avoid the suspect
   expect_as_modeled(damaged(top_level + 1, damages))
 }
 
-test "so is each value of a curved side with a few slips" (side: Side) {
+test "a curved side with a few slips is judged as the slow model judges it" (side: Side) {
   expect_as_modeled(side.hull())
 }
 
@@ -579,7 +579,7 @@ fn row_of(name: Str, entries: [Entry]) -> Row {
   Row { name, cells }
 }
 
-// A slow model, from the ticket's words. It makes a hull whose one waterline has the row's values,
+// A slow model of how a row is judged. It makes a hull whose one waterline has the row's values,
 // and moves each edge so that the waterline is on the side that the row's line is on.
 fn as_waterline(hull: Hull, row: Row) -> Hull {
   heights = hull.rows.first_where(other => other.name == row.name.replace("half-width", "height"))
