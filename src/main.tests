@@ -1,28 +1,39 @@
 // These tests run the real main on a simulated machine.
 import csv
-import file_details
 import server/scenarios {
   CommandResult, check_all_or_nothing, check_concurrent, read_file, run_command, write_file,
 }
 import ./command_tests/tables {
-  fair_launch, fair_lined_launch, fair_slope, flat, launch, lined_launch, retyped, slipped_slope,
-  waterline,
+  fair_launch, fair_lined_launch, fair_slope, flat, keel_rows, launch, lined_launch, retyped,
+  slipped_slope, tiny, two_slips, waterline,
 }
 
 // Runs a test's commands on a machine that has this table in the file `boat`.
-fn with_table(text: Str, scene: fn()) {
+pub fn with_table(text: Str, scene: fn()) {
   scenarios.run(main, autostart: false, files: [("boat", text)], scene)
 }
 
-fn refused(message: Str) -> CommandResult {
+pub fn refused(message: Str) -> CommandResult {
   CommandResult { exit_code: 2, stderr: "hull: {message}\n" }
 }
 
-const tiny: Str = """
-  heights             -0-6-0  1-0-0
-  station bow  0-0-0  -       0-0-0
-  station 1    2-0-0  0-1-0+  2-3-8
-  """
+// Runs `check`, and keeps only the report. A blank line follows the main metric table, and another
+// follows the lines' table if the hull has one.
+pub fn checked(arguments: Str = "") -> CommandResult {
+  outcome = run_command("check boat {arguments}")
+  var rest = outcome.stdout.cut_text("\n\n").1 else ""
+  if rest.starts_with("Lines in millimeters:") { rest = rest.cut_text("\n\n").1 else "" }
+  CommandResult { ..outcome, stdout: rest }
+}
+
+// What `checked` gives for one waterline with no suspects, if just these stations are loose.
+pub fn loose_at(stations: Str) -> CommandResult {
+  lines = stations.words().map(station => "station {station}, height 1-0-0\n")
+  count = if lines.size == 1 { "1 value" } else { "{lines.size} values" }
+  CommandResult {
+    stdout: "No suspects.\n\n{count} with curves too loose to check:\n{lines.join("")}",
+  }
+}
 
 test "the metric table is exact, and tells a dash from a zero and from impossible figures"
     with scenarios {
@@ -44,15 +55,6 @@ test "a table that can't be read is refused" with scenarios {
     expect run_command("check raft") == refused("\"raft\": no such file or folder")
     expect run_command("check").exit_code == 2
   })
-}
-
-// Runs `check`, and keeps only the report. A blank line follows the main metric table, and another
-// follows the lines' table if the hull has one.
-fn checked(arguments: Str = "") -> CommandResult {
-  outcome = run_command("check boat {arguments}")
-  var rest = outcome.stdout.cut_text("\n\n").1 else ""
-  if rest.starts_with("Lines in millimeters:") { rest = rest.cut_text("\n\n").1 else "" }
-  CommandResult { ..outcome, stdout: rest }
 }
 
 test "a fair table has no suspects" with scenarios {
@@ -110,16 +112,6 @@ test "values that no curve reaches aren't passed off as checked" with scenarios 
     }
   })
 }
-
-// Station c has two slips. The only curve that reaches the lower one goes through the upper.
-const two_slips: Str = """
-  heights         1-0-0 2-0-0 3-0-0 4-0-0
-  station a 0-0-0 2-3-4 -     2-3-4 2-3-4
-  station b 2-0-0 2-3-4 -     2-3-4 2-3-4
-  station c 4-0-0 2-3-4 2-9-4 2-4-4 2-3-4
-  station d 6-0-0 2-3-4 -     2-3-4 2-3-4
-  station e 8-0-0 2-3-4 -     2-3-4 2-3-4
-  """
 
 test "no suggestion comes from a curve through another suspect" with scenarios {
   with_table(two_slips, () => {
@@ -201,15 +193,6 @@ test "a block of values that are six feet out is named" with scenarios {
         """,
     }
   })
-}
-
-// What `checked` gives for one waterline with no suspects, if just these stations are loose.
-fn loose_at(stations: Str) -> CommandResult {
-  lines = stations.words().map(station => "station {station}, height 1-0-0\n")
-  count = if lines.size == 1 { "1 value" } else { "{lines.size} values" }
-  CommandResult {
-    stdout: "No suspects.\n\n{count} with curves too loose to check:\n{lines.join("")}",
-  }
 }
 
 test "three values that are six feet out at the end of a lone waterline are named" with scenarios {
@@ -303,104 +286,6 @@ test "the metric table can be saved as CSV" with scenarios {
   })
 }
 
-test "the CSV never overwrites the table" with scenarios {
-  with_table(tiny, () => {
-    expect run_command("check boat --csv {each("boat", "./boat")}")
-      == refused("--csv would overwrite the table")
-    expect read_file("boat") == tiny
-  })
-}
-
-const not_metric: Str = "--csv would overwrite a file that isn't a metric table"
-
-test "the CSV never overwrites another table, even one that's half typed" with scenarios {
-  with_table(tiny, () => {
-    other = each(waterline(fair_slope), "# It can't be read yet.\nstation 0 0-0-0 1-2\n")
-    write_file("raft", other)
-    expect run_command("check boat --csv raft") == refused(not_metric)
-    expect read_file("raft") == other
-  })
-}
-
-test "the CSV never overwrites a spreadsheet in feet, inches and eighths" with scenarios {
-  with_table(waterline(flat(7)), () => {
-    mine = "station,position,0-4-0,0-8-0\r\n0,0-0-0,-,0-0-6\r\n1,2-0-0,0-3-2,0-6-5\r\n"
-    write_file("mine.csv", mine)
-    expect run_command("check boat --csv mine.csv") == refused(not_metric)
-    expect read_file("mine.csv") == mine
-  })
-}
-
-test "the CSV replaces another hull's metric table" with scenarios {
-  with_table(waterline(flat(7)), () => {
-    write_file("metric.csv", "station,position,-152.4000,304.8000\r\nbow,0.0000,-,19.0500\r\n")
-    expect checked("--csv metric.csv") == CommandResult { stdout: "No suspects.\n" }
-    expect (read_file("metric.csv") else "").starts_with("station,position,304.8000\r\n0,0.0000,")
-  })
-}
-
-// A slow model of the heading that lets `--csv` replace a file, as README.md gives it.
-fn is_metric_csv(held: [u8]) -> Bool {
-  (line, after) = held.cut('\n')
-  header = if after is none { line } else { line.strip_suffix("\r") else line }
-  fields = header.strip_prefix("station,position,") else return false
-  heading = fields.cut(',').0
-  (whole, some(fraction)) = (heading.strip_prefix("-") else heading).cut('.') else return false
-  whole.size > 0 and fraction.size == 4 and concat([whole, fraction]).all(byte => byte.is_digit())
-}
-
-fn expect_replaced_just_if_metric(held: [u8]) {
-  with_table(tiny, () => {
-    write_file("metric", held)
-    outcome = run_command("check boat --csv metric")
-    if held.is_empty() or is_metric_csv(held) {
-      expect outcome == run_command("check boat --csv fresh")
-      expect read_file("metric") == read_file("fresh")
-    } else {
-      expect outcome == refused(not_metric)
-      expect scenarios.read_file_bytes("metric") == held
-    }
-  })
-}
-
-// Some of the CSV's start comes first, since chance would never spell it.
-test "the CSV replaces a file just if it's empty or headed as the CSV is, whatever it holds" (
-  rest: List<u8>,
-) with scenarios {
-  start = "station,position,-1.0000,".first_bytes(each(0, 7, 16, 17, 20, 24, 25))
-  expect_replaced_just_if_metric(concat([start, rest]))
-}
-
-test "each part of a file's heading counts toward whether the CSV replaces it" with scenarios {
-  number = each("", "-", "+1", "--1", " 1", "1-0-0", "0", "-152")
-  fraction = each("", ".000", ".4000", ".40000", ",4000", ".4e00")
-  ending = each("", ",", "\n", "\r\n", "\r", "\r0", " mm")
-  expect_replaced_just_if_metric("station,position,{number}{fraction}{ending}")
-}
-
-test "a file's heading is read to its end, however long, before the CSV replaces it"
-    with scenarios {
-  number = "1".repeat(each(1..120))
-  expect_replaced_just_if_metric("station,position,{number}.0000{each("\r\n", "0")}")
-}
-
-test "the CSV never overwrites a file that can be written but not read" with scenarios {
-  with_table(tiny, () => {
-    write_file("metric", "station,position,0.0000")
-    set_mode("metric", 0o200)
-    expect run_command("check boat --csv metric") == refused(not_metric)
-    expect read_file("metric") == "station,position,0.0000"
-  })
-}
-
-fn set_mode(path: Path, mode: Int) {
-  scenarios.main_host().edit_disk(disk => {
-    with Fs, Disk, FileInfo, FileControl = edit disk {
-      file_details.chmod(path, mode) catch _ { panic("the file is there") }
-    }
-  })
-}
-
 // A table for the drawn test. It's written out and converted here, with no help from the program.
 data Figures { feet: u32, inches: Inches, eighths: Eighths, mark: Mark }
 type Inches = Int where 0 <= it <= 12
@@ -469,13 +354,6 @@ test "any table is printed and saved cell for cell" (
   })
 }
 
-test "whatever fails while the CSV is saved, no file is left half written" with scenarios {
-  with_table(waterline(fair_slope), () => {
-    write_file("metric", "station,position,0.0000,an earlier one")
-    check_all_or_nothing("check boat --csv metric")
-  })
-}
-
 test "lines get a metric table of their own, and columns on the right of the CSV" with scenarios {
   with_table("{tiny}\nline keel.half-width - 0-12-0\nline keel.height -0-6-0+ -0-0-0", () => {
     expect run_command("check boat --csv metric").stdout.contains("""
@@ -496,13 +374,8 @@ test "lines get a metric table of their own, and columns on the right of the CSV
   })
 }
 
-const keel: Str = """
-  line keel.half-width  0-2-0 0-2-0 - 0-2-0 0-2-0 0-2-0 0-12-0 0-2-0 0-2-0+
-  line keel.height      -0-6-0 -0-8-0 -0-10-0 -1-0-0 -7-2-0 -1-4-0 -1-6-0 -1-8-0 -
-  """
-
 test "each row of a line is checked, and a suggestion keeps its minus" with scenarios {
-  with_table(waterline(flat(9), height: "3-0-0") + keel, () => {
+  with_table(waterline(flat(9), height: "3-0-0") + keel_rows, () => {
     expect checked("--csv metric") == CommandResult {
       exit_code: 1,
       stdout: """
@@ -580,7 +453,7 @@ test "half-widths without heights stop the run" with scenarios {
 }
 
 test "a negative height can be accepted" with scenarios {
-  text = waterline(flat(9), height: "3-0-0") + keel
+  text = waterline(flat(9), height: "3-0-0") + keel_rows
   with_table(text, () => {
     expect run_command("accept boat 4 keel.height 1-2-0")
       == refused("1-2-0 isn't a suggestion for station 4, keel.height")

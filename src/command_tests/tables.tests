@@ -22,6 +22,29 @@ pub fn flat(station_count: Int) -> Text { "2-0-0 ".repeat(station_count) }
 pub const fair_slope: Str = "2-1-4 2-2-4 2-3-4 2-4-4 2-5-4"
 pub const slipped_slope: Str = "2-1-4 2-2-4 2-8-4 2-4-4 2-5-4"
 
+// It has a dash, a zero and impossible figures, and is too small for any curve.
+pub const tiny: Str = """
+  heights             -0-6-0  1-0-0
+  station bow  0-0-0  -       0-0-0
+  station 1    2-0-0  0-1-0+  2-3-8
+  """
+
+// Station c has two slips. The only curve that reaches the lower one goes through the upper.
+pub const two_slips: Str = """
+  heights         1-0-0 2-0-0 3-0-0 4-0-0
+  station a 0-0-0 2-3-4 -     2-3-4 2-3-4
+  station b 2-0-0 2-3-4 -     2-3-4 2-3-4
+  station c 4-0-0 2-3-4 2-9-4 2-4-4 2-3-4
+  station d 6-0-0 2-3-4 -     2-3-4 2-3-4
+  station e 8-0-0 2-3-4 -     2-3-4 2-3-4
+  """
+
+// A keel for nine stations, with impossible figures in one row and a slip in the other.
+pub const keel_rows: Str = """
+  line keel.half-width  0-2-0 0-2-0 - 0-2-0 0-2-0 0-2-0 0-12-0 0-2-0 0-2-0+
+  line keel.height      -0-6-0 -0-8-0 -0-10-0 -1-0-0 -7-2-0 -1-4-0 -1-6-0 -1-8-0 -
+  """
+
 pub const launch: Str = embed "../../examples/launch.txt"
 pub const lined_launch: Str = embed "../../examples/lines.txt"
 
