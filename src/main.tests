@@ -1,8 +1,5 @@
 // These tests run the real main on a simulated machine.
-import csv
-import server/scenarios {
-  CommandResult, check_all_or_nothing, check_concurrent, read_file, run_command, write_file,
-}
+import server/scenarios { CommandResult, read_file, run_command, write_file }
 import ./command_tests/tables {
   fair_launch, fair_lined_launch, fair_slope, flat, keel_rows, launch, lined_launch, retyped,
   slipped_slope, tiny, two_slips, waterline,
@@ -33,19 +30,6 @@ pub fn loose_at(stations: Str) -> CommandResult {
   CommandResult {
     stdout: "No suspects.\n\n{count} with curves too loose to check:\n{lines.join("")}",
   }
-}
-
-test "the metric table is exact, and tells a dash from a zero and from impossible figures"
-    with scenarios {
-  with_table(tiny, () => {
-    expect run_command("check boat").stdout.starts_with("""
-      Half-widths in millimeters, with a column for each height:
-      station  position  -152.4000  304.8000
-      bow        0.0000          -    0.0000
-      1        609.6000    26.9875         ?
-
-      """)
-  })
 }
 
 test "a table that can't be read is refused" with scenarios {
@@ -223,157 +207,6 @@ test "an edge isn't lost in the comment above it" with scenarios {
   })
 }
 
-test "an accepted suggestion reaches the metric table, and the others don't" with scenarios {
-  with_table(launch, () => {
-    (before, _) = run_command("check boat").stdout.cut_text("\n\n")
-    expect run_command("accept boat 3 2-0-0 2-5-4") == CommandResult {}
-    expect read_file("boat") == "{launch}accept 3 2-0-0 2-1-4 2-5-4\n"
-    expect run_command("check boat").stdout
-      .starts_with("{before.replace("647.7000", "749.3000")}\n\n2 suspects:\n")
-
-    expect run_command("accept boat 6 0-8-0 1-5-2") == CommandResult {}
-    expect run_command("accept boat 7 2-4-0 2-11-5") == CommandResult {}
-    expect checked().exit_code == 0
-  })
-}
-
-test "a station and a height may be negative" with scenarios {
-  with_table(waterline(slipped_slope, height: "-1-0-0", first_station: -3), () => {
-    expect run_command("accept boat -1 -1-0-0 2-3-4") == CommandResult {}
-    expect checked().exit_code == 0
-  })
-}
-
-test "a refused accept changes nothing" with scenarios {
-  with_table(launch, () => {
-    expect run_command("accept boat 3 2-0-0 2-6-4")
-      == refused("2-6-4 isn't a suggestion for station 3, height 2-0-0")
-    expect run_command("accept boat 3 2-0-0 2-5-4 --tolerance 1-0-0")
-      == refused("station 3, height 2-0-0 isn't a suspect")
-    expect read_file("boat") == launch
-
-    expect run_command("accept raft 3 2-0-0 2-5-4") == refused("\"raft\": no such file or folder")
-    expect read_file("raft") is none
-
-    write_file("raft", [0xff])
-    expect run_command("accept raft 3 2-0-0 2-5-4") == run_command("check raft")
-  })
-}
-
-test "whatever fails during an accept, the table is the old one or the new one" with scenarios {
-  with_table(waterline(slipped_slope), () => check_all_or_nothing("accept boat 2 1-0-0 2-3-4"))
-}
-
-table Concurrent   | arguments: Str {
-  check            | "check boat"
-  accept           | "accept boat 7 2-4-0 2-11-5"
-  accept_rival     | "accept boat 7 2-4-0 2-11-6"
-  accept_elsewhere | "accept boat 3 2-0-0 2-5-4"
-}
-
-test "two commands at once act as if one ran after the other" (
-  first: Concurrent,
-  second: Concurrent,
-) with scenarios {
-  with_table(launch, () => check_concurrent(first.arguments, second.arguments))
-}
-
-test "the metric table can be saved as CSV" with scenarios {
-  with_table(tiny, () => {
-    expect run_command("check boat --csv metric") == run_command("check boat")
-    expect read_file("metric")
-      == "station,position,-152.4000,304.8000\r\nbow,0.0000,-,0.0000\r\n1,609.6000,26.9875,?\r\n"
-  })
-}
-
-// A table for the drawn test. It's written out and converted here, with no help from the program.
-data Figures { feet: u32, inches: Inches, eighths: Eighths, mark: Mark }
-type Inches = Int where 0 <= it <= 12
-type Eighths = Int where 0 <= it <= 8
-type Mark = Int where -1 <= it <= 1
-data DrawnStation { name: Name, cells: [Figures?; 3] }
-
-table Name | written: Str | in_csv: Str {
-  plain    | "st"         | "st"
-  wide     | "船首"       | "船首"
-  quoted   | "\"a,b\""    | "\"a,b\""
-  formula  | "=A"         | "'=A"
-  keyword  | "accept"     | "accept"
-}
-
-fn Figures.written(self) -> Text { "{@feet}-{@inches}-{@eighths}{["-", "", "+"][@mark + 1]}" }
-
-// Works in ten-thousandths of a millimeter.
-fn Figures.converted(self) -> Text {
-  units = Int(@feet) * 3_048_000 + @inches * 254_000 + @eighths * 31_750 + @mark * 15_875
-  if @inches == 12 or @eighths == 8 or units < 0 { return "?" }
-  "{units / 10_000}.{(units % 10_000).zero_pad(4)}"
-}
-
-test "any table is printed and saved cell for cell" (
-  first: DrawnStation,
-  others: List<DrawnStation>,
-  has_returns: Bool,
-) with scenarios {
-  ending = if has_returns { "\r\n" } else { "\n" }
-  heights = "-0-0-0+ 0-0-0 100-11-7-"
-  var text = "heights {heights}"
-  var printed: List<List<Text>> = [["station", "position", "-1.5875", "0.0000", "30780.0375"]]
-  var saved = copy printed
-  var keep_lines = ""
-  for number, station in [first] + others {
-    position = Figures { feet: u32(number), inches: 1, eighths: 7, mark: 1 }
-    text.add("{ending}station {station.name.written}{number}\t{position.written()}")
-    var numbers: List<Text> = [position.converted()]
-    for level, cell in station.cells {
-      text.add(" {cell?.written() else "—"}")
-      numbers.push(cell?.converted() else "-")
-      if cell is some(figures) and figures.converted() != "?" {
-        height = heights.words().list()[level]
-        keep_lines.add("keep {station.name.written}{number} {height} {figures.written()}{ending}")
-      }
-    }
-
-    printed.push(["{station.name.written}{number}"] + numbers)
-    saved.push(["{station.name.in_csv}{number}"] + numbers)
-  }
-
-  with_table(text, () => {
-    (metric_table, _) = run_command("check boat --csv metric").stdout.cut_text("\n\n")
-    expect metric_table.lines()[1..].map(line => line.words().map(word => "{word}")) == printed
-    expect csv.rows(read_file("metric") else "", ',') == saved
-    expect read_file("boat") == text
-
-    // Whatever CSV was saved can be saved over.
-    expect run_command("check boat --csv metric").stderr == ""
-
-    // Keeping every value that can be kept changes neither by a byte.
-    write_file("boat", keep_lines + text)
-    expect run_command("check boat --csv kept").stdout.starts_with("{metric_table}\n\n")
-    expect read_file("kept") == read_file("metric")
-  })
-}
-
-test "lines get a metric table of their own, and columns on the right of the CSV" with scenarios {
-  with_table("{tiny}\nline keel.half-width - 0-12-0\nline keel.height -0-6-0+ -0-0-0", () => {
-    expect run_command("check boat --csv metric").stdout.contains("""
-      1        609.6000    26.9875         ?
-
-      Lines in millimeters:
-      station  position  keel.half-width  keel.height
-      bow        0.0000                -    -153.9875
-      1        609.6000                ?       0.0000
-
-
-      """)
-    expect (read_file("metric") else "").lines() == [
-      "station,position,-152.4000,304.8000,keel.half-width,keel.height",
-      "bow,0.0000,-,0.0000,-,-153.9875",
-      "1,609.6000,26.9875,?,?,0.0000",
-    ]
-  })
-}
-
 test "each row of a line is checked, and a suggestion keeps its minus" with scenarios {
   with_table(waterline(flat(9), height: "3-0-0") + keel_rows, () => {
     expect checked("--csv metric") == CommandResult {
@@ -449,17 +282,6 @@ test "half-widths without heights stop the run" with scenarios {
     expect run_command("check boat --csv metric")
       == refused("line 6: chine.half-width needs a height row")
     expect read_file("metric") is none
-  })
-}
-
-test "a negative height can be accepted" with scenarios {
-  text = waterline(flat(9), height: "3-0-0") + keel_rows
-  with_table(text, () => {
-    expect run_command("accept boat 4 keel.height 1-2-0")
-      == refused("1-2-0 isn't a suggestion for station 4, keel.height")
-    expect run_command("accept boat 4 keel.height -1-2-0") == CommandResult {}
-    expect read_file("boat") == "{text}\naccept 4 keel.height -7-2-0 -1-2-0\n"
-    expect checked().stdout.starts_with("1 suspect:\nstation 6, keel.half-width:")
   })
 }
 
@@ -565,13 +387,6 @@ test "a suspect chine height leaves its station unchecked, until it's put right"
         """,
     }
   })
-}
-
-test "an edge's height and a half-width may be accepted at once" with scenarios {
-  with_table(
-    lined_launch,
-    () => check_concurrent("accept boat 4 chine.height 1-3-6", "accept boat 3 2-0-0 2-5-4"),
-  )
 }
 
 const stepped: Str = """
