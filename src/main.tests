@@ -46,6 +46,13 @@ test "an edge isn't lost in the comment above it" with scenarios {
   })
 }
 
+test "a lone CR in the last comment stops the run" with scenarios {
+  with_table(waterline(flat(4)) + "# the step\redge across 3-0-0\n", () => {
+    expect run_command("check boat")
+      == refused("line 6: the comment has a line break that isn't LF or CR LF")
+  })
+}
+
 test "half-widths without heights stop the run" with scenarios {
   records = "line sheer.height 4-0-0 4-0-0 4-0-0\nline chine.half-width 1-0-0 1-0-0 1-0-0"
   with_table(waterline(flat(3), height: "3-0-0") + records, () => {

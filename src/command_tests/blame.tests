@@ -78,7 +78,39 @@ test "a suspect that's within its own room is reported, accepted and kept like a
     with scenarios {
   text = waterline("2-2-0 2-0-0 2-0-0 2-4-0 2-1-0 2-0-0 2-0-0 2-0-0")
   with_table(text, () => {
-    expect checked().stdout.starts_with("1 suspect:\nstation 4, height 1-0-0: 2-1-0 makes a bump\n")
+    expect checked() == CommandResult {
+      exit_code: 1,
+      stdout: """
+        1 suspect:
+        station 4, height 1-0-0: 2-1-0 makes a bump
+          the waterline gives 2-2-5+, and the section has no curve
+          perhaps 2-3-0, with 3 copied as 1 in the inches
+          perhaps 2-2-0, with 2 copied as 1 in the inches
+          perhaps 2-1-7, with 7 copied as 0 in the eighths
+          perhaps 2-1-6, with 6 copied as 0 in the eighths
+          perhaps 2-1-5, with 5 copied as 0 in the eighths
+          perhaps 2-1-4, with 4 copied as 0 in the eighths
+          perhaps 2-1-3, with 3 copied as 0 in the eighths
+          perhaps 2-4-0, with 4 copied as 1 in the inches
+          perhaps 2-1-2, with 2 copied as 0 in the eighths
+          perhaps 2-1-1, with 1 copied as 0 in the eighths
+          perhaps 2-5-0, with 5 copied as 1 in the inches
+          perhaps 2-0-0, with 0 copied as 1 in the inches
+          perhaps 2-6-0, with 6 copied as 1 in the inches
+          perhaps 2-7-0, with 7 copied as 1 in the inches
+          perhaps 2-8-0, with 8 copied as 1 in the inches
+          perhaps 2-9-0, with 9 copied as 1 in the inches
+
+        5 values with curves too loose to check:
+        station 0, height 1-0-0
+        station 1, height 1-0-0
+        station 5, height 1-0-0
+        station 6, height 1-0-0
+        station 7, height 1-0-0
+
+        """,
+    }
+
     expect run_command("accept boat 4 1-0-0 2-0-0") == CommandResult {}
     expect read_file("boat") == "{text}accept 4 1-0-0 2-1-0 2-0-0\n"
 
@@ -88,9 +120,10 @@ test "a suspect that's within its own room is reported, accepted and kept like a
 }
 
 // Station 2 should be 8-10-1.
-fn barge() -> Text {
-  waterline("0-0-6 5-6-5 9-10-1 {"9-11-3 ".repeat(5)} 9-2-4 7-0-0 3-3-6", spacing: 72)
-}
+const barge_half_widths: Str =
+  "0-0-6 5-6-5 9-10-1 9-11-3 9-11-3 9-11-3 9-11-3 9-11-3 9-2-4 7-0-0 3-3-6"
+
+fn barge() -> Text { waterline(barge_half_widths, spacing: 72) }
 
 test "suspects that were blamed together name the one value that could explain them"
     with scenarios {
@@ -145,6 +178,57 @@ test "a stand-in in a line is named by its row" with scenarios {
   records = "line keel.height 2-0-0 2-4-0 2-4-0 2-0-0 2-0-0"
   with_table(waterline(flat(5), height: "3-0-0") + records, () => {
     expect checked().stdout.count("\n  or the mistake may be at station 4, keel.height\n") == 2
+  })
+}
+
+test "a stand-in is named until the last of its suspects is kept" with scenarios {
+  text = waterline("- ".repeat(11), spacing: 72) + """
+    line sheer.height {"6-0-0 ".repeat(11)}
+    line sheer.half-width {barge_half_widths}
+    keep 0 sheer.half-width 0-0-6
+
+    """
+  with_table(text, () => {
+    expect checked() == CommandResult {
+      exit_code: 1,
+      stdout: """
+        1 suspect:
+        station 1, sheer.half-width: 5-6-5 makes a bump
+          the line gives 9-7-5
+          perhaps 9-6-5, with 9 copied as 5 in the feet
+          or the mistake may be at station 2, sheer.half-width
+
+        5 values with curves too loose to check:
+        station 6, sheer.half-width
+        station 7, sheer.half-width
+        station 8, sheer.half-width
+        station 9, sheer.half-width
+        station 10, sheer.half-width
+
+        1 value kept, though over six inches from the curves:
+        station 0, sheer.half-width
+
+        """,
+    }
+
+    write_file("boat", "{text}keep 1 sheer.half-width 5-6-5\n")
+    expect checked() == CommandResult {
+      stdout: """
+        No suspects.
+
+        5 values with curves too loose to check:
+        station 6, sheer.half-width
+        station 7, sheer.half-width
+        station 8, sheer.half-width
+        station 9, sheer.half-width
+        station 10, sheer.half-width
+
+        2 values kept, though over six inches from the curves:
+        station 0, sheer.half-width
+        station 1, sheer.half-width
+
+        """,
+    }
   })
 }
 

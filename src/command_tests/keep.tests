@@ -57,6 +57,21 @@ test "a kept value is still named if it's over six inches from its curves" with 
   })
 }
 
+test "of two kept values, only the one that's over six inches out is named" with scenarios {
+  text = waterline("{flat(4)} 2-6-0 {flat(4)} 2-6-0+ {flat(4)}")
+  with_table("{text}keep 4 1-0-0 2-6-0\nkeep 9 1-0-0 2-6-0+\n", () => {
+    expect checked() == CommandResult {
+      stdout: """
+        No suspects.
+
+        1 value kept, though over six inches from the curves:
+        station 9, height 1-0-0
+
+        """,
+    }
+  })
+}
+
 test "a kept value that has no curve isn't passed off as checked" with scenarios {
   with_table("{two_slips}\nkeep c 2-0-0 2-9-4\nkeep c 3-0-0 2-4-4\n", () => {
     expect checked() == CommandResult {

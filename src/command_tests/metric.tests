@@ -1,6 +1,6 @@
 // The metric tables that `check` prints, and the text of the CSV.
 import csv
-import server/scenarios { read_file, run_command, write_file }
+import server/scenarios { CommandResult, read_file, run_command, write_file }
 import ../main { with_table }
 import ./tables { tiny }
 
@@ -42,6 +42,53 @@ test "lines get a metric table of their own, and columns on the right of the CSV
       "bow,0.0000,-,0.0000,-,-153.9875",
       "1,609.6000,26.9875,?,?,0.0000",
     ]
+  })
+}
+
+test "a table in unusual notation is converted, and its CSV comes first on standard output"
+    with scenarios {
+  text = """
+    \u{feff}heights 2-0-0 1-0-0 -0-6-0+
+    station =FP -1-0-0 0-6-0+ – —
+    station 1/2 0-0-0 0-8-0 0-4-0- ---
+    station 1 2-0-0 1-0-0 0-8-0 0-0-0
+    station 2 5-0-0 1-6-0 1-2-0 0-2-8
+
+    """
+  saved = """
+    station,position,609.6000,304.8000,-153.9875
+    '=FP,-304.8000,153.9875,-,-
+    1/2,0.0000,203.2000,100.0125,-
+    1,609.6000,304.8000,203.2000,0.0000
+    2,1524.0000,457.2000,355.6000,?
+
+    """
+  with_table(text.replace("\n", "\r\n"), () => {
+    expect run_command("check boat --csv /dev/stdout") == CommandResult {
+      exit_code: 1,
+      stdout: saved.replace("\n", "\r\n") + """
+        Half-widths in millimeters, with a column for each height:
+        station   position  609.6000  304.8000  -153.9875
+        =FP      -304.8000  153.9875         -          -
+        1/2         0.0000  203.2000  100.0125          -
+        1         609.6000  304.8000  203.2000     0.0000
+        2        1524.0000  457.2000  355.6000          ?
+
+        1 suspect:
+        station 2, height -0-6-0+: 0-2-8 is impossible
+          it has too few neighbors to suggest a value
+
+        4 values with too few neighbors to check:
+        station 1/2, height 1-0-0
+        station 1, height 1-0-0
+        station 1, height -0-6-0+
+        station 2, height 1-0-0
+
+        1 value with curves too loose to check:
+        station 2, height 2-0-0
+
+        """,
+    }
   })
 }
 

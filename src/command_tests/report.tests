@@ -35,6 +35,29 @@ test "a bump may have no slip to explain it" with scenarios {
   })
 }
 
+test "a dropped digit is suggested, but a value with two slips can't be accepted" with scenarios {
+  text = waterline("2-3-0 2-4-0 2-5-0 6-2-0 2-7-0 2-8-0 2-9-0 2-10-0 2-1-0 3-0-0 3-1-0 3-2-0")
+  with_table(text, () => {
+    expect checked() == CommandResult {
+      exit_code: 1,
+      stdout: """
+        2 suspects:
+        station 3, height 1-0-0: 6-2-0 makes a bump
+          the waterline gives 2-6-0, and the section has no curve
+          no single-digit slip explains it
+        station 8, height 1-0-0: 2-1-0 makes a bump
+          the waterline gives 2-11-0, and the section has no curve
+          perhaps 2-11-0, with 11 copied as 1 in the inches
+
+        """,
+    }
+
+    expect run_command("accept boat 3 1-0-0 2-6-0")
+      == refused("2-6-0 isn't a suggestion for station 3, height 1-0-0")
+    expect read_file("boat") == text
+  })
+}
+
 test "a curve that runs far beyond any length is called off the scale" with scenarios {
   with_table(
     "heights 0-0-0 0-0-1 0-0-2 {each("900-0-0", "4000000000-0-0")}\nstation a 0-0-0 0-0-0 4000000000-0-0 0-0-0 0-0-8",
