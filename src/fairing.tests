@@ -5,7 +5,7 @@ fn fit_at(hull: Hull, station: Size, level: Size) -> Fit {
   fit(hull, Place { station, level }, Set(), default_tolerance) else panic("it has a curve")
 }
 
-fn is_near(estimate: Estimate?, center: F64, allowance: F64) -> Bool {
+fn is_about(estimate: Estimate?, center: F64, allowance: F64) -> Bool {
   found = estimate else return false
   (found.center - center).abs() < 1e-9 and (found.allowance - allowance).abs() < 1e-9
 }
@@ -21,34 +21,34 @@ test "a cubic is followed exactly, however the stations and heights are spaced" 
 
 test "on a flat side the allowance comes from the tolerance alone" {
   hull = measure([0, 1, 2, 3, 4], [0, 1, 2, 3, 4], (_, _) => 10.0)
-  expect is_near(fit_at(hull, 2, 0).waterline, 160.0, 5.0)
-  expect is_near(fit_at(hull, 2, 0).section, 160.0, 21.0)
-  expect is_near(fit_at(hull, 2, 2).combined, 160.0, 5.0 / 2.0.sqrt())
+  expect is_about(fit_at(hull, 2, 0).waterline, 160.0, 5.0)
+  expect is_about(fit_at(hull, 2, 0).section, 160.0, 21.0)
+  expect is_about(fit_at(hull, 2, 2).combined, 160.0, 5.0 / 2.0.sqrt())
 }
 
 test "a bend widens the allowance, most of all at the end of a curve" {
   five = measure([0, 1, 2, 3, 4], [0], (x, _) => x * x)
-  expect is_near(fit_at(five, 2, 0).waterline, 64.0, 5.0 + 0.2 * 16.0)
-  expect is_near(fit_at(five, 4, 0).waterline, 256.0, 21.0 + 32.0)
+  expect is_about(fit_at(five, 2, 0).waterline, 64.0, 5.0 + 0.2 * 16.0)
+  expect is_about(fit_at(five, 4, 0).waterline, 256.0, 21.0 + 32.0)
 }
 
 test "a curve with only three neighbors gets twice the room" {
   four = measure([0, 1, 2, 3], [0], (x, _) => x * x)
-  expect is_near(fit_at(four, 2, 0).waterline, 64.0, 2.0 * (5.0 + 16.0))
-  expect is_near(fit_at(four, 3, 0).waterline, 144.0, 2.0 * (21.0 + 32.0))
+  expect is_about(fit_at(four, 2, 0).waterline, 64.0, 2.0 * (5.0 + 16.0))
+  expect is_about(fit_at(four, 3, 0).waterline, 144.0, 2.0 * (21.0 + 32.0))
 }
 
 test "a curve that's alone gets twice the room" {
   found = fit_at(measure([0, 1, 2, 3, 4], [0], (_, _) => 10.0), 2, 0)
-  expect found.section is none and is_near(found.combined, 160.0, 10.0)
+  expect found.section is none and is_about(found.combined, 160.0, 10.0)
   expect found.combined.admits(Length { sixteenths: each(151, 169) })
   expect not found.combined.admits(Length { sixteenths: each(149, 171) })
 }
 
 test "the surer curve counts for more, and disagreement widens the allowance" {
   sure = Estimate { center: 100.0, allowance: 3.0 }
-  expect is_near(combine(sure, Estimate { center: 101.0, allowance: 4.0 }), 100.36, 2.4)
-  expect is_near(combine(sure, Estimate { center: 105.0, allowance: 4.0 }), 101.8, 7.2)
+  expect is_about(combine(sure, Estimate { center: 101.0, allowance: 4.0 }), 100.36, 2.4)
+  expect is_about(combine(sure, Estimate { center: 105.0, allowance: 4.0 }), 101.8, 7.2)
 }
 
 test "a cell with too few neighbors has no fit" {

@@ -2,11 +2,15 @@
 import ./hulls { Cell, Edge, Hull, Place, Station }
 import ./lengths { Length, Reading }
 
+pub fn at(station: Size, level: Size) -> Place { Place { station, level } }
+
 pub fn inches(count: Int) -> Length { Length { sixteenths: 16 * count } }
 
 pub fn reading(text: Str) -> Reading { Reading.read(text) else panic("it's well formed") }
 
 pub fn written(length: Length) -> Cell { :written(reading("{length}")) }
+
+pub fn impossible() -> Cell { :written(reading("0-0-8")) }
 
 // Measures a shape, which gives the half-width at a position and a height, or none where there's no
 // hull. All are in inches, and half-widths are rounded to eighths. Stations are named from 0.
@@ -45,6 +49,20 @@ pub fn shifted(hull: Hull, place: Place, count: Int) -> Hull? {
   sixteenths = (try hull.cell(place).value()).sixteenths + 16 * count
   if sixteenths < 0 { return none }
   with_cell(hull, place, written(Length { sixteenths }))
+}
+
+pub fn with_shifts(take hull: Hull, shifts: [(Place, Int)]) -> Hull {
+  for (place, count) in shifts {
+    hull = shifted(hull, place, count) else panic("it has a value")
+  }
+
+  hull
+}
+
+// Curves pass over impossible figures, so this takes the values out of their neighbors' curves.
+pub fn with_impossible(take hull: Hull, places: [Place]) -> Hull {
+  for place in places { hull = with_cell(hull, place, impossible()) }
+  hull
 }
 
 pub fn with_cell(hull: Hull, place: Place, cell: Cell) -> Hull {

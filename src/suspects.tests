@@ -1,21 +1,12 @@
 import ./fairing { default_tolerance }
 import ./hulls { Cell, Edge, Row }
 import ./samples {
-  Damage, Index, damaged, inches, measure, most_neighbors, round_bilge, shifted, with_cell,
+  Damage, Index, at, damaged, inches, measure, most_neighbors, round_bilge, shifted, with_cell,
+  with_impossible, with_shifts,
 }
-
-fn at(station: Size, level: Size) -> Place { Place { station, level } }
 
 fn suspected(hull: Hull) -> List<Place> {
   find(hull, default_tolerance).suspects.map(suspect => suspect.place)
-}
-
-fn with_shifts(take hull: Hull, shifts: [(Place, Int)]) -> Hull {
-  for (place, count) in shifts {
-    hull = shifted(hull, place, count) else panic("it has a value")
-  }
-
-  hull
 }
 
 test "a fair hull has no suspects" {
@@ -307,10 +298,11 @@ fn blamed_slowly(hull: Hull) -> Map<Place, Place?> {
   blamed
 }
 
-type Station = Size where it < 11
-type Level = Size where it < 7
+// The indexes of a cell in `round_bilge`.
+type StationIndex = Size where it < 11
+type LevelIndex = Size where it < 7
 
-test "the search sets aside what a slow one does" (shifts: List<(Station, Level, i8)>) {
+test "the search sets aside what a slow one does" (shifts: List<(StationIndex, LevelIndex, i8)>) {
   var hull = round_bilge()
   for (station, level, count) in shifts {
     hull = shifted(hull, at(station, level), count) else continue
@@ -322,9 +314,8 @@ test "the search sets aside what a slow one does" (shifts: List<(Station, Level,
   expect Set.of(suspected(hull)) == Set.of(blamed_slowly(hull).keys())
 }
 
-// The stations from 6 on are behind the step, and the heights from level 4 up are above the chine.
 test "no mistake beyond an edge changes what's found before it" (
-  shifts: List<(Station, Level, i8)>,
+  shifts: List<(StationIndex, LevelIndex, i8)>,
 ) {
   expect_edges_shield(shifts)
 }
@@ -333,32 +324,33 @@ test "a stand-in beyond a step doesn't change which suspects are found before it
   expect_edges_shield([(0, 2, 3), (2, 1, 3), (4, 2, 16), (6, 0, 4), (3, 2, 21), (5, 2, 7)])
 }
 
-fn expect_edges_shield(shifts: [(Station, Level, i8)]) {
+fn expect_edges_shield(shifts: [(StationIndex, LevelIndex, i8)]) {
   fair = Hull {
     ..round_bilge(),
     edges: [:across(inches(130)), :along(List.filled(11, inches(22)))],
   }
 
-  var with_all = fair, with_near = fair
+  var with_all = fair, with_shielded = fair
   for (station, level, count) in shifts {
     place = at(station, level)
     with_all = shifted(with_all, place, count) else continue
-    if is_near(place) {
-      with_near = shifted(with_near, place, count) else panic("it's the same cell")
+    if is_shielded(place) {
+      with_shielded = shifted(with_shielded, place, count) else panic("it's the same cell")
     }
   }
 
-  expect near_suspects(with_all) == near_suspects(with_near)
-  expect_as_modeled(with_near)
+  expect shielded_suspects(with_all) == shielded_suspects(with_shielded)
+  expect_as_modeled(with_shielded)
 }
 
 // This leaves out their stand-ins, which may lie on either side of an edge.
-fn near_suspects(hull: Hull) -> List<Suspect> {
-  found = find(hull, default_tolerance).suspects.filter(suspect => is_near(suspect.place))
+fn shielded_suspects(hull: Hull) -> List<Suspect> {
+  found = find(hull, default_tolerance).suspects.filter(suspect => is_shielded(suspect.place))
   found.map(suspect => Suspect { ..suspect, stand_in: none })
 }
 
-fn is_near(place: Place) -> Bool { place.station < 6 and place.level < 4 }
+// The stations from 6 on are behind the step, and the heights from level 4 up are above the chine.
+fn is_shielded(place: Place) -> Bool { place.station < 6 and place.level < 4 }
 
 // Counts the cells in a row, on both sides of a place, before a dash or the table's end.
 fn run_length(hull: Hull, place: Place, station_step: Int, level_step: Int) -> Int {
@@ -376,7 +368,7 @@ fn run_length(hull: Hull, place: Place, station_step: Int, level_step: Int) -> I
 }
 
 test "among dashes, just the values with under three neighbors each way are unchecked" (
-  dashes: List<(Station, Level)>,
+  dashes: List<(StationIndex, LevelIndex)>,
 ) {
   var hull =
     measure([0, 1, 2, 3, 4, 5, 6, 7, 8, 9, 10], [0, 1, 2, 3, 4, 5, 6], (x, z) => 20.0 + x + z)
@@ -408,11 +400,7 @@ fn expect_as_modeled(hull: Hull) {
   findings = find(hull, default_tolerance)
 
   // No curve can go through a suspect here, whatever was set aside.
-  var without_suspects = hull
-  for suspect in findings.suspects {
-    without_suspects =
-      with_cell(without_suspects, suspect.place, :written(samples.reading("0-0-8")))
-  }
+  without_suspects = with_impossible(hull, findings.suspects.map(suspect => suspect.place))
 
   var expected = Findings { suspects: [], unchecked: [], loose: [] }
   for place in hull.places() {
@@ -477,11 +465,7 @@ fn Side.half_width(self, distance: F64) -> F64 {
 // Curves pass over impossible figures and nothing else in the second table, as it has no bumps.
 fn expect_only_suspects_left_out(hull: Hull) {
   findings = find(hull, default_tolerance)
-  var spoiled = hull
-  for suspect in findings.suspects {
-    spoiled = with_cell(spoiled, suspect.place, :written(samples.reading("0-0-8")))
-  }
-
+  spoiled = with_impossible(hull, findings.suspects.map(suspect => suspect.place))
   again = find(spoiled, default_tolerance)
   expect again.suspects.map(suspect => (suspect.place, suspect.fit))
     == findings.suspects.map(suspect => (suspect.place, suspect.fit))
@@ -522,7 +506,7 @@ fn for_each_lone_slip(size: SideSize, check: fn(Hull, Place)) {
 
 // Whether the rest of the table is fair without this place's value.
 fn explains_all(hull: Hull, place: Place) -> Bool {
-  suspected(with_cell(hull, place, :written(samples.reading("0-0-8")))) == [place]
+  suspected(with_impossible(hull, [place])) == [place]
 }
 
 test "good values that are blamed together for one slip name a value that explains them" {
@@ -563,15 +547,15 @@ test "a tie between stand-ins goes to the first in the table" {
 }
 
 // What a drawn test has at one station of a row, which would be level at 6 inches.
-type Entry = level | near(Nudge) | odd(Oddity)
+type Entry = level | nudged(Nudge) | odd(Oddity)
 type Nudge = Int where -2 <= it <= 2
 type Oddity = dash | impossible | far(i8)
 
 fn row_of(name: Str, entries: [Entry]) -> Row {
   cells: List<Cell> = entries.map(entry => match entry {
     :odd(:dash) => Cell.dash
-    :odd(:impossible) => Cell.written(samples.reading("0-0-8"))
-    :near(count) => samples.written(inches(6 + count))
+    :odd(:impossible) => samples.impossible()
+    :nudged(count) => samples.written(inches(6 + count))
     :odd(:far(count)) => samples.written(inches(count))
     :level => samples.written(inches(6))
   })
