@@ -107,50 +107,3 @@ fn with_edge(hull: Hull, edge: Edge) -> Hull {
   edges.push(edge)
   Hull { ..hull, edges }
 }
-
-// A slow model of how many neighbors a curve could have, in the better direction. It tries every
-// stretch of the place's row and column.
-pub fn most_neighbors(hull: Hull, place: Place, set_aside: Set<Place>) -> Int {
-  row = List.filled_by(hull.stations.size, station => Place { ..place, station })
-  column = List.filled_by(hull.heights.size, level => Place { ..place, level })
-  max(
-    most_neighbors_in(hull, row, place.station, set_aside),
-    most_neighbors_in(hull, column, place.level, set_aside),
-  )
-}
-
-pub fn most_neighbors_in(hull: Hull, line: [Place], origin: Int, set_aside: Set<Place>) -> Int {
-  var most = 0
-  for first in max(0, origin - 4)..=origin {
-    for last in origin..=min(line.size - 1, origin + 4) {
-      stretch = line[first..last + 1]
-      if stretch.any(place => hull.cell(place) is :dash) { continue }
-      if hull.edges.any(edge => straddles(hull, edge, stretch)) { continue }
-      most = max(
-        most,
-        stretch.count(
-          place => place != line[origin]
-            and not set_aside.has(place)
-            and hull.cell(place).value() is not none
-        ),
-      )
-    }
-  }
-
-  most
-}
-
-pub fn straddles(hull: Hull, edge: Edge, stretch: [Place]) -> Bool {
-  offsets = stretch.filter_map(place => match edge {
-    :along(heights) =>
-      some(hull.heights[place.level].sixteenths - (try heights[place.station]).sixteenths)
-    :along_line(_, row) => some(
-      hull.heights[place.level].sixteenths
-        - (try hull.rows[row].cells[place.station].value()).sixteenths
-    )
-    :across(position) =>
-      some(hull.stations[place.station].position.sixteenths - position.sixteenths)
-  })
-
-  offsets.any(offset => offset < 0) and offsets.any(offset => offset > 0)
-}
