@@ -1,6 +1,6 @@
+import ./drawn { Damage, Index, damaged }
 import ./models { most_neighbors_in }
 import ./reader
-import ./samples { Damage, Index, damaged }
 
 // Makes a hull from a picture, which has a word for each station and a letter for each height: `o`
 // for a value, `-` for a dash and `x` for impossible figures. Both are a foot apart, from zero.

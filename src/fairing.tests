@@ -1,6 +1,7 @@
+import ./drawn { Damage, Index, damaged }
 import ./hulls { Cell }
 import ./models { straddles }
-import ./samples { Damage, Index, damaged, inches, measure, with_cell }
+import ./samples { inches, measure, with_cell }
 
 fn fit_at(hull: Hull, station: Size, level: Size) -> Fit {
   fit(hull, Place { station, level }, Set(), default_tolerance) else panic("it has a curve")

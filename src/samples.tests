@@ -1,5 +1,5 @@
 // Made-up hulls for the tests.
-import ./hulls { Cell, Edge, Hull, Place, Station }
+import ./hulls { Cell, Hull, Place, Station }
 import ./lengths { Length, Reading }
 
 pub fn at(station: Size, level: Size) -> Place { Place { station, level } }
@@ -69,41 +69,4 @@ pub fn with_cell(hull: Hull, place: Place, cell: Cell) -> Hull {
   var stations = hull.stations
   stations[place.station].cells[place.level] = cell
   Hull { ..hull, stations }
-}
-
-// What a drawn test can do to the hull that `damaged` starts from. An edge is placed in half steps,
-// so that it falls on cells as often as between them.
-pub type Damage =
-  | dash(Index, Index)
-  | impossible(Index, Index)
-  | shift(Index, Index, i8)
-  | step(HalfSteps)
-  | chine([HalfSteps?; 7])
-
-pub type Index = Size where it < 7
-pub type HalfSteps = Int where 0 <= it <= 12
-
-// Starts from flat sides, with seven stations and `level_count` heights that are 2 inches apart.
-pub fn damaged(level_count: Int, damages: [Damage]) -> Hull {
-  spacing = [0, 2, 4, 6, 8, 10, 12]
-  var hull = measure(spacing, spacing[..level_count], (x, z) => 130.0 + x + z)
-  for damage in damages {
-    hull = match damage {
-      :dash(station, level) => with_cell(hull, Place { station, level: level % level_count }, :dash)
-      :impossible(station, level) =>
-        with_cell(hull, Place { station, level: level % level_count }, :written(reading("11-3-8")))
-      :shift(station, level, count) =>
-        shifted(hull, Place { station, level: level % level_count }, count) else continue
-      :step(position) => with_edge(hull, :across(inches(position)))
-      :chine(heights) => with_edge(hull, :along(heights.map(height => height.map(inches))))
-    }
-  }
-
-  hull
-}
-
-fn with_edge(hull: Hull, edge: Edge) -> Hull {
-  var edges = hull.edges
-  edges.push(edge)
-  Hull { ..hull, edges }
 }

@@ -1,12 +1,15 @@
+import ./drawn {
+  Blunder, Damage, Entry, Feet, Index, Keeps, LevelIndex, Side, SideSize, StationIndex, damaged,
+  with_keeps, with_lines,
+}
 import ./fairing { default_tolerance }
-import ./hulls { Cell, Edge, Row }
+import ./hulls { Edge }
 import ./models {
   as_waterline, blamed_slowly, bumps_found_slowly, candidates, has_no_bump, most_neighbors,
   places_in, run_length,
 }
 import ./samples {
-  Damage, Index, at, damaged, inches, measure, round_bilge, shifted, with_cell, with_impossible,
-  with_shifts,
+  at, inches, measure, round_bilge, shifted, with_cell, with_impossible, with_shifts,
 }
 
 fn suspected(hull: Hull) -> List<Place> {
@@ -47,11 +50,6 @@ test "mistakes that are side by side are each found" {
   hull = with_shifts(round_bilge(), [(at(5, 4), 5), (second, each(-12, -3, 5))])
   expect suspected(hull) == [at(5, 4), second]
 }
-
-// A mistake of two feet or more, in a hull that has up to 12 cells in each of up to 7 lines.
-data Blunder { along: Along, line: Index, feet: Feet }
-type Along = Size where it < 12
-type Feet = Int where 2 <= it.abs() <= 100
 
 // Makes the mistakes on flat sides, and expects just those to be found. With under four lines, no
 // value has a curve across them.
@@ -94,14 +92,14 @@ test "three large mistakes within four cells, away from the ends, are all found"
   direction: Direction,
   top_line: Index,
   line: Index,
-  drawn: [Feet; 3],
+  feet: [Feet; 3],
   are_alike: Bool,
 ) {
   cells = each([4, 5, 6], [4, 5, 7], [4, 6, 7])
   blunders = List.filled_by(3, index => Blunder {
     along: cells[index],
     line,
-    feet: drawn[if are_alike { 0 } else { index }],
+    feet: feet[if are_alike { 0 } else { index }],
   })
 
   expect_found(direction, top_line + 1, blunders)
@@ -158,10 +156,6 @@ test "values that no curve reaches are listed" {
   expect find(hull, default_tolerance)
     == Findings { suspects: [], unchecked: [at(0, 0), at(0, 1)], loose: [] }
 }
-
-// The indexes of a cell in `round_bilge`.
-type StationIndex = Size where it < 11
-type LevelIndex = Size where it < 7
 
 test "the search sets aside what a slow one does" (shifts: List<(StationIndex, LevelIndex, i8)>) {
   var hull = round_bilge()
@@ -268,46 +262,6 @@ fn expect_as_modeled(hull: Hull) {
   expect findings == expected
 }
 
-// A side that curves in toward both ends, with a few slips in it. With under four lines, values are
-// blamed in twos and threes.
-data Side {
-  direction: Direction,
-  size: SideSize,
-  line_count: LineCount,
-  bulge: u8,
-  has_middle_body: Bool,
-  slips: [SideSlip?; 3],
-}
-
-data SideSlip { along: Along, line: Index, count: i8 }
-type SideSize = Int where 5 <= it <= 12
-type LineCount = Int where 1 <= it <= 4
-
-fn Side.hull(self) -> Hull {
-  long = List.filled_by(@size, index => 24 * index)
-  short = long[..@line_count]
-  var hull = if @direction is :waterline {
-    measure(long, short, (x, _) => @half_width(x))
-  } else {
-    measure(short, long, (_, z) => @half_width(z))
-  }
-
-  for drawn in @slips {
-    slip = drawn else continue
-    (along, line) = (slip.along % @size, slip.line % @line_count)
-    place = if @direction is :waterline { at(along, line) } else { at(line, along) }
-    hull = shifted(hull, place, slip.count) else continue
-  }
-
-  hull
-}
-
-fn Side.half_width(self, distance: F64) -> F64 {
-  from_middle = (distance / F64(12 * (@size - 1)) - 1.0).abs()
-  taper = if @has_middle_body { max(0.0, 1.5 * from_middle - 0.5) } else { from_middle }
-  200.0 - F64(@bulge) / 4.0 * taper * taper
-}
-
 // Curves pass over impossible figures and nothing else in the second table, as it has no bumps.
 fn expect_only_suspects_left_out(hull: Hull) {
   findings = find(hull, default_tolerance)
@@ -392,23 +346,6 @@ test "a tie between stand-ins goes to the first in the table" {
     == [at(5, 0), at(5, 0)]
 }
 
-// What a drawn test has at one station of a row, which would be level at 6 inches.
-type Entry = level | nudged(Nudge) | odd(Oddity)
-type Nudge = Int where -2 <= it <= 2
-type Oddity = dash | impossible | far(i8)
-
-fn row_of(name: Str, entries: [Entry]) -> Row {
-  cells: List<Cell> = entries.map(entry => match entry {
-    :odd(:dash) => Cell.dash
-    :odd(:impossible) => samples.impossible()
-    :nudged(count) => samples.written(inches(6 + count))
-    :odd(:far(count)) => samples.written(inches(count))
-    :level => samples.written(inches(6))
-  })
-
-  Row { name, cells }
-}
-
 fn Findings.add_at_level(edit self, more: Findings, level: Size) {
   for suspect in more.suspects {
     stand_in = suspect.stand_in.map(place => at(place.station, level))
@@ -417,16 +354,6 @@ fn Findings.add_at_level(edit self, more: Findings, level: Size) {
 
   @unchecked.append(more.unchecked.map(place => at(place.station, level)))
   @loose.append(more.loose.map(place => at(place.station, level)))
-}
-
-fn with_lines(hull: Hull, entries: [[Entry; 7]; 3]) -> Hull {
-  rows: List<Row> = [
-    row_of("rail.half-width", entries[0]),
-    row_of("chine.height", entries[1]),
-    row_of("rail.height", entries[2]),
-  ]
-
-  Hull { ..hull, rows, height_rows: [2, 1, 2] }
 }
 
 test "each row is judged as a waterline by itself, and changes nothing in the main table" (
@@ -442,16 +369,6 @@ test "each row is judged as a waterline by itself, and changes nothing in the ma
   }
 
   expect find(hull, default_tolerance) == expected
-}
-
-// Whether to keep each value, by its station and its level.
-type Keeps = [[Bool; 10]; 7]
-
-fn with_keeps(hull: Hull, keeps: Keeps) -> Hull {
-  places = (hull.places() + hull.places(:lines)).filter(
-    place => keeps[place.station][place.level] and hull.cell(place).value() is not none
-  )
-  Hull { ..hull, kept: Set.of(places) }
 }
 
 test "keeping values takes just those out of the suspects, and changes no other verdict" (
