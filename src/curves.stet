@@ -13,26 +13,26 @@ pub const reach = 4
 // sheer, the keel or another such line is taken as a waterline that has no sections.
 pub type Direction = waterline | section
 
-// The row or column of the table that passes through the cell that's being checked.
-pub data Line { through: Place, direction: Direction }
+// A strip is the row or column of the table that passes through the cell that's being checked.
+pub data Strip { through: Place, direction: Direction }
 
-// The index in the line of the cell that's being checked.
-pub fn Line.origin(self) -> Size {
+// The index in the strip of the cell that's being checked.
+pub fn Strip.origin(self) -> Size {
   match @direction {
     :waterline => @through.station
     :section => @through.level
   }
 }
 
-pub fn Line.size(self, hull: Hull) -> Size {
+pub fn Strip.size(self, hull: Hull) -> Size {
   match @direction {
     :waterline => hull.stations.size
     :section => hull.heights.size
   }
 }
 
-pub fn Line.place(self, at: Size) -> Place {
-  // The claims about curves rest on this: a line keeps to its own row or column.
+pub fn Strip.place(self, at: Size) -> Place {
+  // The claims about curves rest on this: a strip keeps to its own row or column.
   claim if at == @origin() { result == @through }
   claim if @direction is :waterline { result.level == @through.level and result.station == at }
   claim if @direction is :section { result.station == @through.station and result.level == at }
@@ -43,8 +43,8 @@ pub fn Line.place(self, at: Size) -> Place {
   }
 }
 
-// The position or the height of a cell in the line.
-pub fn Line.coordinate(self, hull: Hull, at: Size) -> Length {
+// The position or the height of a cell in the strip.
+pub fn Strip.coordinate(self, hull: Hull, at: Size) -> Length {
   match @direction {
     :waterline => hull.stations[at].position
     :section => hull.heights[at]
@@ -53,7 +53,7 @@ pub fn Line.coordinate(self, hull: Hull, at: Size) -> Length {
 
 pub data Neighbor { at: Size, value: Length }
 
-// A curve covers the cells from `first` to `last` of its line. Its nearest neighbors come first.
+// A curve covers the cells from `first` to `last` of its strip. Its nearest neighbors come first.
 pub data Curve { first: Size, last: Size, neighbors: List<Neighbor> }
 
 // Whether `a` is below or ahead of the edge, and `b` is above or behind it.
@@ -98,70 +98,70 @@ spec fn is_lone(hull: Hull, edge: Edge, place: Place) -> Bool {
 
 // The curve covers the cell that's being checked, and goes through other cells' true values. It
 // uses none of them twice, and none that's set aside.
-spec fn is_anchored(hull: Hull, line: Line, set_aside: Set<Place>, curve: Curve) -> Bool {
-  curve.first <= line.origin() <= curve.last < line.size(hull)
-    and line.origin() - 4 <= curve.first
-    and curve.last <= line.origin() + 4
+spec fn is_anchored(hull: Hull, strip: Strip, set_aside: Set<Place>, curve: Curve) -> Bool {
+  curve.first <= strip.origin() <= curve.last < strip.size(hull)
+    and strip.origin() - 4 <= curve.first
+    and curve.last <= strip.origin() + 4
     and every index, neighbor in curve.neighbors {
       curve.first <= neighbor.at <= curve.last
-        and neighbor.at != line.origin()
+        and neighbor.at != strip.origin()
         and (every earlier in 0..index { curve.neighbors[earlier].at != neighbor.at })
-        and not set_aside.has(line.place(neighbor.at))
-        and hull.cell(line.place(neighbor.at)).value() == neighbor.value
+        and not set_aside.has(strip.place(neighbor.at))
+        and hull.cell(strip.place(neighbor.at)).value() == neighbor.value
     }
 }
 
 // There's no dash from `first` to `last`, and no edge between any two of those cells. In the main
 // table, none of them is at a station that's in doubt.
-spec fn is_unbroken(hull: Hull, line: Line, first: Size, last: Size) -> Bool {
-  (every at in first..last + 1 { hull.cell(line.place(at)) is not :dash })
-    and (line.through.level >= hull.heights.size
-      or every at in first..last + 1 { not hull.stations[line.place(at).station].is_in_doubt })
+spec fn is_unbroken(hull: Hull, strip: Strip, first: Size, last: Size) -> Bool {
+  (every at in first..last + 1 { hull.cell(strip.place(at)) is not :dash })
+    and (strip.through.level >= hull.heights.size
+      or every at in first..last + 1 { not hull.stations[strip.place(at).station].is_in_doubt })
     and every edge in hull.edges {
       every a in first..last + 1 {
-        every b in first..last + 1 { not separates(hull, edge, line.place(a), line.place(b)) }
+        every b in first..last + 1 { not separates(hull, edge, strip.place(a), strip.place(b)) }
       }
     }
 }
 
 // All that a curve has to be, before a value is compared with it.
-pub spec fn is_sound(hull: Hull, line: Line, set_aside: Set<Place>, curve: Curve) -> Bool {
+pub spec fn is_sound(hull: Hull, strip: Strip, set_aside: Set<Place>, curve: Curve) -> Bool {
   3 <= curve.neighbors.size <= 4
-    and is_anchored(hull, line, set_aside, curve)
-    and is_unbroken(hull, line, curve.first, curve.last)
+    and is_anchored(hull, strip, set_aside, curve)
+    and is_unbroken(hull, strip, curve.first, curve.last)
 }
 
 // Returns true if one curve may cover the cells from `first` to `last`.
-fn is_smooth(hull: Hull, line: Line, first: Size, last: Size) -> Bool {
-  require hull.has(line.through), last < line.size(hull)
-  claim result == is_unbroken(hull, line, first, last)
+fn is_smooth(hull: Hull, strip: Strip, first: Size, last: Size) -> Bool {
+  require hull.has(strip.through), last < strip.size(hull)
+  claim result == is_unbroken(hull, strip, first, last)
 
-  is_in_main_table = hull.part_of(line.through) is :main_table
+  is_in_main_table = hull.part_of(strip.through) is :main_table
   for at in first..last + 1 {
-    place = line.place(at)
+    place = strip.place(at)
     if hull.cell(place) is :dash { return false }
     if is_in_main_table and hull.stations[place.station].is_in_doubt { return false }
   }
 
-  not hull.edges.any(edge => crosses(hull, edge, line, first, last))
+  not hull.edges.any(edge => crosses(hull, edge, strip, first, last))
 }
 
 // Looks at every cell and not just the ends, since an edge may dip through a waterline and back.
-fn crosses(hull: Hull, edge: Edge, line: Line, first: Size, last: Size) -> Bool {
-  require hull.has(line.through), last < line.size(hull)
+fn crosses(hull: Hull, edge: Edge, strip: Strip, first: Size, last: Size) -> Bool {
+  require hull.has(strip.through), last < strip.size(hull)
   claim result
-    == ((any a in first..last + 1 { hull.side(edge, line.place(a)) < 0 })
-      and any b in first..last + 1 { hull.side(edge, line.place(b)) > 0 })
+    == ((any a in first..last + 1 { hull.side(edge, strip.place(a)) < 0 })
+      and any b in first..last + 1 { hull.side(edge, strip.place(b)) > 0 })
 
   // A section is all at one position.
-  if edge is :across(_) and line.direction is :section { return false }
+  if edge is :across(_) and strip.direction is :section { return false }
 
   var has_one_side = false, has_other_side = false
   for at in first..last + 1 {
-    invariant has_one_side == any a in first..at { hull.side(edge, line.place(a)) < 0 }
-    invariant has_other_side == any b in first..at { hull.side(edge, line.place(b)) > 0 }
+    invariant has_one_side == any a in first..at { hull.side(edge, strip.place(a)) < 0 }
+    invariant has_other_side == any b in first..at { hull.side(edge, strip.place(b)) > 0 }
 
-    side = hull.side(edge, line.place(at))
+    side = hull.side(edge, strip.place(at))
     if side < 0 { has_one_side = true }
     if side > 0 { has_other_side = true }
   }
@@ -169,34 +169,34 @@ fn crosses(hull: Hull, edge: Edge, line: Line, first: Size, last: Size) -> Bool 
   has_one_side and has_other_side
 }
 
-// Returns the curve that the line's cell is compared with, or none if it has too few neighbors.
+// Returns the curve that the strip's cell is compared with, or none if it has too few neighbors.
 // The curve passes over values that are set aside or impossible, without using them.
-pub fn curve(hull: Hull, line: Line, set_aside: Set<Place>) -> Curve? {
-  require hull.has(line.through)
-  claim if result is some(found) { is_sound(hull, line, set_aside, found) }
+pub fn curve(hull: Hull, strip: Strip, set_aside: Set<Place>) -> Curve? {
+  require hull.has(strip.through)
+  claim if result is some(found) { is_sound(hull, strip, set_aside, found) }
 
   // A line's value serves in no curve outside its own row, and has no neighbor outside it.
   claim if result is some(found) {
     every neighbor in found.neighbors {
-      line.place(neighbor.at).level == line.through.level
-        or max(line.place(neighbor.at).level, line.through.level) < hull.heights.size
+      strip.place(neighbor.at).level == strip.through.level
+        or max(strip.place(neighbor.at).level, strip.through.level) < hull.heights.size
     }
   }
 
-  if line.direction is :section and hull.part_of(line.through) is :lines { return none }
+  if strip.direction is :section and hull.part_of(strip.through) is :lines { return none }
 
-  origin = line.origin()
+  origin = strip.origin()
   lowest = max(origin - reach, 0)
-  highest = min(origin + reach, line.size(hull) - 1)
-  var best = gather(hull, line, set_aside, lowest, highest)
+  highest = min(origin + reach, strip.size(hull) - 1)
+  var best = gather(hull, strip, set_aside, lowest, highest)
 
   // A cell that's right on an edge can have a curve on either side of it, but not on both. Its
   // nearest neighbor may have been on the poorer side, so this tries each stretch by itself.
   var last = origin
   for first in lowest..=origin {
     if best.neighbors.size == max_neighbors or hull.edges.is_empty() { break }
-    while last < highest and is_smooth(hull, line, first, last + 1) { last += 1 }
-    other = gather(hull, line, set_aside, first, last)
+    while last < highest and is_smooth(hull, strip, first, last + 1) { last += 1 }
+    other = gather(hull, strip, set_aside, first, last)
     if other.neighbors.size > best.neighbors.size { best = other }
   }
 
@@ -204,12 +204,12 @@ pub fn curve(hull: Hull, line: Line, set_aside: Set<Place>) -> Curve? {
 }
 
 // Takes the nearest neighbors that it can, from among the cells `lowest` to `highest`.
-fn gather(hull: Hull, line: Line, set_aside: Set<Place>, lowest: Size, highest: Size) -> Curve {
-  require hull.has(line.through), line.origin() <= highest < line.size(hull)
-  claim is_anchored(hull, line, set_aside, result) and result.neighbors.size <= 4
-  claim result.neighbors.is_empty() or is_unbroken(hull, line, result.first, result.last)
+fn gather(hull: Hull, strip: Strip, set_aside: Set<Place>, lowest: Size, highest: Size) -> Curve {
+  require hull.has(strip.through), strip.origin() <= highest < strip.size(hull)
+  claim is_anchored(hull, strip, set_aside, result) and result.neighbors.size <= 4
+  claim result.neighbors.is_empty() or is_unbroken(hull, strip, result.first, result.last)
 
-  origin = line.origin()
+  origin = strip.origin()
   var found = Curve { first: origin, last: origin, neighbors: [] }
   for distance in 1..=reach {
     for side, at in [origin - distance, origin + distance] {
@@ -217,8 +217,8 @@ fn gather(hull: Hull, line: Line, set_aside: Set<Place>, lowest: Size, highest: 
       invariant origin - distance < found.first or (side > 0 and origin - distance == found.first)
       invariant found.last < origin + distance or (side > 1 and found.last == origin + distance)
 
-      if lowest <= at <= highest and not set_aside.has(line.place(at)) {
-        found.offer(hull, line, at)
+      if lowest <= at <= highest and not set_aside.has(strip.place(at)) {
+        found.offer(hull, strip, at)
       }
     }
   }
@@ -227,12 +227,12 @@ fn gather(hull: Hull, line: Line, set_aside: Set<Place>, lowest: Size, highest: 
 }
 
 // Extends the curve through the cell `at`, if it needs another neighbor and may use that one.
-fn Curve.offer(edit self, hull: Hull, line: Line, at: Size) {
+fn Curve.offer(edit self, hull: Hull, strip: Strip, at: Size) {
   if @neighbors.size >= max_neighbors { return }
-  value = hull.cell(line.place(at)).value() else return
+  value = hull.cell(strip.place(at)).value() else return
   first = min(@first, at)
   last = max(@last, at)
-  if not is_smooth(hull, line, first, last) { return }
+  if not is_smooth(hull, strip, first, last) { return }
 
   @first = first
   @last = last

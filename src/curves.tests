@@ -29,8 +29,8 @@ fn neighbors(
   level: Size,
   set_aside: [Place] = [],
 ) -> List<Int> {
-  line = Line { through: Place { station, level }, direction }
-  found = curve(hull, line, Set.of(set_aside)) else return []
+  strip = Strip { through: Place { station, level }, direction }
+  found = curve(hull, strip, Set.of(set_aside)) else return []
   found.neighbors.map(neighbor => Int(neighbor.at))
 }
 
@@ -107,10 +107,10 @@ test "a curve has as many neighbors as any stretch without a dash or an edge" (
   set_aside = Set.of(passed_over.map(((station, level)) => Place { station, level }))
   for place in hull.places() {
     for direction in Direction.all {
-      line = Line { through: place, direction }
+      strip = Strip { through: place, direction }
       most =
-        most_neighbors_in(hull, List.filled_by(7, at => line.place(at)), line.origin(), set_aside)
-      count = curve(hull, line, set_aside)?.neighbors.size
+        most_neighbors_in(hull, List.filled_by(7, at => strip.place(at)), strip.origin(), set_aside)
+      count = curve(hull, strip, set_aside)?.neighbors.size
       expect count == if most < 3 { none } else { some(min(most, 4)) }
     }
   }

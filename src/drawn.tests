@@ -44,29 +44,29 @@ fn with_edge(hull: Hull, edge: Edge) -> Hull {
 pub type StationIndex = Size where it < 11
 pub type LevelIndex = Size where it < 7
 
-// A mistake of two feet or more, in a hull that has up to 12 cells in each of up to 7 lines.
-pub data Blunder { along: Along, line: Index, feet: Feet }
+// A mistake of two feet or more, in a hull that has up to 12 cells in each of up to 7 strips.
+pub data Blunder { along: Along, strip: Index, feet: Feet }
 pub type Along = Size where it < 12
 pub type Feet = Int where 2 <= it.abs() <= 100
 
-// A side that curves in toward both ends, with a few slips in it. With under four lines, values are
-// blamed in twos and threes.
+// A side that curves in toward both ends, with a few slips in it. With under four strips, values
+// are blamed in twos and threes.
 pub data Side {
   direction: Direction,
   size: SideSize,
-  line_count: LineCount,
+  strip_count: StripCount,
   bulge: u8,
   has_middle_body: Bool,
   slips: [SideSlip?; 3],
 }
 
-pub data SideSlip { along: Along, line: Index, count: i8 }
+pub data SideSlip { along: Along, strip: Index, count: i8 }
 pub type SideSize = Int where 5 <= it <= 12
-pub type LineCount = Int where 1 <= it <= 4
+pub type StripCount = Int where 1 <= it <= 4
 
 pub fn Side.hull(self) -> Hull {
   long = List.filled_by(@size, index => 24 * index)
-  short = long[..@line_count]
+  short = long[..@strip_count]
   var hull = if @direction is :waterline {
     measure(long, short, (x, _) => @half_width(x))
   } else {
@@ -75,8 +75,8 @@ pub fn Side.hull(self) -> Hull {
 
   for drawn in @slips {
     slip = drawn else continue
-    (along, line) = (slip.along % @size, slip.line % @line_count)
-    place = if @direction is :waterline { at(along, line) } else { at(line, along) }
+    (along, strip) = (slip.along % @size, slip.strip % @strip_count)
+    place = if @direction is :waterline { at(along, strip) } else { at(strip, along) }
     hull = shifted(hull, place, slip.count) else continue
   }
 

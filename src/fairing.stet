@@ -1,6 +1,6 @@
 // Works out what a half-width would be on a fair hull, from the curves through its neighbors.
 // These are estimates in sixteenths of an inch, so they're floats. No measurement is made from one.
-import ./curves { Curve, Direction, Line }
+import ./curves { Curve, Direction, Strip }
 import ./hulls { Hull, Place }
 import ./lengths { Length }
 
@@ -51,8 +51,8 @@ pub fn fit(hull: Hull, place: Place, set_aside: Set<Place>, tolerance: Tolerance
   claim (result?.section is not none) == (curve_at(hull, place, :section, set_aside) is not none)
   claim if result is some(found) { found.waterline is not none or found.section is not none }
 
-  waterline = estimate(hull, Line { through: place, direction: :waterline }, set_aside, tolerance)
-  section = estimate(hull, Line { through: place, direction: :section }, set_aside, tolerance)
+  waterline = estimate(hull, Strip { through: place, direction: :waterline }, set_aside, tolerance)
+  section = estimate(hull, Strip { through: place, direction: :section }, set_aside, tolerance)
   combined = if waterline is some(first) and section is some(second) {
     combine(first, second)
   } else {
@@ -70,7 +70,7 @@ pub spec fn curve_at(
 ) -> Curve? {
   require hull.has(place)
 
-  curves.curve(hull, Line { through: place, direction }, set_aside)
+  curves.curve(hull, Strip { through: place, direction }, set_aside)
 }
 
 // A fit rests on its curves' neighbors alone. Two hulls on one grid that give a place the same
@@ -90,22 +90,22 @@ pub proof fn only_neighbors_count(
     if fit(b, place, set_aside, tolerance) returns fit_b { identical(fit_a, fit_b) }
   }
 
-  estimates_agree(a, b, Line { through: place, direction: :waterline }, set_aside, tolerance)
-  estimates_agree(a, b, Line { through: place, direction: :section }, set_aside, tolerance)
+  estimates_agree(a, b, Strip { through: place, direction: :waterline }, set_aside, tolerance)
+  estimates_agree(a, b, Strip { through: place, direction: :section }, set_aside, tolerance)
 }
 
 proof fn estimates_agree(
   a: Hull,
   b: Hull,
-  line: Line,
+  strip: Strip,
   set_aside: Set<Place>,
   tolerance: Tolerance,
 ) {
-  require a.has(line.through), a.heights == b.heights, a.stations.size == b.stations.size
+  require a.has(strip.through), a.heights == b.heights, a.stations.size == b.stations.size
   require every number, station in a.stations { station.position == b.stations[number].position }
-  require curves.curve(a, line, set_aside) == curves.curve(b, line, set_aside)
-  claim if estimate(a, line, set_aside, tolerance) returns estimate_a {
-    if estimate(b, line, set_aside, tolerance) returns estimate_b {
+  require curves.curve(a, strip, set_aside) == curves.curve(b, strip, set_aside)
+  claim if estimate(a, strip, set_aside, tolerance) returns estimate_a {
+    if estimate(b, strip, set_aside, tolerance) returns estimate_b {
       identical(estimate_a, estimate_b)
     }
   }
@@ -127,10 +127,10 @@ fn combine(a: Estimate, b: Estimate) -> Estimate {
 // A neighbor's half-width, and its distance from the cell that's being checked.
 data Point { distance: F64, value: F64 }
 
-fn estimate(hull: Hull, line: Line, set_aside: Set<Place>, tolerance: Tolerance) -> Estimate? {
-  curve = try curves.curve(hull, line, set_aside)
-  is_at_end = curve.first == line.origin() or curve.last == line.origin()
-  estimate_from(points_of(hull, line, curve), is_at_end, tolerance)
+fn estimate(hull: Hull, strip: Strip, set_aside: Set<Place>, tolerance: Tolerance) -> Estimate? {
+  curve = try curves.curve(hull, strip, set_aside)
+  is_at_end = curve.first == strip.origin() or curve.last == strip.origin()
+  estimate_from(points_of(hull, strip, curve), is_at_end, tolerance)
 }
 
 // A curve is trusted less where the hull bends hard. The steps from a straight line to a parabola,
@@ -160,10 +160,10 @@ fn Estimate.widened(self, more: F64) -> Estimate {
 // An estimate gets twice the room if there's no fourth neighbor, or no second curve, to confirm it.
 fn Estimate.unconfirmed(self) -> Estimate { @widened(@allowance) }
 
-fn points_of(hull: Hull, line: Line, curve: Curve) -> List<Point> {
-  origin = line.coordinate(hull, line.origin())
+fn points_of(hull: Hull, strip: Strip, curve: Curve) -> List<Point> {
+  origin = strip.coordinate(hull, strip.origin())
   curve.neighbors.map(neighbor => Point {
-    distance: F64(line.coordinate(hull, neighbor.at).sixteenths - origin.sixteenths),
+    distance: F64(strip.coordinate(hull, neighbor.at).sixteenths - origin.sixteenths),
     value: F64(neighbor.value.sixteenths),
   })
 }

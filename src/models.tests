@@ -15,17 +15,17 @@ pub fn most_neighbors(hull: Hull, place: Place, set_aside: Set<Place>) -> Int {
   )
 }
 
-pub fn most_neighbors_in(hull: Hull, line: [Place], origin: Int, set_aside: Set<Place>) -> Int {
+pub fn most_neighbors_in(hull: Hull, strip: [Place], origin: Int, set_aside: Set<Place>) -> Int {
   var most = 0
   for first in max(0, origin - 4)..=origin {
-    for last in origin..=min(line.size - 1, origin + 4) {
-      stretch = line[first..last + 1]
+    for last in origin..=min(strip.size - 1, origin + 4) {
+      stretch = strip[first..last + 1]
       if stretch.any(place => hull.cell(place) is :dash) { continue }
       if hull.edges.any(edge => straddles(hull, edge, stretch)) { continue }
       most = max(
         most,
         stretch.count(
-          place => place != line[origin]
+          place => place != strip[origin]
             and not set_aside.has(place)
             and hull.cell(place).value() is not none
         ),
@@ -66,7 +66,7 @@ pub fn run_length(hull: Hull, place: Place, station_step: Int, level_step: Int) 
   count
 }
 
-// Returns each place alone, then each pair and each three that are within four cells of a line.
+// Returns each place alone, then each pair and each three that are within four cells of a strip.
 pub fn candidates(hull: Hull) -> List<List<Place>> {
   var groups: List<List<Place>> = hull.places().map(place => [place])
   for size in 2..=3 {
@@ -150,7 +150,7 @@ fn put_back_slowly(hull: Hull, take set_aside: Set<Place>) -> Set<Place> {
   set_aside
 }
 
-fn shares_line(group: [Place], place: Place) -> Bool {
+fn shares_strip(group: [Place], place: Place) -> Bool {
   group.all(other => other.level == place.level)
     or group.all(other => other.station == place.station)
 }
@@ -165,7 +165,7 @@ fn stand_in_slowly(hull: Hull, group: [Place], set_aside: Set<Place>) -> Place? 
   others = set_aside.difference(Set.of(group))
   var strains = List<(Place, F64)>()
   for place in hull.places() {
-    if set_aside.has(place) or not shares_line(group, place) { continue }
+    if set_aside.has(place) or not shares_strip(group, place) { continue }
     if group.all(member => cells_apart(member, place) > 4) { continue }
     value = hull.cell(place).value() else continue
     fit = fairing.fit(hull, place, others, default_tolerance) else continue
@@ -179,7 +179,7 @@ fn stand_in_slowly(hull: Hull, group: [Place], set_aside: Set<Place>) -> Place? 
 }
 
 fn leaves_no_curve_slowly(hull: Hull, group: [Place], set_aside: Set<Place>) -> Bool {
-  others = hull.places().filter(place => shares_line(group, place) and not group.has(place))
+  others = hull.places().filter(place => shares_strip(group, place) and not group.has(place))
   others.all(
     place => hull.cell(place).value() is none or most_neighbors(hull, place, set_aside) < 3
   )

@@ -1,5 +1,5 @@
 // Decides which values are suspect.
-import ./curves { Curve, Direction, Line, reach }
+import ./curves { Curve, Direction, Strip, reach }
 import ./fairing { Fit, Tolerance }
 import ./hulls { Hull, Part, Place }
 import ./lengths { Reading }
@@ -38,7 +38,7 @@ type Verdict = no_hull | fair | loose | unchecked | kept_close | kept_far | susp
 // One value or a few that don't fit. The strain is the least of theirs.
 data Bump { places: List<Place>, strain: F64 }
 
-// The ways that two or three values can lie within four cells of a line, as steps from the first.
+// The ways that two or three values can lie within four cells of a strip, as steps from the first.
 const group_shapes: List<List<Int>> = [[0, 1], [0, 2], [0, 3], [0, 1, 2], [0, 1, 3], [0, 2, 3]]
 
 // Leaving out a few good values can take a true bend out of their curves, so a group gets twice the
@@ -255,7 +255,7 @@ fn judge(hull: Hull, within: Part, tolerance: Tolerance) -> Findings {
     if hull.has_in(within, place) and hull.cell(place) is not :dash and not result.lists(place) {
       any direction: Direction {
         any curve: Curve {
-          curves.is_sound(hull, Line { through: place, direction }, set_aside, curve)
+          curves.is_sound(hull, Strip { through: place, direction }, set_aside, curve)
         }
       }
     }
@@ -344,21 +344,21 @@ fn Search.bumps_at(self, hull: Hull, place: Place) -> List<Bump> {
   // A bad neighbor looks like a hard bend, and so earns a value more room the worse it is. With no
   // second curve to give them away, mistakes could hide each other, so they're also tried together.
   if fit.only_direction() is some(direction) {
-    groups = groups_on(hull, Line { through: place, direction })
+    groups = groups_on(hull, Strip { through: place, direction })
     bumps.append(groups.filter_map(group => @group_bump(hull, group, direction)))
   }
 
   bumps
 }
 
-// Returns every group of nearby places in the line that includes its own place.
-fn groups_on(hull: Hull, line: Line) -> List<List<Place>> {
+// Returns every group of nearby places in the strip that includes its own place.
+fn groups_on(hull: Hull, strip: Strip) -> List<List<Place>> {
   var groups = List<List<Place>>()
   for shape in group_shapes {
     for own_step in shape {
-      indexes = shape.map(step => line.origin() - own_step + step)
-      if indexes.all(at => 0 <= at < line.size(hull)) {
-        groups.push(indexes.map(at => line.place(at)))
+      indexes = shape.map(step => strip.origin() - own_step + step)
+      if indexes.all(at => 0 <= at < strip.size(hull)) {
+        groups.push(indexes.map(at => strip.place(at)))
       }
     }
   }
@@ -412,7 +412,7 @@ fn Search.has_bump_near(self, hull: Hull, place: Place) -> Bool {
   ([place] + within_reach(hull, place)).any(other => not @bumps_at(hull, other).is_empty())
 }
 
-// If three values leave no curve for the rest of their line, nothing confirms that they're the
+// If three values leave no curve for the rest of their strip, nothing confirms that they're the
 // mistakes, so their stand-in is blamed in their place. Returns true if any was.
 fn Search.blame_stand_ins(edit self, hull: Hull) -> Bool {
   groups = replace(edit @groups, [])
@@ -428,11 +428,11 @@ fn Search.blame_stand_ins(edit self, hull: Hull) -> Bool {
   @groups.size < groups.size
 }
 
-// This goes round from the group, so that a long line's groups don't all search the same stretch.
+// This goes round from the group, so that a long strip's groups don't all search the same stretch.
 fn Search.leaves_no_curve(self, hull: Hull, group: [Place]) -> Bool {
-  line = line_of(group)
-  for step in 1..line.size(hull) {
-    place = line.place((line.origin() + step) % line.size(hull))
+  strip = strip_of(group)
+  for step in 1..strip.size(hull) {
+    place = strip.place((strip.origin() + step) % strip.size(hull))
     if group.has(place) or hull.cell(place).value() is none { continue }
     if fairing.fit(hull, place, @set_aside, @tolerance) is not none { return false }
   }
@@ -451,13 +451,13 @@ fn Search.name_stand_ins(edit self, hull: Hull) {
 // value near the group that leaves no bump if it's set aside in their place. Of several, it's the
 // first with the most strain. What's set aside ends up as it was.
 fn Search.stand_in(edit self, hull: Hull, group: [Place]) -> Place? {
-  line = line_of(group)
-  last = Line { ..line, through: group[group.size - 1] }.origin()
+  strip = strip_of(group)
+  last = Strip { ..strip, through: group[group.size - 1] }.origin()
   for place in group { @set_aside.swap_remove(place) }
 
   var best: Place? = none, most_strain = -F64.infinity()
-  for at in max(line.origin() - reach, 0)..=min(last + reach, line.size(hull) - 1) {
-    place = line.place(at)
+  for at in max(strip.origin() - reach, 0)..=min(last + reach, strip.size(hull) - 1) {
+    place = strip.place(at)
     if group.has(place) or @set_aside.has(place) { continue }
     value = hull.cell(place).value() else continue
     fit = fairing.fit(hull, place, @set_aside, @tolerance) else continue
@@ -477,9 +477,9 @@ fn Search.stand_in(edit self, hull: Hull, group: [Place]) -> Place? {
 }
 
 // The row or column that a group lies in, through its first place.
-fn line_of(group: [Place]) -> Line {
+fn strip_of(group: [Place]) -> Strip {
   direction: Direction = if group[0].level == group[1].level { :waterline } else { :section }
-  Line { through: group[0], direction }
+  Strip { through: group[0], direction }
 }
 
 // Returns every place whose curves could pass through this one.
@@ -535,17 +535,17 @@ fn Search.verdict(self, hull: Hull, place: Place) -> Verdict {
 pub proof fn curves_avoid_suspect_edges(
   hull: Hull,
   tolerance: Tolerance,
-  line: Line,
+  strip: Strip,
   set_aside: Set<Place>,
   curve: Curve,
 ) {
-  require hull.has_in(:main_table, line.through)
+  require hull.has_in(:main_table, strip.through)
   claim if find(hull, tolerance) returns findings
       and judge(hull, :lines, tolerance) returns in_lines
       and with_doubts(hull, in_lines.suspects) returns marked
-      and curves.is_sound(marked, line, set_aside, curve) {
+      and curves.is_sound(marked, strip, set_aside, curve) {
     every at in curve.first..curve.last + 1 {
-      not casts_doubt(hull, findings.suspects, line.place(at).station)
+      not casts_doubt(hull, findings.suspects, strip.place(at).station)
     }
   }
 }

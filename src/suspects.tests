@@ -51,23 +51,23 @@ test "mistakes that are side by side are each found" {
   expect suspected(hull) == [at(5, 4), second]
 }
 
-// Makes the mistakes on flat sides, and expects just those to be found. With under four lines, no
+// Makes the mistakes on flat sides, and expects just those to be found. With under four strips, no
 // value has a curve across them.
-fn expect_found(direction: Direction, line_count: Int, blunders: [Blunder], size: Size = 12) {
+fn expect_found(direction: Direction, strip_count: Int, blunders: [Blunder], size: Size = 12) {
   long = List.filled_by(size, index => 24 * index)
   is_waterline = direction is :waterline
   (positions, heights) = if is_waterline {
-    (long, long[..line_count])
+    (long, long[..strip_count])
   } else {
-    (long[..line_count], long)
+    (long[..strip_count], long)
   }
 
   fair = measure(positions, heights, (x, z) => 1500.0 + x / 4.0 + z / 8.0)
 
   var shifts = Map<Place, Int>()
   for blunder in blunders {
-    line = blunder.line % line_count
-    shifts[if is_waterline { at(blunder.along, line) } else { at(line, blunder.along) }] =
+    strip = blunder.strip % strip_count
+    shifts[if is_waterline { at(blunder.along, strip) } else { at(strip, blunder.along) }] =
       12 * blunder.feet
   }
 
@@ -77,32 +77,32 @@ fn expect_found(direction: Direction, line_count: Int, blunders: [Blunder], size
 
 test "any two large mistakes are both found, and no good value is blamed" (
   direction: Direction,
-  top_line: Index,
+  top_strip: Index,
   first: Blunder,
   second: Blunder,
 ) {
-  expect_found(direction, top_line + 1, [first, second])
+  expect_found(direction, top_strip + 1, [first, second])
 
   // These are the hardest, and are seldom drawn.
   twin = Blunder { ..first, along: (first.along + each(1..4)) % 12 }
-  expect_found(direction, top_line + 1, [first, twin])
+  expect_found(direction, top_strip + 1, [first, twin])
 }
 
 test "three large mistakes within four cells, away from the ends, are all found" (
   direction: Direction,
-  top_line: Index,
-  line: Index,
+  top_strip: Index,
+  strip: Index,
   feet: [Feet; 3],
   are_alike: Bool,
 ) {
   cells = each([4, 5, 6], [4, 5, 7], [4, 6, 7])
   blunders = List.filled_by(3, index => Blunder {
     along: cells[index],
-    line,
+    strip,
     feet: feet[if are_alike { 0 } else { index }],
   })
 
-  expect_found(direction, top_line + 1, blunders)
+  expect_found(direction, top_strip + 1, blunders)
 }
 
 test "two large mistakes among 7 to 11 cells are both found, and no stand-in takes their place" {
@@ -111,8 +111,8 @@ test "two large mistakes among 7 to 11 cells are both found, and no stand-in tak
     for first in 0..last {
       for (a, b) in [(2, 2), (2, -2), (5, 4), (-4, -5), (10, 2), (3, -100)] {
         blunders = [
-          Blunder { along: first, line: 0, feet: a },
-          Blunder { along: last, line: 0, feet: b },
+          Blunder { along: first, strip: 0, feet: a },
+          Blunder { along: last, strip: 0, feet: b },
         ]
         expect_found(:waterline, 1, blunders, size)
       }
@@ -281,7 +281,7 @@ test "a table is judged just as if its suspects were impossible figures" (
   expect_only_suspects_left_out(damaged(top_level + 1, damages))
 }
 
-// Tries a slip in each cell of lone lines of many shapes, which have no suspects without it.
+// Tries a slip in each cell of lone strips of many shapes, which have no suspects without it.
 fn for_each_lone_slip(size: SideSize, check: fn(Hull, Place)) {
   for direction in Direction.all {
     for bulge in 0..=250 by 10 {
@@ -289,7 +289,7 @@ fn for_each_lone_slip(size: SideSize, check: fn(Hull, Place)) {
         fair = Side {
           direction,
           size,
-          line_count: 1,
+          strip_count: 1,
           bulge: u8(bulge),
           has_middle_body,
           slips: [none; 3],
@@ -331,7 +331,7 @@ test "three values are never blamed for one slip if that leaves nothing else che
   })
 }
 
-test "each slip in a line of six is judged as the slow model judges it" {
+test "each slip in a strip of six is judged as the slow model judges it" {
   for_each_lone_slip(6, (hull, _) => expect_as_modeled(hull))
 }
 
