@@ -105,7 +105,7 @@ test "a curve has as many neighbors as any stretch without a dash or an edge" (
 ) {
   hull = damaged(7, damages)
   set_aside = Set.of(passed_over.map(((station, level)) => Place { station, level }))
-  for place in hull.places() {
+  for place in hull.places(:main_table) {
     for direction in Direction.all {
       strip = Strip { through: place, direction }
       most =

@@ -120,7 +120,7 @@ pub fn with_lines(hull: Hull, entries: [[Entry; 7]; 3]) -> Hull {
 pub type Keeps = [[Bool; 10]; 7]
 
 pub fn with_keeps(hull: Hull, keeps: Keeps) -> Hull {
-  places = (hull.places() + hull.places(:lines)).filter(
+  places = (hull.places(:main_table) + hull.places(:lines)).filter(
     place => keeps[place.station][place.level] and hull.cell(place).value() is not none
   )
   Hull { ..hull, kept: Set.of(places) }

@@ -8,12 +8,12 @@ import ./lengths { Length }
 pub type Tolerance = Length where it.sixteenths > 0, "must be more than 0-0-0"
 pub const default_tolerance: Tolerance = Length { sixteenths: 3 }
 
-// A value is fair if it's within `allowance` of `center`.
-pub data Estimate { center: F64, allowance: F64 }
+// A value is fair if it's within `room` of `center`.
+pub data Estimate { center: F64, room: F64 }
 
-// Returns the distance from the center, in allowances.
+// Returns the distance from the center, as a multiple of the room.
 pub fn Estimate.strain(self, value: Length) -> F64 {
-  (F64(value.sixteenths) - @center).abs() / @allowance
+  (F64(value.sixteenths) - @center).abs() / @room
 }
 
 pub fn Estimate.admits(self, value: Length) -> Bool { @strain(value) <= 1.0 }
@@ -24,10 +24,10 @@ const max_room = 96.0
 // Rounding can leave a room of exactly six inches a hair over.
 const rounding = 1e-6
 
-// Whether the allowance is narrow enough for a value that it admits to count as checked. What's
+// Whether the room is small enough for a value that it admits to count as checked. What's
 // forgiven for rounding is never granted to the value itself.
 pub fn Estimate.holds_close(self, value: Length) -> Bool {
-  @allowance <= max_room + rounding and @is_near(value)
+  @room <= max_room + rounding and @is_near(value)
 }
 
 pub fn Estimate.is_near(self, value: Length) -> Bool {
@@ -113,14 +113,14 @@ proof fn estimates_agree(
 
 // Takes a weighted mean, which leans toward the surer curve. A copying mistake leaves both curves
 // pointing to one value, so if they disagree, that's likelier to be the hull's own shape, and the
-// allowance grows to match.
+// room grows to match.
 fn combine(a: Estimate, b: Estimate) -> Estimate {
-  spread = a.allowance.hypot(b.allowance)
-  share_of_b = (a.allowance / spread).powi(2)
+  spread = a.room.hypot(b.room)
+  share_of_b = (a.room / spread).powi(2)
   disagreement = 3.0 * (a.center - b.center).abs() / spread
   Estimate {
     center: a.center + share_of_b * (b.center - a.center),
-    allowance: a.allowance * b.allowance / spread * max(1.0, disagreement),
+    room: a.room * b.room / spread * max(1.0, disagreement),
   }
 }
 
@@ -153,12 +153,10 @@ fn estimate_from(points: [Point], is_at_end: Bool, tolerance: Tolerance) -> Esti
   }
 }
 
-fn Estimate.widened(self, more: F64) -> Estimate {
-  Estimate { ..self, allowance: @allowance + more }
-}
+fn Estimate.widened(self, more: F64) -> Estimate { Estimate { ..self, room: @room + more } }
 
 // An estimate gets twice the room if there's no fourth neighbor, or no second curve, to confirm it.
-fn Estimate.unconfirmed(self) -> Estimate { @widened(@allowance) }
+fn Estimate.unconfirmed(self) -> Estimate { @widened(@room) }
 
 fn points_of(hull: Hull, strip: Strip, curve: Curve) -> List<Point> {
   origin = strip.coordinate(hull, strip.origin())
@@ -169,9 +167,9 @@ fn points_of(hull: Hull, strip: Strip, curve: Curve) -> List<Point> {
 }
 
 // Returns the value at distance 0 of the polynomial through the points, by Lagrange's formula. The
-// allowance is how far that could move if each point were off by `slack`.
+// room is how far that could move if each point were off by `slack`.
 fn interpolate(points: [Point], slack: F64) -> Estimate {
-  var center = 0.0, allowance = 0.0
+  var center = 0.0, room = 0.0
   for index, point in points {
     var weight = 1.0
     for other_index, other in points {
@@ -179,8 +177,8 @@ fn interpolate(points: [Point], slack: F64) -> Estimate {
     }
 
     center += weight * point.value
-    allowance += weight.abs() * slack
+    room += weight.abs() * slack
   }
 
-  Estimate { center, allowance }
+  Estimate { center, room }
 }

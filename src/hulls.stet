@@ -131,7 +131,7 @@ fn side_of(length: Length?, edge: Length?) -> Int {
 }
 
 // The main table's places go station by station, and the lines' go row by row.
-pub fn Hull.places(self, within: Part = :main_table) -> List<Place> {
+pub fn Hull.places(self, within: Part) -> List<Place> {
   claim every place: Place { result.has(place) == @has_in(within, place) }
 
   var places = List<Place>()

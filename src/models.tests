@@ -68,10 +68,10 @@ pub fn run_length(hull: Hull, place: Place, station_step: Int, level_step: Int) 
 
 // Returns each place alone, then each pair and each three that are within four cells of a strip.
 pub fn candidates(hull: Hull) -> List<List<Place>> {
-  var groups: List<List<Place>> = hull.places().map(place => [place])
+  var groups: List<List<Place>> = hull.places(:main_table).map(place => [place])
   for size in 2..=3 {
     for group in groups.filter(group => group.size == size - 1) {
-      for next in hull.places() {
+      for next in hull.places(:main_table) {
         if group.all(earlier => follows(next, earlier)) { groups.push(group + [next]) }
       }
     }
@@ -136,7 +136,7 @@ fn put_back_slowly(hull: Hull, take set_aside: Set<Place>) -> Set<Place> {
   var has_changed = true
   while has_changed {
     has_changed = false
-    for place in hull.places() {
+    for place in hull.places(:main_table) {
       if not set_aside.has(place) { continue }
       others = set_aside.difference(Set.of([place]))
       has_curve = fairing.fit(hull, place, others, default_tolerance) is not none
@@ -164,7 +164,7 @@ fn stand_in_slowly(hull: Hull, group: [Place], set_aside: Set<Place>) -> Place? 
   groups = candidates(hull)
   others = set_aside.difference(Set.of(group))
   var strains = List<(Place, F64)>()
-  for place in hull.places() {
+  for place in hull.places(:main_table) {
     if set_aside.has(place) or not shares_strip(group, place) { continue }
     if group.all(member => cells_apart(member, place) > 4) { continue }
     value = hull.cell(place).value() else continue
@@ -179,7 +179,8 @@ fn stand_in_slowly(hull: Hull, group: [Place], set_aside: Set<Place>) -> Place? 
 }
 
 fn leaves_no_curve_slowly(hull: Hull, group: [Place], set_aside: Set<Place>) -> Bool {
-  others = hull.places().filter(place => shares_strip(group, place) and not group.has(place))
+  others =
+    hull.places(:main_table).filter(place => shares_strip(group, place) and not group.has(place))
   others.all(
     place => hull.cell(place).value() is none or most_neighbors(hull, place, set_aside) < 3
   )

@@ -1,10 +1,10 @@
 import ./lengths { Mark }
 import ./samples { reading }
 
-// The suggestions for a value, when the curves give `center` to within `allowance` sixteenths.
-fn suggested(written: Str, center: Str, allowance: F64) -> List<Text> {
+// The suggestions for a value, when the curves give `center` to within `room` sixteenths.
+fn suggested(written: Str, center: Str, room: F64) -> List<Text> {
   length = Length.read(center) else panic("it's a length")
-  fair = Estimate { center: F64(length.sixteenths), allowance }
+  fair = Estimate { center: F64(length.sixteenths), room }
   suggest(reading(written), fair).map(suggestion => "{suggestion.reading}")
 }
 
@@ -58,15 +58,15 @@ test "the suggestions are just the fair values that are one edit away" (
   eighths: Small,
   mark: Mark,
   center: u8,
-  allowance: u8,
+  room: u8,
 ) {
   written = Reading { feet, inches, eighths, mark }
-  fair = Estimate { center: 8.0 * F64(center), allowance: 4.0 * F64(allowance) + 1.0 }
+  fair = Estimate { center: 8.0 * F64(center), room: 4.0 * F64(room) + 1.0 }
   var expected = Set<Text>()
   for all_eighths in 0..16 * 96 {
     text = "{all_eighths / 96}-{all_eighths / 8 % 12}-{all_eighths % 8}{mark.sign}"
     sixteenths = 2 * all_eighths + mark.sixteenths
-    is_fair = sixteenths >= 0 and (F64(sixteenths) - fair.center).abs() <= fair.allowance
+    is_fair = sixteenths >= 0 and (F64(sixteenths) - fair.center).abs() <= fair.room
     if is_fair and is_one_edit(text, "{written}") { expected.add(text) }
   }
 
@@ -118,6 +118,6 @@ test "where every value is fair, a figure of any size gets just the values one e
     "{meant}" == text and meant != written and meant.length() is not none
   })
 
-  found = suggest(written, Estimate { center: 0.0, allowance: 1e15 })
+  found = suggest(written, Estimate { center: 0.0, room: 1e15 })
   expect found.map(suggestion => "{suggestion.reading}").sorted() == expected.sorted()
 }

@@ -57,7 +57,7 @@ type Search {
   stand_ins: Map<Place, Place> = Map(),
 }
 
-// Whether the value is within the allowance of the curves that leave out `set_aside`.
+// Whether the value is within the room of the curves that leave out `set_aside`.
 spec fn fits_a_curve(
   hull: Hull,
   place: Place,
@@ -84,7 +84,7 @@ spec fn is_held_close(
   hull.cell(place).value() is some(value)
     and fairing.fit(hull, place, set_aside, tolerance) is some(fit)
     and (F64(value.sixteenths) - fit.combined.center).abs() <= 96.0
-    and fit.combined.allowance <= 96.000001
+    and fit.combined.room <= 96.000001
 }
 
 // How many sixteenths a kept suspect is from its curves. Any other value has none, and so does one

@@ -26,7 +26,7 @@ test "a fair hull has no suspects" {
 fn trial(count: Int) -> (Int, Int, Int) {
   hull = round_bilge()
   var tried = 0, found = 0, blamed = 0
-  for place in hull.places() {
+  for place in hull.places(:main_table) {
     for shift in [-count, count] {
       places = suspected(shifted(hull, place, shift) else continue)
       tried += 1
@@ -214,7 +214,7 @@ test "among dashes, just the values with under three neighbors each way are unch
     measure([0, 1, 2, 3, 4, 5, 6, 7, 8, 9, 10], [0, 1, 2, 3, 4, 5, 6], (x, z) => 20.0 + x + z)
   for (station, level) in dashes { hull = with_cell(hull, at(station, level), :dash) }
 
-  unchecked = hull.places().filter(
+  unchecked = hull.places(:main_table).filter(
     place => hull.cell(place) is not :dash
       and run_length(hull, place, 1, 0) < 3
       and run_length(hull, place, 0, 1) < 3
@@ -243,7 +243,7 @@ fn expect_as_modeled(hull: Hull) {
   without_suspects = with_impossible(hull, findings.suspects.map(suspect => suspect.place))
 
   var expected = Findings { suspects: [], unchecked: [], loose: [] }
-  for place in hull.places() {
+  for place in hull.places(:main_table) {
     :written(reading) = hull.cell(place) else continue
     fit = fairing.fit(without_suspects, place, set_aside, default_tolerance)
     expect (fit is not none) == (most_neighbors(hull, place, set_aside) >= 3)
@@ -254,7 +254,7 @@ fn expect_as_modeled(hull: Hull) {
       expected.suspects.push(Suspect { place, reading, fit, stand_in })
     } else if fit is none {
       expected.unchecked.push(place)
-    } else if fit is some(found) and found.combined.allowance / 16.0 > 6.0 + 1e-9 {
+    } else if fit is some(found) and found.combined.room / 16.0 > 6.0 + 1e-9 {
       expected.loose.push(place)
     }
   }
@@ -296,7 +296,7 @@ fn for_each_lone_slip(size: SideSize, check: fn(Hull, Place)) {
         }.hull()
 
         if not suspected(fair).is_empty() { continue }
-        for place in fair.places() {
+        for place in fair.places(:main_table) {
           for count in [-12, -6, 6, 12] { check(shifted(fair, place, count) else continue, place) }
         }
       }
@@ -325,7 +325,8 @@ test "good values that are blamed together for one slip name a value that explai
 test "three values are never blamed for one slip if that leaves nothing else checked" {
   for_each_lone_slip(each(5..=8), (hull, slip) => {
     findings = find(hull, default_tolerance)
-    if findings.suspects.size == 3 and findings.unchecked.size == hull.places().size - 3 {
+    if findings.suspects.size == 3
+        and findings.unchecked.size == hull.places(:main_table).size - 3 {
       expect not explains_all(hull, slip)
     }
   })
@@ -392,7 +393,7 @@ test "keeping values takes just those out of the suspects, and changes no other 
     }
   }
 
-  order = hull.places() + hull.places(:lines)
+  order = hull.places(:main_table) + hull.places(:lines)
   expected.unchecked = order.filter(place => expected.unchecked.has(place))
   expect find(hull, default_tolerance) == expected
 }
@@ -413,7 +414,7 @@ test "a line that's an edge is like its heights written out, with dashes at each
 
   doubtful =
     suspected(model).filter(place => place.level == top_level + 2).map(place => place.station)
-  hidden = hull.places().filter(place => doubtful.has(place.station))
+  hidden = hull.places(:main_table).filter(place => doubtful.has(place.station))
   for place in hidden { model = with_cell(model, place, :dash) }
 
   var expected = find(model, default_tolerance)
@@ -426,7 +427,7 @@ test "a line that's an edge is like its heights written out, with dashes at each
     }
   }
 
-  order = hull.places() + hull.places(:lines)
+  order = hull.places(:main_table) + hull.places(:lines)
   expected.suspects.sort_by(suspect => order.find(suspect.place) else panic("it's in the hull"))
   expected.unchecked = order.filter(place => expected.unchecked.has(place))
   expect find(hull, default_tolerance) == expected
