@@ -3,13 +3,13 @@ part proofs/accepting
 
 import ./fairing { Tolerance }
 import ./format
-import ./hulls { Column, Correction, Hull, Place }
+import ./hulls { LevelName, Correction, Hull, Place }
 import ./lengths { Length, Reading, is_word }
 import ./reader
 import ./report
 import ./suspects { Findings }
 
-pub data Request { station: Text, column: Column, value: Length }
+pub data Request { station: Text, level_name: LevelName, value: Length }
 
 pub data Refused { reason: Text }
 
@@ -19,14 +19,14 @@ pub Refused is Shown {
 
 // The cell that the request names has the value that it asks for, and nothing else has changed.
 spec fn grants(request: Request, before: Hull, after: Hull) -> Bool {
-  before.find_place(request.station, request.column) is some(place)
+  before.find_place(request.station, request.level_name) is some(place)
     and format.differs_only_at(after, before, place)
     and after.cell(place).value() == request.value
 }
 
 spec fn is_suggested(request: Request, hull: Hull, findings: Findings) -> Bool {
   any suspect in findings.suspects {
-    hull.find_place(request.station, request.column) == suspect.place
+    hull.find_place(request.station, request.level_name) == suspect.place
       and any suggestion in suspect.suggestions() { suggestion.value == request.value }
   }
 }
@@ -50,14 +50,14 @@ pub fn accept(text: Str, request: Request, tolerance: Tolerance) -> Text {
   // A kept value is never changed.
   claim if succeeds
       and reader.read_hull(text) returns before
-      and before.find_place(request.station, request.column) is some(named)
+      and before.find_place(request.station, request.level_name) is some(named)
       and before.kept.has(named) {
     result == text
   }
 
   hull = reader.read_hull(text)
-  place = hull.find_place(request.station, request.column) else fail Refused {
-    reason: "the table has no station {request.station} with a {request.column.kind()} {request.column}",
+  place = hull.find_place(request.station, request.level_name) else fail Refused {
+    reason: "the table has no station {request.station} with a {request.level_name.kind()} {request.level_name}",
   }
 
   if hull.cell(place).value() == request.value { return text }
@@ -70,7 +70,7 @@ pub fn accept(text: Str, request: Request, tolerance: Tolerance) -> Text {
   suggestion = suggestions.first_where(each => each.value == request.value)
     else fail Refused { reason: "{request.value} isn't a suggestion for {label}" }
 
-  line = accept_line(request.station, request.column, suspect.reading, suggestion.reading)
+  line = accept_line(request.station, request.level_name, suspect.reading, suggestion.reading)
   longer = with_line(text, line)
   spec correction = Correction { place, copied: suspect.reading, meant: suggestion.reading }
   proof reader.names_are_words(text, hull, place)
@@ -79,8 +79,8 @@ pub fn accept(text: Str, request: Request, tolerance: Tolerance) -> Text {
   longer
 }
 
-fn accept_line(station: Str, column: Column, copied: Reading, meant: Reading) -> Text {
-  "accept {station} {column} {copied} {meant}"
+fn accept_line(station: Str, level_name: LevelName, copied: Reading, meant: Reading) -> Text {
+  "accept {station} {level_name} {copied} {meant}"
 }
 
 // Adds a line, and ends it as the text's other lines end.

@@ -10,10 +10,10 @@ const plank: Str = """
   """
 
 // Returns the table's new text, or the reason for refusing.
-fn outcome(text: Str, station: Str, column: Str, value: Str) -> Text {
+fn outcome(text: Str, station: Str, level_name: Str, value: Str) -> Text {
   request = Request {
     station,
-    column: Column.read(column) else panic("it's a height or a row"),
+    level_name: LevelName.read(level_name) else panic("it's a height or a row"),
     value: Length.read(value) else panic("it's a length"),
   }
 

@@ -187,14 +187,14 @@ pub spec fn is_accept(words: [[u8]]) -> Bool { words.size > 0 and words[0] == "a
 pub spec fn is_keep(words: [[u8]]) -> Bool { words.size > 0 and words[0] == "keep" }
 
 // The cell that a station's name and a height or a row's name pick out.
-pub spec fn place_in(hull: Hull, name: [u8], column: [u8]) -> Place? {
+pub spec fn place_in(hull: Hull, name: [u8], level_word: [u8]) -> Place? {
   claim if result is some(place) { hull.has(place) }
 
   station = try hull.stations.find_where(each => each.name == name)
-  level = if column.first() is some('a'..='z' | 'A'..='Z') {
-    hull.heights.size + (try hull.rows.find_where(each => each.name == column))
+  level = if level_word.first() is some('a'..='z' | 'A'..='Z') {
+    hull.heights.size + (try hull.rows.find_where(each => each.name == level_word))
   } else {
-    try hull.heights.find(try length_in(column))
+    try hull.heights.find(try length_in(level_word))
   }
 
   Place { station, level }

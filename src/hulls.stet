@@ -185,10 +185,10 @@ pub fn Hull.holds_height(self, place: Place) -> Bool {
   @row_at(place.level) is some(row) and @rows[row].is_height()
 }
 
-// How the designer names a level.
-pub type Column = height(Length) | row(RowName)
+// How the designer names a level: by its height in the main table, or by the name of a line's row.
+pub type LevelName = height(Length) | row(RowName)
 
-pub Column is Shown {
+pub LevelName is Shown {
   fn text(self) -> Text {
     match self {
       :height(height) => "{height}"
@@ -197,21 +197,25 @@ pub Column is Shown {
   }
 }
 
-pub Column is FromText {
+pub LevelName is FromText {
   misfit = "must be feet-inches-eighths, such as 2-3-4, or a line's row, such as chine.height"
 
-  fn read(text: Str) -> Column? {
-    if begins_with_letter(text) { Column.row(text) } else { Column.height(try Length.read(text)) }
+  fn read(text: Str) -> LevelName? {
+    if begins_with_letter(text) {
+      LevelName.row(text)
+    } else {
+      LevelName.height(try Length.read(text))
+    }
   }
 }
 
-pub fn Column.kind(self) -> Str {
+pub fn LevelName.kind(self) -> Str {
   if self is :height(_) { "height" } else { "row" }
 }
 
-pub fn Hull.find_place(self, station_name: Str, column: Column) -> Place? {
+pub fn Hull.find_place(self, station_name: Str, level_name: LevelName) -> Place? {
   claim if result is some(place) {
-    @has(place) and @stations[place.station].name == station_name and match column {
+    @has(place) and @stations[place.station].name == station_name and match level_name {
       :height(height) => @heights.get(place.level) == height
       :row(name) => @row_at(place.level) is some(row) and @rows[row].name == name
     }
@@ -219,7 +223,7 @@ pub fn Hull.find_place(self, station_name: Str, column: Column) -> Place? {
 
   Place {
     station: try @stations.find_where(station => station.name == station_name),
-    level: match column {
+    level: match level_name {
       :height(height) => try @heights.find(height)
       :row(name) => @heights.size + (try @rows.find_where(row => row.name == name))
     },

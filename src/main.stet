@@ -4,7 +4,7 @@ import io
 import system
 import ./accepting { Request }
 import ./fairing { Tolerance }
-import ./hulls { Column }
+import ./hulls { LevelName }
 import ./lengths { Length }
 import ./metric
 import ./reader
@@ -20,7 +20,7 @@ data Options {
 type Command =
   | check(offsets: cli.File, Outputs)  // print the metric table and the suspects
   // accept a suggestion; HEIGHT may be a line's row, such as chine.height
-  | accept(offsets: cli.File, station: Text, height: Column, value: Length)
+  | accept(offsets: cli.File, station: Text, height: LevelName, value: Length)
 
 data Outputs {
   csv: cli.File?,  // also save the metric table as CSV
@@ -154,14 +154,14 @@ fn accept(offsets: Path, request: Request, tolerance: Tolerance) -> u8 {
 fn run(options: Options) -> u8 {
   // A value is accepted only when the designer asks, and just as it was asked for.
   claim before accept(_, request, _) {
-    options.command is :accept(_, station, column, value)
-      and request == Request { station, column, value }
+    options.command is :accept(_, station, level_name, value)
+      and request == Request { station, level_name, value }
   }
 
   match options.command {
     :check(offsets, outputs) => check(offsets.path(), outputs.csv?.path(), options.tolerance)
-    :accept(offsets, station, column, value) =>
-      accept(offsets.path(), Request { station, column, value }, options.tolerance)
+    :accept(offsets, station, level_name, value) =>
+      accept(offsets.path(), Request { station, level_name, value }, options.tolerance)
   }
 }
 

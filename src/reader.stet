@@ -1,7 +1,7 @@
 // Reads the text of a table of offsets. README.md describes the format.
 part proofs/reader
 
-import ./hulls { Cell, Column, Correction, Edge, Hull, Place, Row, Station }
+import ./hulls { Cell, LevelName, Correction, Edge, Hull, Place, Row, Station }
 import ./lengths { Length, Reading, length_in }
 import ./format {
   are_heights, are_kept, can_be_corrected, can_be_kept, kept_by, correction_in, have_same_dashes,
@@ -398,9 +398,9 @@ fn apply_correction(edit hull: Hull, words: [Str]) {
     }
   }
 
-  [_, name, column_word, copied, meant] = words
+  [_, name, level_word, copied, meant] = words
     else fail BadLine { problem: "expected accept STATION HEIGHT OLD NEW" }
-  (place, column) = read_place(hull, name, column_word)
+  (place, level_name) = read_place(hull, name, level_word)
   is_height = hull.holds_height(place)
   correction = Correction {
     place,
@@ -409,7 +409,7 @@ fn apply_correction(edit hull: Hull, words: [Str]) {
   }
 
   if correction.meant.length() is none { fail BadLine { problem: "{meant} is impossible" } }
-  if not hull.correct(correction) { fail not_in_cell(copied, name, column, column_word) }
+  if not hull.correct(correction) { fail not_in_cell(copied, name, level_name, level_word) }
 }
 
 // The line repeats the cell's value, so that it can't let off another that's typed there later.
@@ -417,29 +417,29 @@ fn kept_place(hull: Hull, words: [Str]) -> Place {
   require words is ["keep", ..]
   claim if succeeds { kept_by(hull, words) == result } else { kept_by(hull, words) is none }
 
-  [_, name, column_word, value] = words
+  [_, name, level_word, value] = words
     else fail BadLine { problem: "expected keep STATION HEIGHT VALUE" }
-  (place, column) = read_place(hull, name, column_word)
+  (place, level_name) = read_place(hull, name, level_word)
   reading = read_figures(value, hull.holds_height(place))
   if reading.length() is none { fail BadLine { problem: "{value} is impossible" } }
-  if hull.cell(place) != :written(reading) { fail not_in_cell(value, name, column, column_word) }
+  if hull.cell(place) != :written(reading) { fail not_in_cell(value, name, level_name, level_word) }
   place
 }
 
-fn read_place(hull: Hull, name: Str, column_word: Str) -> (Place, Column) {
-  spec named = format.place_in(hull, name, column_word)
+fn read_place(hull: Hull, name: Str, level_word: Str) -> (Place, LevelName) {
+  spec named = format.place_in(hull, name, level_word)
   claim if succeeds { named == result.0 } else { named is none }
 
-  column = Column.read(column_word) else fail not_a_length(column_word)
-  place = hull.find_place(name, column) else fail BadLine {
-    problem: "the table has no station {name} with a {column.kind()} {column_word}",
+  level_name = LevelName.read(level_word) else fail not_a_length(level_word)
+  place = hull.find_place(name, level_name) else fail BadLine {
+    problem: "the table has no station {name} with a {level_name.kind()} {level_word}",
   }
 
-  (place, column)
+  (place, level_name)
 }
 
-fn not_in_cell(value: Str, name: Str, column: Column, column_word: Str) -> BadLine {
-  BadLine { problem: "station {name} doesn't have {value} at {column.kind()} {column_word}" }
+fn not_in_cell(value: Str, name: Str, level_name: LevelName, level_word: Str) -> BadLine {
+  BadLine { problem: "station {name} doesn't have {value} at {level_name.kind()} {level_word}" }
 }
 
 fn read_figures(word: Str, is_height: Bool) -> Reading {

@@ -2,21 +2,22 @@
 part of accepting
 
 proof fn line_reads_back(hull: Hull, request: Request, correction: Correction, line: Str) {
-  require hull.find_place(request.station, request.column) == correction.place
+  require hull.find_place(request.station, request.level_name) == correction.place
   require is_word(request.station), correction.meant.length() is not none
-  require if request.column is :row(name) { is_word(name) }
+  require if request.level_name is :row(name) { is_word(name) }
   require if correction.copied.is_negative or correction.meant.is_negative {
     hull.holds_height(correction.place)
   }
 
-  require line == accept_line(request.station, request.column, correction.copied, correction.meant)
+  require line
+    == accept_line(request.station, request.level_name, correction.copied, correction.meant)
   claim format.correction_in(hull, format.words_in(line)) == correction
   claim not line.has('\n') and not line.has('#')
 
-  if request.column is :height(height) { lengths.length_reads_back(height) }
+  if request.level_name is :height(height) { lengths.length_reads_back(height) }
   lengths.reading_reads_back(correction.copied)
   lengths.reading_reads_back(correction.meant)
-  five_words(request.station, "{request.column}", "{correction.copied}", "{correction.meant}")
+  five_words(request.station, "{request.level_name}", "{correction.copied}", "{correction.meant}")
 }
 
 proof fn five_words(a: [u8], b: [u8], c: [u8], d: [u8]) {
