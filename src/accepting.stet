@@ -1,4 +1,4 @@
-// Accepts a suggestion, by adding a line to the table's text.
+// Accepts a suggestion, by adding a record to the table's text.
 part proofs/accepting
 
 import ./fairing { Tolerance }
@@ -70,39 +70,40 @@ pub fn accept(text: Str, request: Request, tolerance: Tolerance) -> Text {
   suggestion = suggestions.first_where(each => each.value == request.value)
     else fail Refused { reason: "{request.value} isn't a suggestion for {label}" }
 
-  line = accept_line(request.station, request.level_name, suspect.reading, suggestion.reading)
-  longer = with_line(text, line)
+  text_line =
+    accept_record(request.station, request.level_name, suspect.reading, suggestion.reading)
+  longer = with_record(text, text_line)
   spec correction = Correction { place, copied: suspect.reading, meant: suggestion.reading }
   proof reader.names_are_words(text, hull, place)
-  proof line_reads_back(hull, request, correction, line)
-  proof reader.one_more_accept(text, longer, format.words_in(line), hull, correction)
+  proof record_reads_back(hull, request, correction, text_line)
+  proof reader.one_more_accept(text, longer, format.words_in(text_line), hull, correction)
   longer
 }
 
-fn accept_line(station: Str, level_name: LevelName, copied: Reading, meant: Reading) -> Text {
+fn accept_record(station: Str, level_name: LevelName, copied: Reading, meant: Reading) -> Text {
   "accept {station} {level_name} {copied} {meant}"
 }
 
-// Adds a line, and ends it as the text's other lines end.
-fn with_line(text: Str, line: Str) -> Text {
+// Adds a line of text, and ends it as the others end.
+fn with_record(text: Str, text_line: Str) -> Text {
   claim result.starts_with(text)
-  claim if not line.has('\n') and format.records_in(text).size > 0 {
-    format.records_in(result) == format.records_in(text) + [format.words_in(line)]
-      and if not line.has('#') {
-        format.has_hidden_line(result) == format.has_hidden_line(text)
+  claim if not text_line.has('\n') and format.records_in(text).size > 0 {
+    format.records_in(result) == format.records_in(text) + [format.words_in(text_line)]
+      and if not text_line.has('#') {
+        format.has_hidden_record(result) == format.has_hidden_record(text)
       }
   }
 
   ending = if text.contains("\r\n") { "\r\n" } else { "\n" }
   gap = if text.ends_with("\n") { "" } else { ending }
-  longer = text + gap + line + ending
-  prove if not line.has('\n') and format.records_in(text).size > 0 {
-    format.records_in(longer) == format.records_in(text) + [format.words_in(line)]
-      and if not line.has('#') {
-        format.has_hidden_line(longer) == format.has_hidden_line(text)
+  longer = text + gap + text_line + ending
+  prove if not text_line.has('\n') and format.records_in(text).size > 0 {
+    format.records_in(longer) == format.records_in(text) + [format.words_in(text_line)]
+      and if not text_line.has('#') {
+        format.has_hidden_record(longer) == format.has_hidden_record(text)
       }
   } by {
-    format.one_more_line(text, gap, line, ending, longer)
+    format.one_more_record(text, gap, text_line, ending, longer)
   }
 
   longer

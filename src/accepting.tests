@@ -20,7 +20,7 @@ fn outcome(text: Str, station: Str, level_name: Str, value: Str) -> Text {
   accept(text, request, fairing.default_tolerance) catch e { "{e}" }
 }
 
-test "accepting adds one line, with the table's own line ending" {
+test "accepting adds one record, with the table's own line ending" {
   ending = each("\n", "\r\n")
   text = plank.replace("\n", ending)
   expect outcome(text + each("", ending), "c", "1-0-0", each("2-3-4-", "2-3-3+"))

@@ -4,23 +4,23 @@ part proofs/format
 import ./hulls { Cell, Correction, Edge, Hull, Place, Row, Station }
 import ./lengths { Length, is_word, length_in, reading_in }
 
-// A record is the words of a line, before any comment.
+// A record is the words of a line of text, before any comment.
 pub spec fn records_in(text: Str) -> [[[u8]]] {
-  text.trim_prefix("\u{feff}").lines().map(line => words_in(line))
+  text.trim_prefix("\u{feff}").lines().map(text_line => words_in(text_line))
 }
 
-pub spec fn words_in(line: [u8]) -> [[u8]] { line.cut('#').0.word_list() }
+pub spec fn words_in(text_line: [u8]) -> [[u8]] { text_line.cut('#').0.word_list() }
 
-// Whether the line's comment runs on past something that an editor may show as a new line.
-pub spec fn hides_a_line(line: [u8]) -> Bool {
-  line.trim_end_chars(ascii_set(" \t\n\r\u{c}")).cut('#').1 is some(comment)
+// Whether a comment runs on past something that an editor may show as a new line.
+pub spec fn hides_a_record(text_line: [u8]) -> Bool {
+  text_line.trim_end_chars(ascii_set(" \t\n\r\u{c}")).cut('#').1 is some(comment)
     and any other in ["\r", "\u{b}", "\u{c}", "\u{85}", "\u{2028}", "\u{2029}"] {
       comment.contains(other)
     }
 }
 
-pub spec fn has_hidden_line(text: Str) -> Bool {
-  text.trim_prefix("\u{feff}").lines().any(line => hides_a_line(line))
+pub spec fn has_hidden_record(text: Str) -> Bool {
+  text.trim_prefix("\u{feff}").lines().any(text_line => hides_a_record(text_line))
 }
 
 spec fn of_kind(records: [[[u8]]], kind: [u8]) -> [[[u8]]] {
@@ -79,28 +79,28 @@ pub spec fn is_edge(edge: Edge, words: [[u8]]) -> Bool {
 }
 
 pub spec fn has_heights(heights: [Length], records: [[[u8]]]) -> Bool {
-  lines = of_kind(records, "heights")
+  found = of_kind(records, "heights")
   if heights.size == 0 {
-    lines.size == 0
+    found.size == 0
   } else {
-    lines.size == 1 and are_heights(heights, lines[0][1..])
+    found.size == 1 and are_heights(heights, found[0][1..])
   }
 }
 
 pub spec fn has_stations(stations: [Station], records: [[[u8]]]) -> Bool {
-  lines = of_kind(records, "station")
-  lines.size == stations.size
-    and every at, station in stations { is_station(station, lines[at][1..]) }
+  found = of_kind(records, "station")
+  found.size == stations.size
+    and every at, station in stations { is_station(station, found[at][1..]) }
 }
 
 pub spec fn has_edges(edges: [Edge], records: [[[u8]]]) -> Bool {
-  lines = of_kind(records, "edge")
-  lines.size == edges.size and every at, edge in edges { is_edge(edge, lines[at][1..]) }
+  found = of_kind(records, "edge")
+  found.size == edges.size and every at, edge in edges { is_edge(edge, found[at][1..]) }
 }
 
 pub spec fn has_rows(rows: [Row], records: [[[u8]]]) -> Bool {
-  lines = of_kind(records, "line")
-  lines.size == rows.size and every at, row in rows { is_row(row, lines[at][1..]) }
+  found = of_kind(records, "line")
+  found.size == rows.size and every at, row in rows { is_row(row, found[at][1..]) }
 }
 
 pub spec fn transcribes(
@@ -116,7 +116,8 @@ pub spec fn transcribes(
     and has_rows(rows, records)
 }
 
-// The hull has just what the records say, in their order, leaving `accept` and `keep` lines aside.
+// The hull has just what the records say, in their order, leaving `accept` and `keep` records
+// aside.
 pub spec fn is_transcript(hull: Hull, records: [[[u8]]]) -> Bool {
   transcribes(hull.heights, hull.stations, hull.edges, hull.rows, records)
 }
@@ -200,7 +201,7 @@ pub spec fn place_in(hull: Hull, name: [u8], level_word: [u8]) -> Place? {
   Place { station, level }
 }
 
-// What an `accept` line asks for, or none if it's any other line, or a faulty one.
+// What an `accept` record asks for, or none if it's any other record, or a faulty one.
 pub spec fn correction_in(hull: Hull, words: [[u8]]) -> Correction? {
   claim if result is some(correction) { hull.has(correction.place) }
 
@@ -213,7 +214,7 @@ pub spec fn correction_in(hull: Hull, words: [[u8]]) -> Correction? {
   Correction { place, copied, meant }
 }
 
-// A cell has the value of the last `accept` line that names it, or else the one that was written.
+// A cell has the value of the last `accept` record that names it, or else the one that was written.
 pub spec fn latest_cell(written: Hull, records: [[[u8]]], place: Place) -> Cell {
   require written.has(place)
 
@@ -225,7 +226,7 @@ pub spec fn latest_cell(written: Hull, records: [[[u8]]], place: Place) -> Cell 
   latest_cell(written, records[..records.size - 1], place)
 }
 
-// Each `accept` line is well formed, and repeats the value that its cell had until then.
+// Each `accept` record is well formed, and repeats the value that its cell had until then.
 pub spec fn can_be_corrected(written: Hull, records: [[[u8]]]) -> Bool {
   every at, words in records {
     if is_accept(words) {
@@ -241,8 +242,8 @@ pub spec fn is_corrected(hull: Hull, written: Hull, records: [[[u8]]]) -> Bool {
   }
 }
 
-// The cell that a `keep` line covers. That's none if it's any other line, or a faulty one, or if
-// the cell doesn't have just the figures that it gives.
+// The cell that a `keep` record covers. That's none if it's any other record, or a faulty one, or
+// if the cell doesn't have just the figures that it gives.
 pub spec fn kept_by(hull: Hull, words: [[u8]]) -> Place? {
   claim if result is some(place) { hull.has(place) and hull.cell(place).value() is not none }
 
@@ -260,7 +261,7 @@ pub spec fn can_be_kept(hull: Hull, records: [[[u8]]]) -> Bool {
   }
 }
 
-// The places are just those that the `keep` lines cover.
+// The places are just those that the `keep` records cover.
 pub spec fn are_kept(kept: Set<Place>, hull: Hull, records: [[[u8]]]) -> Bool {
   every place: Place {
     kept.has(place) == any words in records { kept_by(hull, words) == place }

@@ -1,4 +1,5 @@
-// A hull, as its table of offsets describes it.
+// A hull, as its table of offsets describes it. The main table has a half-width for each station
+// and height. A line is the sheer, the chine, the keel or the like, and has one or two rows.
 import ./lengths { Length, Reading }
 
 // A dash means that there's no hull at that height, which isn't the same as a half-width of zero.
@@ -24,7 +25,7 @@ pub type Edge = along(List<Length?>) | along_line(name: Text, row: Size) | acros
 // A line's heights or half-widths, with a cell for each station. Its name is like `chine.height`.
 pub data Row { name: Text, cells: List<Cell> }
 
-pub fn Row.line(self) -> Str { @name.cut('.').0 }
+pub fn Row.line_name(self) -> Str { @name.cut('.').0 }
 
 pub fn Row.is_height(self) -> Bool { @name.ends_with(".height") }
 
@@ -52,10 +53,10 @@ pub data Hull {
     },
     every row in rows { row.cells.size == stations.size },
     height_rows.size == rows.size,
-    every at, row in rows { is_height_row(rows, height_rows[at], row.line()) }
+    every at, row in rows { is_height_row(rows, height_rows[at], row.line_name()) }
 
-fn is_height_row(rows: [Row], at: Size, line: Str) -> Bool {
-  at < rows.size and rows[at].is_height() and rows[at].line() == line
+fn is_height_row(rows: [Row], at: Size, line_name: Str) -> Bool {
+  at < rows.size and rows[at].is_height() and rows[at].line_name() == line_name
 }
 
 // Where a cell is: the indexes of its station and of its height. The lines' rows have the levels

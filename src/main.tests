@@ -23,10 +23,10 @@ pub fn checked(arguments: Str = "") -> CommandResult {
 
 // What `checked` gives for one waterline with no suspects, if just these stations are loose.
 pub fn loose_at(stations: Str) -> CommandResult {
-  lines = stations.words().map(station => "station {station}, height 1-0-0\n")
-  count = if lines.size == 1 { "1 value" } else { "{lines.size} values" }
+  entries = stations.words().map(station => "station {station}, height 1-0-0\n")
+  count = if entries.size == 1 { "1 value" } else { "{entries.size} values" }
   CommandResult {
-    stdout: "No suspects.\n\n{count} with curves too loose to check:\n{lines.join("")}",
+    stdout: "No suspects.\n\n{count} with curves too loose to check:\n{entries.join("")}",
   }
 }
 
@@ -62,7 +62,7 @@ test "half-widths without heights stop the run" with scenarios {
   })
 }
 
-test "a stale accept line for an edge's height stops the run" with scenarios {
+test "a stale accept record for an edge's height stops the run" with scenarios {
   records =
     "line chine.height 1-0-0 1-0-0 1-0-0\nedge along chine\naccept 1 chine.height 7-0-0 1-0-0"
   with_table(waterline(flat(3), height: "3-0-0") + records, () => {

@@ -9,16 +9,16 @@ import ./format {
   spells_edge_height, transcribes,
 }
 
-pub data Unreadable { line: Int?, problem: Text }
+pub data Unreadable { line_number: Int?, problem: Text }
 
 pub Unreadable is Shown {
   fn text(self) -> Text {
-    if @line is some(line) { "line {line}: {@problem}" } else { @problem }
+    if @line_number is some(number) { "line {number}: {@problem}" } else { @problem }
   }
 }
 
-// What's wrong with a line, before its number is added.
-data BadLine { problem: Text }
+// What's wrong with a record, before its line number is added.
+data BadRecord { problem: Text }
 
 // A row of half-widths whose line has no heights.
 data NoHeights { row: Text }
@@ -36,70 +36,70 @@ type Draft {
 
 // Returns the hull with its accepted corrections in place, and its kept values marked.
 pub fn read_hull(text: Str) -> Hull {
-  spec lines = records_in(text)
+  spec records = records_in(text)
   claim if succeeds {
     any written: Hull {
-      is_transcript(written, lines) and is_corrected(result, written, lines)
+      is_transcript(written, records) and is_corrected(result, written, records)
     }
   }
 
   // These follow from that one, and are what the designer relies on.
   claim if succeeds {
-    format.has_edges(result.edges, lines) and format.has_dashes(result, lines)
+    format.has_edges(result.edges, records) and format.has_dashes(result, records)
   }
 
   claim if succeeds { format.only_heights_are_negative(result) }
-  claim if succeeds and not lines.any(words => format.is_accept(words)) {
-    is_transcript(result, lines)
+  claim if succeeds and not records.any(words => format.is_accept(words)) {
+    is_transcript(result, records)
   }
 
-  // A cell is kept just if a `keep` line gives the value that it ends up with, and none is stale.
+  // A cell is kept just if a `keep` record gives the value that it ends up with, and none is stale.
   claim if succeeds {
-    are_kept(result.kept, result, lines) and can_be_kept(result, lines)
+    are_kept(result.kept, result, records) and can_be_kept(result, records)
   }
 
-  // Once the other lines have been read, only a faulty `accept` or `keep` line is refused.
+  // Once the other records have been read, only a faulty `accept` or `keep` record is refused.
   claim if records_of(text) returns split and as_written(split) returns written {
     if succeeds {
-      can_be_corrected(written, lines) and is_corrected(result, written, lines)
+      can_be_corrected(written, records) and is_corrected(result, written, records)
     } else {
-      not can_be_corrected(written, lines) or any corrected: Hull {
-        is_corrected(corrected, written, lines) and not can_be_kept(corrected, lines)
+      not can_be_corrected(written, records) or any corrected: Hull {
+        is_corrected(corrected, written, records) and not can_be_kept(corrected, records)
       }
     }
   }
 
-  records = records_of(text)
-  var hull = as_written(records)
-  apply_corrections(edit hull, records)
-  hull.kept = kept_places(hull, records)
+  parsed = records_of(text)
+  var hull = as_written(parsed)
+  apply_corrections(edit hull, parsed)
+  hull.kept = kept_places(hull, parsed)
   hull
 }
 
-// Returns the words of each line.
+// Returns the words of each line of text.
 fn records_of(text: Str) -> List<List<Str>> {
-  claim fails == format.has_hidden_line(text)
+  claim fails == format.has_hidden_record(text)
   claim if succeeds { result == records_in(text) }
 
-  lines = text.trim_prefix("\u{feff}").lines()
-  if lines.find_where(hides_a_line) is some(index) {
+  text_lines = text.trim_prefix("\u{feff}").lines()
+  if text_lines.find_where(hides_a_record) is some(index) {
     fail Unreadable {
-      line: index + 1,
+      line_number: index + 1,
       problem: "the comment has a line break that isn't LF or CR LF",
     }
   }
 
-  lines.map(line => line.cut('#').0.words().list())
+  text_lines.map(text_line => text_line.cut('#').0.words().list())
 }
 
-// An editor may show each of these as a new line, though a line only ends at LF or CR LF.
+// An editor may show each of these as a new line, though a record only ends at LF or CR LF.
 const other_breaks: List<Text> = ["\r", "\u{b}", "\u{c}", "\u{85}", "\u{2028}", "\u{2029}"]
 
 // What follows such a break would look like a record, but be skipped as part of the comment.
-fn hides_a_line(line: Str) -> Bool {
-  claim result == format.hides_a_line(line)
+fn hides_a_record(text_line: Str) -> Bool {
+  claim result == format.hides_a_record(text_line)
 
-  comment = line.trim_end().cut('#').1 else return false
+  comment = text_line.trim_end().cut('#').1 else return false
   other_breaks.any(other => comment.contains(other))
 }
 
@@ -113,7 +113,7 @@ fn as_written(records: [List<Str>]) -> Hull {
   draft = drafted(records)
   height_rows = draft.height_rows() catch e {
     index = records.find_where(words => words is ["line", name, ..] and name == e.row)
-    fail Unreadable { line: index.map(at => at + 1), problem: "{e.row} needs a height row" }
+    fail Unreadable { line_number: index.map(at => at + 1), problem: "{e.row} needs a height row" }
   }
 
   Hull {
@@ -134,24 +134,26 @@ fn drafted(records: [List<Str>]) -> Draft {
   for index, words in records {
     invariant transcribes(draft.heights, draft.stations, draft.edges, draft.rows, records[..index])
 
-    draft.add(words) catch e { fail Unreadable { line: index + 1, problem: e.problem } }
+    draft.add(words) catch e {
+      fail Unreadable { line_number: index + 1, problem: e.problem }
+    }
   }
 
   if draft.stations.is_empty() {
-    fail Unreadable { line: none, problem: "there are no stations" }
+    fail Unreadable { line_number: none, problem: "there are no stations" }
   }
 
   draft
 }
 
 fn Draft.height_rows(self) -> List<Size> {
-  claim succeeds == every row in @rows { @height_row_by_line.has(row.line()) }
+  claim succeeds == every row in @rows { @height_row_by_line.has(row.line_name()) }
   claim if succeeds {
     result.size == @rows.size
-      and every at, row in @rows { @height_row_by_line.get(row.line()) == result[at] }
+      and every at, row in @rows { @height_row_by_line.get(row.line_name()) == result[at] }
   }
 
-  @rows.map(row => @height_row_by_line.get(row.line()) else fail NoHeights { row: row.name })
+  @rows.map(row => @height_row_by_line.get(row.line_name()) else fail NoHeights { row: row.name })
 }
 
 fn apply_corrections(edit hull: Hull, records: [List<Str>]) {
@@ -173,7 +175,7 @@ fn apply_corrections(edit hull: Hull, records: [List<Str>]) {
     if words is not ["accept", ..] { continue }
     proof same_frame_same_correction(hull, old hull, words)
     apply_correction(edit hull, words) catch e {
-      fail Unreadable { line: index + 1, problem: e.problem }
+      fail Unreadable { line_number: index + 1, problem: e.problem }
     }
   }
 }
@@ -186,7 +188,7 @@ fn kept_places(hull: Hull, records: [List<Str>]) -> Set<Place> {
   for index, words in records {
     if words is not ["keep", ..] { continue }
     place = kept_place(hull, words) catch e {
-      fail Unreadable { line: index + 1, problem: e.problem }
+      fail Unreadable { line_number: index + 1, problem: e.problem }
     }
 
     kept.add(place)
@@ -236,11 +238,13 @@ fn Draft.add(edit self, words: [Str]) {
     [] | ["accept", ..] | ["keep", ..] => {}  // These wait until the whole hull has been read.
     ["heights", ..] => @add_heights(words[1..])
     ["station", name, position, ..] => @add_station(name, position, words[3..])
-    ["station", ..] => fail BadLine { problem: "expected station NAME POSITION HALF-WIDTH..." }
+    ["station", ..] => fail BadRecord { problem: "expected station NAME POSITION HALF-WIDTH..." }
     ["line", name, ..] => @add_row(name, words[2..])
-    ["line"] => fail BadLine { problem: "expected line NAME.height or NAME.half-width, and values" }
+    ["line"] => fail BadRecord {
+      problem: "expected line NAME.height or NAME.half-width, and values",
+    }
     ["edge", ..] => @add_edge(words[1..])
-    [word, ..] => fail BadLine {
+    [word, ..] => fail BadRecord {
       problem: "expected heights, station, line, edge, accept or keep, but found {word}",
     }
   }
@@ -249,13 +253,13 @@ fn Draft.add(edit self, words: [Str]) {
 fn Draft.add_heights(edit self, words: [Str]) {
   claim if succeeds { (old @heights).is_empty() and are_heights(@heights, words) }
 
-  if not @heights.is_empty() { fail BadLine { problem: "the heights were already given" } }
-  if words.is_empty() { fail BadLine { problem: "expected heights HEIGHT..." } }
+  if not @heights.is_empty() { fail BadRecord { problem: "the heights were already given" } }
+  if words.is_empty() { fail BadRecord { problem: "expected heights HEIGHT..." } }
 
   for word in words {
     height = read_length(word)
     if not continues(@heights.last_items(2), height) {
-      fail BadLine { problem: "the height {word} is repeated or out of order" }
+      fail BadRecord { problem: "the height {word} is repeated or out of order" }
     }
 
     @heights.push(height)
@@ -263,28 +267,31 @@ fn Draft.add_heights(edit self, words: [Str]) {
 }
 
 fn Draft.add_station(edit self, name: Str, position_word: Str, words: [Str]) {
-  if @heights.is_empty() { fail BadLine { problem: "the heights have to come first" } }
+  if @heights.is_empty() { fail BadRecord { problem: "the heights have to come first" } }
   if not @edges.is_empty() {
-    fail BadLine { problem: "the stations have to come before any edge" }
+    fail BadRecord { problem: "the stations have to come before any edge" }
   }
 
   if not @rows.is_empty() {
-    fail BadLine { problem: "the stations have to come before any line" }
+    fail BadRecord { problem: "the stations have to come before any line" }
   }
 
   if name.char_list().any(c => c.is_unsafe_to_print()) {
-    fail BadLine { problem: "the station's name has a control character" }
+    fail BadRecord { problem: "the station's name has a control character" }
   }
 
-  if @station_names.has(name) { fail BadLine { problem: "there's already a station {name}" } }
+  if @station_names.has(name) {
+    fail BadRecord { problem: "there's already a station {name}" }
+  }
+
   if words.size != @heights.size {
     expected = @heights.size.with_noun("half-width", "half-widths")
-    fail BadLine { problem: "expected {expected} after the position, but found {words.size}" }
+    fail BadRecord { problem: "expected {expected} after the position, but found {words.size}" }
   }
 
   position = read_length(position_word)
   if not continues(@stations.last_items(2).map(station => station.position), position) {
-    fail BadLine { problem: "the position {position_word} is repeated or out of order" }
+    fail BadRecord { problem: "the position {position_word} is repeated or out of order" }
   }
 
   @station_names.add(name)
@@ -294,21 +301,21 @@ fn Draft.add_station(edit self, name: Str, position_word: Str, words: [Str]) {
 
 fn Draft.add_row(edit self, name: Str, words: [Str]) {
   if @stations.is_empty() {
-    fail BadLine { problem: "the stations have to come before any line" }
+    fail BadRecord { problem: "the stations have to come before any line" }
   }
 
   (line, some("height" | "half-width")) = name.cut('.')
-    else fail BadLine { problem: "expected NAME.height or NAME.half-width, but found {name}" }
+    else fail BadRecord { problem: "expected NAME.height or NAME.half-width, but found {name}" }
   if not is_line_name(line) {
-    fail BadLine {
+    fail BadRecord {
       problem: "a line's name has to be ASCII letters, digits and hyphens, and begin with a letter",
     }
   }
 
-  if @row_names.has(name) { fail BadLine { problem: "there's already a row {name}" } }
+  if @row_names.has(name) { fail BadRecord { problem: "there's already a row {name}" } }
   if words.size != @stations.size {
     expected = @stations.size.with_noun("value", "values")
-    fail BadLine { problem: "expected {expected} after {name}, but found {words.size}" }
+    fail BadRecord { problem: "expected {expected} after {name}, but found {words.size}" }
   }
 
   is_height = name.ends_with(".height")
@@ -324,22 +331,22 @@ fn is_line_name(word: Str) -> Bool {
 fn Draft.add_edge(edit self, words: [Str]) {
   count = @stations.size
   if count == 0 {
-    fail BadLine { problem: "the stations have to come before any edge" }
+    fail BadRecord { problem: "the stations have to come before any edge" }
   }
 
   edge: Edge = match words {
     ["across", position] => :across(read_length(position))
     ["along", name] if is_line_name(name) => {
       row = @height_row_by_line.get(name)
-        else fail BadLine { problem: "there's no earlier row {name}.height" }
+        else fail BadRecord { problem: "there's no earlier row {name}.height" }
       :along_line(name, row)
     }
     ["along", height] => :along(List.filled(count, read_edge_height(height)))
     ["along", ..] if words.size - 1 == count => :along(words[1..].map(read_edge_height))
-    ["along", ..] => fail BadLine {
+    ["along", ..] => fail BadRecord {
       problem: "expected one height, or one for each station, but found {words.size - 1}",
     }
-    else => fail BadLine { problem: "expected edge along HEIGHT..., or edge across POSITION" }
+    else => fail BadRecord { problem: "expected edge along HEIGHT..., or edge across POSITION" }
   }
 
   @edges.push(edge)
@@ -361,8 +368,8 @@ fn continues(earlier: [Length], next: Length) -> Bool {
 
 fn read_length(word: Str) -> Length { Length.read(word) else fail not_a_length(word) }
 
-fn not_a_length(word: Str) -> BadLine {
-  BadLine { problem: "{word} isn't a length in feet-inches-eighths, such as 2-3-4" }
+fn not_a_length(word: Str) -> BadRecord {
+  BadRecord { problem: "{word} isn't a length in feet-inches-eighths, such as 2-3-4" }
 }
 
 // A hyphen, an en dash or an em dash, or a run of them.
@@ -379,10 +386,10 @@ fn read_cell(word: Str, is_height: Bool) -> Cell {
 
   if is_dash(word) { return :dash }
   :written(figures_in(word, is_height)
-    else fail BadLine { problem: "{word} isn't a dash, or feet-inches-eighths such as 2-3-4" })
+    else fail BadRecord { problem: "{word} isn't a dash, or feet-inches-eighths such as 2-3-4" })
 }
 
-// The line repeats the value that it replaces, so that it can't undo a later edit to the table.
+// The record repeats the value that it replaces, so that it can't undo a later edit to the table.
 fn apply_correction(edit hull: Hull, words: [Str]) {
   require words is ["accept", ..]
   claim succeeds
@@ -399,7 +406,7 @@ fn apply_correction(edit hull: Hull, words: [Str]) {
   }
 
   [_, name, level_word, copied, meant] = words
-    else fail BadLine { problem: "expected accept STATION HEIGHT OLD NEW" }
+    else fail BadRecord { problem: "expected accept STATION HEIGHT OLD NEW" }
   (place, level_name) = read_place(hull, name, level_word)
   is_height = hull.holds_height(place)
   correction = Correction {
@@ -408,20 +415,20 @@ fn apply_correction(edit hull: Hull, words: [Str]) {
     meant: read_figures(meant, is_height),
   }
 
-  if correction.meant.length() is none { fail BadLine { problem: "{meant} is impossible" } }
+  if correction.meant.length() is none { fail BadRecord { problem: "{meant} is impossible" } }
   if not hull.correct(correction) { fail not_in_cell(copied, name, level_name, level_word) }
 }
 
-// The line repeats the cell's value, so that it can't let off another that's typed there later.
+// The record repeats the cell's value, so that it can't let off another that's typed there later.
 fn kept_place(hull: Hull, words: [Str]) -> Place {
   require words is ["keep", ..]
   claim if succeeds { kept_by(hull, words) == result } else { kept_by(hull, words) is none }
 
   [_, name, level_word, value] = words
-    else fail BadLine { problem: "expected keep STATION HEIGHT VALUE" }
+    else fail BadRecord { problem: "expected keep STATION HEIGHT VALUE" }
   (place, level_name) = read_place(hull, name, level_word)
   reading = read_figures(value, hull.holds_height(place))
-  if reading.length() is none { fail BadLine { problem: "{value} is impossible" } }
+  if reading.length() is none { fail BadRecord { problem: "{value} is impossible" } }
   if hull.cell(place) != :written(reading) { fail not_in_cell(value, name, level_name, level_word) }
   place
 }
@@ -431,20 +438,20 @@ fn read_place(hull: Hull, name: Str, level_word: Str) -> (Place, LevelName) {
   claim if succeeds { named == result.0 } else { named is none }
 
   level_name = LevelName.read(level_word) else fail not_a_length(level_word)
-  place = hull.find_place(name, level_name) else fail BadLine {
+  place = hull.find_place(name, level_name) else fail BadRecord {
     problem: "the table has no station {name} with a {level_name.kind()} {level_word}",
   }
 
   (place, level_name)
 }
 
-fn not_in_cell(value: Str, name: Str, level_name: LevelName, level_word: Str) -> BadLine {
-  BadLine { problem: "station {name} doesn't have {value} at {level_name.kind()} {level_word}" }
+fn not_in_cell(value: Str, name: Str, level_name: LevelName, level_word: Str) -> BadRecord {
+  BadRecord { problem: "station {name} doesn't have {value} at {level_name.kind()} {level_word}" }
 }
 
 fn read_figures(word: Str, is_height: Bool) -> Reading {
   figures_in(word, is_height)
-    else fail BadLine { problem: "{word} isn't feet-inches-eighths, such as 2-3-4" }
+    else fail BadRecord { problem: "{word} isn't feet-inches-eighths, such as 2-3-4" }
 }
 
 // Only a height may be negative.

@@ -31,8 +31,8 @@ test "bad heights are refused" {
   expect problem("station 0 0-0-0 1-0-0") == "line 1: the heights have to come first"
 }
 
-fn station_problem(line: Str) -> Text {
-  problem("heights 1-0-0\nstation a 4-0-0 -\nstation b 2-0-0 -\n{line}")
+fn station_problem(record: Str) -> Text {
+  problem("heights 1-0-0\nstation a 4-0-0 -\nstation b 2-0-0 -\n{record}")
 }
 
 test "bad stations are refused" {
@@ -130,7 +130,7 @@ test "an edge may take its heights from an earlier row" {
 const two_stations: Str =
   "heights 1-0-0 2-0-0\nstation a 0-0-0 - 2-8-4\nstation b 2-0-0 2-8-4 2-8-4\n"
 
-test "an accept line replaces one value, and a later one builds on it" {
+test "an accept record replaces one value, and a later one builds on it" {
   expect read_hull("{two_stations}accept b 1-0-0 2-8-4 2-3-4")
     == read_hull(two_stations.replace("2-8-4 2-8-4", "2-3-4 2-8-4"))
   expect read_hull("{two_stations}accept b 2-0-0 2-8-4 2-3-4\naccept b 2-0-0 2-3-4 2-3-5")
@@ -139,7 +139,7 @@ test "an accept line replaces one value, and a later one builds on it" {
 
 fn accept_problem(words: Str) -> Text { problem("{two_stations}accept {words}") }
 
-test "bad accept lines are refused" {
+test "bad accept records are refused" {
   expect accept_problem("b 1-0-0 2-3-4") == "line 4: expected accept STATION HEIGHT OLD NEW"
   expect accept_problem("c 1-0-0 2-8-4 2-3-4")
     == "line 4: the table has no station c with a height 1-0-0"
@@ -161,14 +161,14 @@ test "a dash can't be corrected to a number, or a number to a dash" {
 
 const keel: Str = "line keel.height -0-6-0 0-6-0\nline keel.half-width - 0-6-0\n"
 
-test "an accept line may change one value of a row, and the sign of a height" {
+test "an accept record may change one value of a row, and the sign of a height" {
   expect read_hull("{two_stations}{keel}accept b keel.height 0-6-0 -0-7-0")
     == read_hull(two_stations + keel.replace("-0-6-0 0-6-0", "-0-6-0 -0-7-0"))
   expect read_hull("{two_stations}accept b keel.half-width 0-6-0 0-7-0\n{keel}")
     == read_hull(two_stations + keel.replace("- 0-6-0", "- 0-7-0"))
 }
 
-test "bad accept lines for a row are refused" {
+test "bad accept records for a row are refused" {
   (words, reason) = each(
     ("a sheer.height -0-6-0 0-6-0", "the table has no station a with a row sheer.height"),
     ("a keel.height 0-6-0 0-7-0", "station a doesn't have 0-6-0 at row keel.height"),
@@ -179,7 +179,7 @@ test "bad accept lines for a row are refused" {
   expect accept_problem("{words}\n{keel}") == "line 4: {reason}"
 }
 
-test "a keep line marks its one cell, wherever it is and however often it's given" {
+test "a keep record marks its one cell, wherever it is and however often it's given" {
   (words, place) = each(
     ("b 1-0-0 2-8-4", Place { station: 1, level: 0 }),
     ("a 02-0-0 2-08-4", Place { station: 0, level: 1 }),
@@ -187,21 +187,21 @@ test "a keep line marks its one cell, wherever it is and however often it's give
     ("b keel.half-width 0-6-0", Place { station: 1, level: 3 }),
   )
   plain = two_stations + keel
-  var lines: List<Text> = plain.lines().map(line => "{line}\n")
-  lines.insert(each(0..6), "keep {words}\n".repeat(each(1, 2)))
-  expect read_hull(lines.join("")) == Hull { ..read_hull(plain), kept: Set.of([place]) }
+  var records: List<Text> = plain.lines().map(record => "{record}\n")
+  records.insert(each(0..6), "keep {words}\n".repeat(each(1, 2)))
+  expect read_hull(records.join("")) == Hull { ..read_hull(plain), kept: Set.of([place]) }
 }
 
-test "a keep line has to give the value that the last accept line leaves" {
+test "a keep record has to give the value that the last accept record leaves" {
   value = each("2-8-4", "2-3-4", "2-3-5")
   at = each(0..3)
-  var lines: List<Text> = ["accept b 1-0-0 2-8-4 2-3-4", "accept b 1-0-0 2-3-4 2-3-5"]
-  lines.insert(at, "keep b 1-0-0 {value}")
+  var records: List<Text> = ["accept b 1-0-0 2-8-4 2-3-4", "accept b 1-0-0 2-3-4 2-3-5"]
+  records.insert(at, "keep b 1-0-0 {value}")
   stale = "line {4 + at}: station b doesn't have {value} at height 1-0-0"
-  expect problem(two_stations + lines.join("\n")) == if value == "2-3-5" { "none" } else { stale }
+  expect problem(two_stations + records.join("\n")) == if value == "2-3-5" { "none" } else { stale }
 }
 
-test "bad keep lines are refused" {
+test "bad keep records are refused" {
   (words, reason) = each(
     ("", "expected keep STATION HEIGHT VALUE"),
     ("b 1-0-0", "expected keep STATION HEIGHT VALUE"),
@@ -242,11 +242,11 @@ table Break           | text: Str {
 data Ending { has_comment: Bool, line_break: Break }
 
 test "a table is read as an editor shows it, or else refused" (endings: [Ending; 6]) {
-  lines = "{two_stations}edge along 1-6-0\naccept b 1-0-0 2-8-4 2-3-4\nedge across 1-0-0".lines()
+  records = "{two_stations}edge along 1-6-0\naccept b 1-0-0 2-8-4 2-3-4\nedge across 1-0-0".lines()
   var text = ""
   for index, ending in endings {
     text.add(
-      "{lines[index]}{if ending.has_comment { " # a note" } else { "" }}{ending.line_break.text}"
+      "{records[index]}{if ending.has_comment { " # a note" } else { "" }}{ending.line_break.text}"
     )
   }
 
@@ -255,5 +255,5 @@ test "a table is read as an editor shows it, or else refused" (endings: [Ending;
     return
   }
 
-  expect hull == read_hull(lines.join("\n"))
+  expect hull == read_hull(records.join("\n"))
 }

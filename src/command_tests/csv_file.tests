@@ -93,8 +93,8 @@ fn expect_replaced_just_if_metric(held: [u8]) {
 
 // A slow model of the heading that lets `--csv` replace a file, as README.md gives it.
 fn is_metric_csv(held: [u8]) -> Bool {
-  (line, after) = held.cut('\n')
-  header = if after is none { line } else { line.strip_suffix("\r") else line }
+  (first_row, after) = held.cut('\n')
+  header = if after is none { first_row } else { first_row.strip_suffix("\r") else first_row }
   fields = header.strip_prefix("station,position,") else return false
   heading = fields.cut(',').0
   (whole, some(fraction)) = (heading.strip_prefix("-") else heading).cut('.') else return false

@@ -134,7 +134,7 @@ test "keeping one edge's height leaves its station unchecked while another's is 
   })
 }
 
-test "an accepted value may be kept, by a line that comes first or is repeated" with scenarios {
+test "an accepted value may be kept, by a record that comes first or is repeated" with scenarios {
   fair = "-0-6-0 ".repeat(5)
   accepted = waterline(flat(11), height: "3-0-0")
     + "line keel.height {fair} -0-9-0+ {fair}\naccept 5 keel.height -0-9-0+ -0-8-0+\n"
@@ -155,7 +155,7 @@ test "a kept value can't be changed by accepting a suggestion" with scenarios {
   })
 }
 
-test "a keep line stops the run if its value was retyped or accepted away, or is impossible"
+test "a keep record stops the run if its value was retyped or accepted away, or is impossible"
     with scenarios {
   stale = "station 5 doesn't have 2-3-0 at height 1-0-0"
   (middle, records, problem) = each(

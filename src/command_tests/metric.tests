@@ -102,7 +102,7 @@ test "any table is printed and saved cell for cell" (
   var text = "heights {heights}"
   var printed: List<List<Text>> = [["station", "position", "-1.5875", "0.0000", "30780.0375"]]
   var saved = copy printed
-  var keep_lines = ""
+  var keep_records = ""
   for number, station in [first] + others {
     position = Figures { feet: u32(number), inches: 1, eighths: 7, mark: 1 }
     text.add("{ending}station {station.name.written}{number}\t{position.written()}")
@@ -112,7 +112,7 @@ test "any table is printed and saved cell for cell" (
       numbers.push(cell?.converted() else "-")
       if cell is some(figures) and figures.converted() != "?" {
         height = heights.words().list()[level]
-        keep_lines.add("keep {station.name.written}{number} {height} {figures.written()}{ending}")
+        keep_records.add("keep {station.name.written}{number} {height} {figures.written()}{ending}")
       }
     }
 
@@ -122,7 +122,7 @@ test "any table is printed and saved cell for cell" (
 
   with_table(text, () => {
     (metric_table, _) = run_command("check boat --csv metric").stdout.cut_text("\n\n")
-    expect metric_table.lines()[1..].map(line => line.words().map(word => "{word}")) == printed
+    expect metric_table.lines()[1..].map(row => row.words().map(word => "{word}")) == printed
     expect csv.rows(read_file("metric") else "", ',') == saved
     expect read_file("boat") == text
 
@@ -130,7 +130,7 @@ test "any table is printed and saved cell for cell" (
     expect run_command("check boat --csv metric").stderr == ""
 
     // Keeping every value that can be kept changes neither by a byte.
-    write_file("boat", keep_lines + text)
+    write_file("boat", keep_records + text)
     expect run_command("check boat --csv kept").stdout.starts_with("{metric_table}\n\n")
     expect read_file("kept") == read_file("metric")
   })

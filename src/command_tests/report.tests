@@ -78,8 +78,8 @@ test "the tolerance can be set, but not to zero" with scenarios {
 
 test "the example's three mistakes are found, and nothing else" with scenarios {
   with_table(launch, () => {
-    lines = checked().stdout.lines()
-    expect lines.filter(line => line.starts_with("station")) == [
+    report = checked().stdout
+    expect report.lines().filter(entry => entry.starts_with("station")) == [
       "station 3, height 2-0-0: 2-1-4 makes a bump",
       "station 6, height 0-8-0: 7-5-2 makes a bump",
       "station 7, height 2-4-0: 2-11-8 is impossible",

@@ -1,24 +1,24 @@
-// Lemmas about splitting a text into lines and words.
+// Lemmas about splitting a text into records and words.
 part of format
 
-// Adding a line to a text adds its record, and leaves the others as they were.
-pub proof fn one_more_line(text: Str, gap: Str, line: Str, ending: Str, longer: Str) {
+// Adding a line of text adds its record, and leaves the others as they were.
+pub proof fn one_more_record(text: Str, gap: Str, text_line: Str, ending: Str, longer: Str) {
   require ending == "\n" or ending == "\r\n"
   require gap == if text.ends_with("\n") { "" } else { ending }
-  require longer == text + gap + line + ending, not line.has('\n')
+  require longer == text + gap + text_line + ending, not text_line.has('\n')
   require records_in(text).size > 0
-  claim records_in(longer) == records_in(text) + [words_in(line)]
-  claim if not line.has('#') { has_hidden_line(longer) == has_hidden_line(text) }
+  claim records_in(longer) == records_in(text) + [words_in(text_line)]
+  claim if not text_line.has('#') { has_hidden_record(longer) == has_hidden_record(text) }
 
-  spec tail = gap.bytes + line + ending
+  spec tail = gap.bytes + text_line + ending
   mark_stays_in_front(text, tail)
   mark_stays_in_front(unmarked(text), tail)
   records_of_body(text)
   records_of_body(longer)
   spec body = unmarked(unmarked(text))
-  if not text.ends_with("\n") { ending_last_line(body, ending) }
-  lines_join(body + gap, line.bytes + ending)
-  one_line(line, ending)
+  if not text.ends_with("\n") { ending_last_record(body, ending) }
+  records_join(body + gap, text_line.bytes + ending)
+  one_record(text_line, ending)
 }
 
 // The text without a byte order mark.
@@ -26,10 +26,12 @@ spec fn unmarked(text: [u8]) -> [u8] {
   if text.starts_with("\u{feff}") { text[3..] } else { text }
 }
 
-spec fn split_records(body: [u8]) -> [[[u8]]] { body.line_list().map(line => words_in(line)) }
+spec fn split_records(body: [u8]) -> [[[u8]]] {
+  body.line_list().map(text_line => words_in(text_line))
+}
 
 spec fn hides_any(body: [u8]) -> Bool {
-  any line in body.line_list() { hides_a_line(line) }
+  any text_line in body.line_list() { hides_a_record(text_line) }
 }
 
 proof fn mark_stays_in_front(text: [u8], tail: [u8]) {
@@ -40,10 +42,10 @@ proof fn mark_stays_in_front(text: [u8], tail: [u8]) {
 // `lines` drops a mark too.
 proof fn records_of_body(text: Str) {
   claim records_in(text) == split_records(unmarked(unmarked(text)))
-  claim has_hidden_line(text) == hides_any(unmarked(unmarked(text)))
+  claim has_hidden_record(text) == hides_any(unmarked(unmarked(text)))
 }
 
-proof fn lines_join(a: [u8], b: [u8]) {
+proof fn records_join(a: [u8], b: [u8]) {
   require a.size == 0 or a.ends_with("\n")
   decreases a.size
   claim split_records(a + b) == split_records(a) + split_records(b)
@@ -51,11 +53,11 @@ proof fn lines_join(a: [u8], b: [u8]) {
 
   if a.size > 0 {
     end = a.find_or_end('\n')
-    lines_join(a[end + 1..], b)
+    records_join(a[end + 1..], b)
   }
 }
 
-proof fn ending_last_line(body: [u8], ending: [u8]) {
+proof fn ending_last_record(body: [u8], ending: [u8]) {
   require ending == "\n" or ending == "\r\n", body.size > 0, not body.ends_with("\n")
   decreases body.size
   claim split_records(body + ending) == split_records(body)
@@ -63,29 +65,29 @@ proof fn ending_last_line(body: [u8], ending: [u8]) {
 
   end = body.find_or_end('\n')
   if end == body.size {
-    one_line(body, ending)
+    one_record(body, ending)
   } else {
     prove (body + ending).find_or_end('\n') == end
     prove (body + ending)[end + 1..] == body[end + 1..] + ending
-    ending_last_line(body[end + 1..], ending)
+    ending_last_record(body[end + 1..], ending)
   }
 }
 
-proof fn one_line(line: [u8], ending: [u8]) {
-  require ending == "\n" or ending == "\r\n", not line.has('\n')
-  claim split_records(line + ending) == [words_in(line)]
-  claim hides_any(line + ending) == hides_a_line(line)
+proof fn one_record(text_line: [u8], ending: [u8]) {
+  require ending == "\n" or ending == "\r\n", not text_line.has('\n')
+  claim split_records(text_line + ending) == [words_in(text_line)]
+  claim hides_any(text_line + ending) == hides_a_record(text_line)
 
-  prove (line + ending).find_or_end('\n') == line.size + ending.size - 1
+  prove (text_line + ending).find_or_end('\n') == text_line.size + ending.size - 1
 
-  if line.ends_with("\r") { return_is_no_word(line[..line.size - 1]) }
+  if text_line.ends_with("\r") { return_is_no_word(text_line[..text_line.size - 1]) }
 }
 
-proof fn return_is_no_word(line: [u8]) {
-  claim words_in(line + "\r") == words_in(line)
-  claim hides_a_line(line + "\r") == hides_a_line(line)
+proof fn return_is_no_word(text_line: [u8]) {
+  claim words_in(text_line + "\r") == words_in(text_line)
+  claim hides_a_record(text_line + "\r") == hides_a_record(text_line)
 
-  words_join(line, '\r', "")
+  words_join(text_line, '\r', "")
 }
 
 proof fn words_join(a: [u8], space: u8, b: [u8]) {
@@ -100,11 +102,11 @@ proof fn words_join(a: [u8], space: u8, b: [u8]) {
   }
 }
 
-// Adding a space and a word to a line with no comment adds that word to its record.
-pub proof fn one_more_word(line: [u8], word: [u8]) {
-  require not line.has('#'), is_word(word)
-  claim words_in(line + " " + word) == words_in(line) + [word]
-  claim not (line + " " + word).has('#')
+// Adding a space and a word to a line of text with no comment adds that word to its record.
+pub proof fn one_more_word(text_line: [u8], word: [u8]) {
+  require not text_line.has('#'), is_word(word)
+  claim words_in(text_line + " " + word) == words_in(text_line) + [word]
+  claim not (text_line + " " + word).has('#')
 }
 
 pub proof fn records_hold_words(text: Str) {
@@ -118,7 +120,7 @@ pub proof fn csv_header_is_unknown(text: Str) {
   require text.starts_with("station,position,")
   claim records_in(text).size > 0 and not is_known(records_in(text)[0])
 
-  spec line = text.bytes.line_list()[0]
-  spec record = line.cut('#').0
+  spec text_line = text.bytes.line_list()[0]
+  spec record = text_line.cut('#').0
   prove record.word_list()[0].size >= 8
 }

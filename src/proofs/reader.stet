@@ -1,4 +1,4 @@
-// Lemmas about `accept` and `keep` lines.
+// Lemmas about `accept` and `keep` records.
 part of reader
 
 proof fn same_frame_same_correction(a: Hull, b: Hull, words: [[u8]]) {
@@ -6,8 +6,8 @@ proof fn same_frame_same_correction(a: Hull, b: Hull, words: [[u8]]) {
   claim correction_in(a, words) == correction_in(b, words)
 }
 
-// A table that can be read can still be read with one more `accept` line, if that repeats its
-// cell's value and the cell isn't kept. The line then changes that cell, and nothing else.
+// A table that can be read can still be read with one more `accept` record, if that repeats its
+// cell's value and the cell isn't kept. The record then changes that cell, and nothing else.
 pub proof fn one_more_accept(
   text: Str,
   longer: Str,
@@ -16,7 +16,7 @@ pub proof fn one_more_accept(
   correction: Correction,
 ) {
   require records_in(longer) == records_in(text) + [words]
-  require format.has_hidden_line(longer) == format.has_hidden_line(text)
+  require format.has_hidden_record(longer) == format.has_hidden_record(text)
   require read_hull(text) returns hull and identical(hull, before)
   require correction_in(before, words) == correction
   require before.cell(correction.place) == :written(correction.copied)
@@ -49,7 +49,7 @@ pub proof fn one_more_accept(
   }
 }
 
-// Changing a cell that isn't kept makes no `keep` line stale.
+// Changing a cell that isn't kept makes no `keep` record stale.
 proof fn other_keeps_stand(after: Hull, before: Hull, changed: Place, records: [[[u8]]]) {
   require format.differs_only_at(after, before, changed), not before.kept.has(changed)
   require are_kept(before.kept, before, records), can_be_kept(before, records)
