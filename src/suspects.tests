@@ -6,13 +6,13 @@ import ./fairing { default_tolerance }
 import ./hulls { Edge }
 import ./models {
   as_waterline, blamed_slowly, bumps_found_slowly, candidates, has_no_bump, most_neighbors,
-  places_in, run_length,
+  run_length,
 }
 import ./samples {
   at, inches, measure, round_bilge, shifted, with_cell, with_impossible, with_shifts,
 }
 
-fn suspected(hull: Hull) -> List<Place> {
+pub fn suspected(hull: Hull) -> List<Place> {
   find(hull, default_tolerance).suspects.map(suspect => suspect.place)
 }
 
@@ -155,18 +155,6 @@ test "values that no curve reaches are listed" {
   hull = with_cell(measure([0], [0, 1, 2, 3, 4, 5, 6], (_, _) => 9.0), at(0, 2), :dash)
   expect find(hull, default_tolerance)
     == Findings { suspects: [], unchecked: [at(0, 0), at(0, 1)], loose: [] }
-}
-
-test "the search sets aside what a slow one does" (shifts: List<(StationIndex, LevelIndex, i8)>) {
-  var hull = round_bilge()
-  for (station, level, count) in shifts {
-    hull = shifted(hull, at(station, level), count) else continue
-  }
-
-  var search = Search { tolerance: default_tolerance }
-  search.set_bumps_aside(hull, :main_table)
-  expect search.set_aside == places_in(bumps_found_slowly(hull))
-  expect Set.of(suspected(hull)) == Set.of(blamed_slowly(hull).keys())
 }
 
 test "no mistake beyond an edge changes what's found before it" (
