@@ -5,8 +5,18 @@ import ./fairing { Fit, Tolerance }
 import ./hulls { Hull, Place }
 import ./lengths { Length }
 
-// One value or a few that don't fit. The strain is the least of theirs.
-pub data Bump { places: List<Place>, strain: F64 }
+// One value that's blamed by itself, or a group of two or three that are blamed together. A group
+// is in the table's order, and has the direction of the strip that it lies in.
+pub data Blame { places: List<Place>, direction: Direction? = none }
+
+// Returns the group's strip, through its first place, or none if only one value is blamed.
+pub fn Blame.strip(self) -> Strip? {
+  if @places.size < 2 { return none }
+  Strip { through: @places[0], direction: try @direction }
+}
+
+// Values that don't fit, and so could be blamed. The strain is the least of theirs.
+pub data Bump { blame: Blame, strain: F64 }
 
 // The ways that two or three values can lie within four cells of a strip, as steps from the first.
 const group_shapes: List<List<Int>> = [[0, 1], [0, 2], [0, 3], [0, 1, 2], [0, 1, 3], [0, 2, 3]]
@@ -58,7 +68,7 @@ pub fn Trial.bumps_at(self, place: Place) -> List<Bump> {
 
   var bumps = List<Bump>()
   if not comparison.fits() {
-    bumps.push(Bump { places: [place], strain: comparison.strain() })
+    bumps.push(Bump { blame: Blame { places: [place] }, strain: comparison.strain() })
   }
 
   // A bad neighbor looks like a hard bend, and so earns a value more room the worse it is. With no
@@ -82,7 +92,7 @@ fn Trial.group_bump(self, places: [Place], direction: Direction) -> Bump? {
     if comparison.fit.only_direction() != direction or least <= max_group_strain { return none }
   }
 
-  Bump { places, strain: least }
+  Bump { blame: Blame { places, direction }, strain: least }
 }
 
 // Looks at every value that could be affected by whether this one is left out.

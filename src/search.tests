@@ -10,8 +10,7 @@ test "the search sets aside what a slow one does" (shifts: List<(StationIndex, L
     hull = shifted(hull, at(station, level), count) else continue
   }
 
-  var search = Search { tolerance: default_tolerance }
-  search.set_bumps_aside(hull, :main_table)
-  expect search.set_aside == places_in(bumps_found_slowly(hull))
+  search = Search { hull, within: :main_table, tolerance: default_tolerance }
+  expect places_of(search.worst_bumps()) == places_in(bumps_found_slowly(hull))
   expect Set.of(suspected(hull)) == Set.of(blamed_slowly(hull).keys())
 }
