@@ -34,7 +34,9 @@ pub data Trial {
   flipped: [Place] = [],
 }
 
-pub fn Trial.leaves_out(self, place: Place) -> Bool { @set_aside.has(place) != @flipped.has(place) }
+pub inline fn Trial.leaves_out(self, place: Place) -> Bool {
+  @set_aside.has(place) != @flipped.has(place)
+}
 
 // A value, and what its curves give.
 pub data Comparison { value: Length, fit: Fit }
@@ -44,8 +46,9 @@ pub fn Comparison.fits(self) -> Bool { @fit.combined.admits(@value) }
 pub fn Comparison.strain(self) -> F64 { @fit.combined.strain(@value) }
 
 // Compares a value with curves that leave out `also` as well. Returns none for a dash, impossible
-// figures or a value with no curve.
-pub fn Trial.compare(self, place: Place, also: [Place] = []) -> Comparison? {
+// figures or a value with no curve. The search is a few percent slower unless this and
+// `leaves_out` are inline.
+pub inline fn Trial.compare(self, place: Place, also: [Place] = []) -> Comparison? {
   value = try @hull.cell(place).value()
   if @flipped.is_empty() and also.is_empty() {
     return Comparison { value, fit: try fairing.fit(@hull, place, @set_aside, @tolerance) }
@@ -53,12 +56,9 @@ pub fn Trial.compare(self, place: Place, also: [Place] = []) -> Comparison? {
 
   // `set_aside` may hold most of a large table, so a changed copy of it would be slow to make. Only
   // the places within reach matter to these curves.
-  var left_out = Set<Place>()
-  for other in within_reach(@hull, place) {
-    if also.has(other) or @leaves_out(other) { left_out.add(other) }
-  }
-
-  Comparison { value, fit: try fairing.fit(@hull, place, left_out, @tolerance) }
+  var left_out = within_reach(@hull, place)
+  left_out.retain(other => also.has(other) or @leaves_out(other))
+  Comparison { value, fit: try fairing.fit(@hull, place, Set.of(left_out), @tolerance) }
 }
 
 // Returns the bumps that the place's value is part of, unless it's already left out.
@@ -119,11 +119,13 @@ fn groups_on(hull: Hull, strip: Strip) -> List<List<Place>> {
 pub fn within_reach(hull: Hull, place: Place) -> List<Place> {
   within = hull.part_of(place)
   var places = List<Place>()
+  places.reserve(2 * (2 * reach + 1))  // Much of the search's time is spent here.
   for step in -reach..=reach {
     if Size.of(place.station + step) is some(station) { places.push(Place { ..place, station }) }
     if within is :lines { continue }
     if Size.of(place.level + step) is some(level) { places.push(Place { ..place, level }) }
   }
 
-  places.filter(other => other != place and hull.has_in(within, other))
+  places.retain(other => other != place and hull.has_in(within, other))
+  places
 }

@@ -43,11 +43,12 @@ fn Search.worst_bumps(self) -> List<Blame> {
     places = worst.blame.places
     if not @trial(set_aside).bumps_at(places[0]).has(worst) { continue }
 
-    blames.push(worst.blame)
     set_aside.extend(places)
     for neighbor in places.flat_map(place => within_reach(@hull, place)) {
       for bump in @trial(set_aside).bumps_at(neighbor) { queue.push(bump, is_worse) }
     }
+
+    blames.push(worst.blame)
   }
 
   blames
@@ -141,7 +142,7 @@ fn stand_in(trial: Trial, blame: Blame) -> Place? {
     strain = back_in.compare(place)?.strain() else continue
     if strain <= most_strain + strain_rounding { continue }
 
-    flipped = group + [place]
+    flipped = copy group + [place]
     swapped = Trial { ..trial, flipped }
     if not flipped.any(changed => swapped.has_bump_near(changed)) {
       (best, most_strain) = (place, strain)
