@@ -7,7 +7,8 @@ import ./hulls { LevelName, Correction, Hull, Place }
 import ./lengths { Length, Reading, is_word }
 import ./reader
 import ./report
-import ./suspects { Findings }
+import ./suspects
+import ./verdicts { Findings }
 
 pub data Request { station: Text, level_name: LevelName, value: Length }
 

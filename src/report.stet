@@ -3,7 +3,7 @@ import ./fairing { Estimate, Fit }
 import ./hulls { Hull, Place }
 import ./lengths { Length, Reading, Sixteenths }
 import ./slips { Suggestion }
-import ./suspects { Findings, Suspect }
+import ./verdicts { Findings, Suspect }
 
 pub fn describe(hull: Hull, findings: Findings) -> Text {
   claim every suspect in findings.suspects { result.contains(opening(hull, suspect)) }

@@ -1,3 +1,4 @@
+import ./curves { Direction }
 import ./drawn {
   Blunder, Damage, Entry, Feet, Index, Keeps, LevelIndex, Side, SideSize, StationIndex, damaged,
   with_keeps, with_lines,
