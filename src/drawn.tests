@@ -40,6 +40,9 @@ fn with_edge(hull: Hull, edge: Edge) -> Hull {
   Hull { ..hull, edges }
 }
 
+// Inches between stations.
+pub type Spacing = Int where 1 <= it <= 1200
+
 // The indexes of a cell in `round_bilge`.
 pub type StationIndex = Size where it < 11
 pub type LevelIndex = Size where it < 7

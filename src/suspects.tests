@@ -1,14 +1,10 @@
-import ./curves { Direction }
 import ./drawn {
-  Blunder, Damage, Entry, Feet, Index, Keeps, LevelIndex, Side, SideSize, StationIndex, damaged,
-  with_keeps, with_lines,
+  Damage, Entry, Index, Keeps, LevelIndex, Side, Spacing, StationIndex, damaged, with_keeps,
+  with_lines,
 }
 import ./fairing { default_tolerance }
 import ./hulls { Edge }
-import ./models {
-  as_waterline, blamed_slowly, bumps_found_slowly, candidates, has_no_bump, most_neighbors,
-  run_length,
-}
+import ./models { as_waterline, blamed_slowly, most_neighbors, run_length }
 import ./samples {
   at, inches, measure, round_bilge, shifted, with_cell, with_impossible, with_shifts,
 }
@@ -24,7 +20,7 @@ test "a fair hull has no suspects" {
 
 // Puts the mistake in each cell in turn, in both directions. Returns how many were tried, how many
 // were found, and how many good values were blamed.
-fn trial(count: Int) -> (Int, Int, Int) {
+fn tally(count: Int) -> (Int, Int, Int) {
   hull = round_bilge()
   var tried = 0, found = 0, blamed = 0
   for place in hull.places(:main_table) {
@@ -41,84 +37,15 @@ fn trial(count: Int) -> (Int, Int, Int) {
 
 // These counts were measured, and README.md quotes them.
 test "larger mistakes are found more often, and good values are seldom blamed" {
-  expect trial(12) == (127, 127, 0)
-  expect trial(3) == (137, 133, 0)
-  expect trial(1) == (137, 111, 3)
+  expect tally(12) == (127, 127, 0)
+  expect tally(3) == (137, 133, 0)
+  expect tally(1) == (137, 111, 3)
 }
 
 test "mistakes that are side by side are each found" {
   second = each(at(5, 5), at(6, 4), at(6, 5), at(7, 4))
   hull = with_shifts(round_bilge(), [(at(5, 4), 5), (second, each(-12, -3, 5))])
   expect suspected(hull) == [at(5, 4), second]
-}
-
-// Makes the mistakes on flat sides, and expects just those to be found. With under four strips, no
-// value has a curve across them.
-fn expect_found(direction: Direction, strip_count: Int, blunders: [Blunder], size: Size = 12) {
-  long = List.filled_by(size, index => 24 * index)
-  is_waterline = direction is :waterline
-  (positions, heights) = if is_waterline {
-    (long, long[..strip_count])
-  } else {
-    (long[..strip_count], long)
-  }
-
-  fair = measure(positions, heights, (x, z) => 1500.0 + x / 4.0 + z / 8.0)
-
-  var shifts = Map<Place, Int>()
-  for blunder in blunders {
-    strip = blunder.strip % strip_count
-    shifts[if is_waterline { at(blunder.along, strip) } else { at(strip, blunder.along) }] =
-      12 * blunder.feet
-  }
-
-  hull = with_shifts(fair, shifts.map((place, count) => (place, count)))
-  expect Set.of(suspected(hull)) == Set.of(shifts.keys())
-}
-
-test "any two large mistakes are both found, and no good value is blamed" (
-  direction: Direction,
-  top_strip: Index,
-  first: Blunder,
-  second: Blunder,
-) {
-  expect_found(direction, top_strip + 1, [first, second])
-
-  // These are the hardest, and are seldom drawn.
-  twin = Blunder { ..first, along: (first.along + each(1..4)) % 12 }
-  expect_found(direction, top_strip + 1, [first, twin])
-}
-
-test "three large mistakes within four cells, away from the ends, are all found" (
-  direction: Direction,
-  top_strip: Index,
-  strip: Index,
-  feet: [Feet; 3],
-  are_alike: Bool,
-) {
-  cells = each([4, 5, 6], [4, 5, 7], [4, 6, 7])
-  blunders = List.filled_by(3, index => Blunder {
-    along: cells[index],
-    strip,
-    feet: feet[if are_alike { 0 } else { index }],
-  })
-
-  expect_found(direction, top_strip + 1, blunders)
-}
-
-test "two large mistakes among 7 to 11 cells are both found, and no stand-in takes their place" {
-  size = each(7..12)
-  for last in 1..size {
-    for first in 0..last {
-      for (a, b) in [(2, 2), (2, -2), (5, 4), (-4, -5), (10, 2), (3, -100)] {
-        blunders = [
-          Blunder { along: first, strip: 0, feet: a },
-          Blunder { along: last, strip: 0, feet: b },
-        ]
-        expect_found(:waterline, 1, blunders, size)
-      }
-    }
-  }
 }
 
 test "a wider tolerance lets a small bump pass" {
@@ -132,8 +59,6 @@ test "rounding never makes exactly six inches of room too loose" (width: u16, sp
   hull = measure(List.filled_by(7, index => spacing * index), [0], (_, _) => F64(width) / 8.0)
   expect find(hull, inches(1)).loose == [at(0, 0), at(6, 0)]
 }
-
-type Spacing = Int where 1 <= it <= 1200
 
 test "impossible figures are suspect, and bend no curve" {
   hull = with_cell(round_bilge(), at(5, 4), :written(samples.reading("9-3-8")))
@@ -223,7 +148,7 @@ test "a curved side with a few slips is judged as the slow model judges it" (sid
   expect_as_modeled(side.hull())
 }
 
-fn expect_as_modeled(hull: Hull) {
+pub fn expect_as_modeled(hull: Hull) {
   blamed = blamed_slowly(hull)
   set_aside = Set.of(blamed.keys())
   findings = find(hull, default_tolerance)
@@ -249,91 +174,6 @@ fn expect_as_modeled(hull: Hull) {
   }
 
   expect findings == expected
-}
-
-// Curves pass over impossible figures and nothing else in the second table, as it has no bumps.
-fn expect_only_suspects_left_out(hull: Hull) {
-  findings = find(hull, default_tolerance)
-  spoiled = with_impossible(hull, findings.suspects.map(suspect => suspect.place))
-  again = find(spoiled, default_tolerance)
-  expect again.suspects.map(suspect => (suspect.place, suspect.fit))
-    == findings.suspects.map(suspect => (suspect.place, suspect.fit))
-  expect again.unchecked == findings.unchecked and again.loose == findings.loose
-}
-
-test "a table is judged just as if its suspects were impossible figures" (
-  side: Side,
-  top_level: Index,
-  damages: List<Damage>,
-) {
-  expect_only_suspects_left_out(side.hull())
-  expect_only_suspects_left_out(damaged(top_level + 1, damages))
-}
-
-// Tries a slip in each cell of lone strips of many shapes, which have no suspects without it.
-fn for_each_lone_slip(size: SideSize, check: fn(Hull, Place)) {
-  for direction in Direction.all {
-    for bulge in 0..=250 by 10 {
-      for has_middle_body in [false, true] {
-        fair = Side {
-          direction,
-          size,
-          strip_count: 1,
-          bulge: u8(bulge),
-          has_middle_body,
-          slips: [none; 3],
-        }.hull()
-
-        if not suspected(fair).is_empty() { continue }
-        for place in fair.places(:main_table) {
-          for count in [-12, -6, 6, 12] { check(shifted(fair, place, count) else continue, place) }
-        }
-      }
-    }
-  }
-}
-
-// Whether the rest of the table is fair without this place's value.
-fn explains_all(hull: Hull, place: Place) -> Bool {
-  suspected(with_impossible(hull, [place])) == [place]
-}
-
-test "good values that are blamed together for one slip name a value that explains them" {
-  set_time_limit(120s)
-  for_each_lone_slip(each(5..=12), (hull, slip) => {
-    found = find(hull, default_tolerance).suspects
-    if found.size < 2 or not explains_all(hull, slip) { return }
-    [group] = bumps_found_slowly(hull) else return
-    if group.has(slip) { return }
-    for suspect in found {
-      expect suspect.stand_in is some(place) and explains_all(hull, place)
-    }
-  })
-}
-
-test "three values are never blamed for one slip if that leaves nothing else checked" {
-  for_each_lone_slip(each(5..=8), (hull, slip) => {
-    findings = find(hull, default_tolerance)
-    if findings.suspects.size == 3
-        and findings.unchecked.size == hull.places(:main_table).size - 3 {
-      expect not explains_all(hull, slip)
-    }
-  })
-}
-
-test "each slip in a strip of six is judged as the slow model judges it" {
-  for_each_lone_slip(6, (hull, _) => expect_as_modeled(hull))
-}
-
-// Stations 5 and 6 would do equally well. With 7 inches between stations, rounding favors the
-// later.
-test "a tie between stand-ins goes to the first in the table" {
-  spacing = each(7, 24)
-  flat = measure(List.filled_by(8, index => spacing * index), [0], (_, _) => 24.0)
-  hull = with_shifts(flat, [(at(1, 0), 3), (at(2, 0), 2), (at(4, 0), 5)])
-  expect has_no_bump(hull, candidates(hull), Set.of([at(4, 0), at(each(5, 6), 0)]))
-  expect find(hull, default_tolerance).suspects.filter_map(suspect => suspect.stand_in)
-    == [at(5, 0), at(5, 0)]
 }
 
 fn Findings.add_at_level(edit self, more: Findings, level: Size) {
