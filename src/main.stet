@@ -1,8 +1,9 @@
-// The command `hull`. Only this module reads or writes anything.
+// The command `hull`. Only this module and csv_file read or write anything.
 import cli
 import io
 import system
 import ./accepting { Request }
+import ./csv_file { save_csv }
 import ./fairing { Tolerance }
 import ./hulls { LevelName }
 import ./lengths { Length }
@@ -74,60 +75,6 @@ fn check(offsets: Path, csv: Path?, tolerance: Tolerance) -> u8 {
   findings = suspects.find(hull, tolerance)
   io.write_stdout("{metric.aligned(hull)}\n{report.describe(hull, findings)}")
   if findings.suspects.is_empty() { 0 } else { exit_suspects }
-}
-
-// Saving to one of these adds to a standard stream and replaces nothing, even if the shell has sent
-// that stream to a file.
-const standard_streams: List<Text> = [
-  "/dev/stdout", "/dev/fd/1", "/proc/self/fd/1", "/dev/stderr", "/dev/fd/2", "/proc/self/fd/2",
-]
-
-type NotMetric {}
-
-NotMetric is Shown {
-  fn text(self) -> LogLine { "--csv would overwrite a file that isn't a metric table" }
-}
-
-fn save_csv(path: Path, text: Str) {
-  claim never uses files except [files.read, io.save_or_print]
-  claim io.save_or_print.calls.size <= 1
-  claim before io.save_or_print(saved, _) { saved == path }
-
-  // An ordinary file is replaced only once it has been read, and found to be empty or a metric
-  // table.
-  claim before io.save_or_print(_, _) {
-    standard_streams.has(path.display())
-      or (any io.stat(seen) returned found { seen == path and found?.kind != :file })
-      or every contents: List<u8> {
-        if io.holds(path.display(), contents) {
-          contents.is_empty() or metric.is_headed_as_csv(contents)
-        }
-      }
-  }
-
-  if not may_write_csv(path) { fail NotMetric {} }
-  io.save_or_print(path, add => add(text))
-}
-
-fn may_write_csv(path: Path) -> Bool {
-  if standard_streams.has(path.display()) or io.stat(path)?.kind != :file { return true }
-
-  is_empty_or_metric(io.open(path)) catch _ { false }
-}
-
-// The file may be huge, so this reads only as far as it takes to tell.
-fn is_empty_or_metric(file: io.File) -> Bool {
-  var size: Size = 64
-  loop {
-    var start = List.filled(size, u8(0))
-    count = file.read_at(0, edit start)
-    if count == 0 { return true }
-    if metric.begins_as_csv(start[..count], is_whole: count < size) is some(answer) {
-      return answer
-    }
-
-    size *= 2
-  }
 }
 
 // `update` replaces the file all at once, and makes other runs wait their turn.

@@ -126,43 +126,6 @@ fn alignments(count: Size) -> List<unicode.Align> {
   List.filled_by(2 + count, column => if column == 0 { unicode.Align.left } else { :right })
 }
 
-// The CSV's two labels, and then a whole heading in millimeters, such as -152.4000.
-pub spec fn is_headed_as_csv(text: [u8]) -> Bool {
-  first = if text.get(17) == '-' { 18 } else { 17 }
-  text.starts_with("station,position,") and any point in first + 1..text.size - 4 {
-    text[point] == '.'
-      and (every at in first..point + 5 { at == point or '0' <= text[at] <= '9' })
-      and begins_with_separator(text[point + 5..])
-  }
-}
-
-spec fn begins_with_separator(rest: [u8]) -> Bool {
-  rest.size == 0 or rest.starts_with(",") or rest.starts_with("\n") or rest.starts_with("\r\n")
-}
-
-// Every CSV begins with this, and no table of offsets can. A designer's own spreadsheet may.
-const csv_labels: Str = "station,position,"
-const digits = ascii_set("0123456789")
-
-// Whether a file is headed as the CSV is. Returns none if `start` isn't enough of it to tell.
-pub fn begins_as_csv(start: [u8], is_whole: Bool) -> Bool? {
-  require is_whole or start.size >= csv_labels.size
-  claim every text: List<u8> {
-    if result == true and text.starts_with(start) and (not is_whole or text == start) {
-      is_headed_as_csv(text)
-    }
-  }
-
-  if not start.starts_with(csv_labels) { return false }
-  first = csv_labels.size + Int(start.get(csv_labels.size) == '-')
-  point = start.skip(first, digits)
-  if not is_whole and start.size < point + ".0000\r\n".size { return none }
-
-  if point == first or start.get(point) != '.' { return false }
-  end = start.skip(point + 1, digits)
-  end == point + ".0000".size and start[end..] is [] | [',' | '\n', ..] | ['\r', '\n', ..]
-}
-
 // A dash stays a dash here too, since a spreadsheet takes an empty cell for zero.
 pub fn as_csv(hull: Hull) -> Text {
   claim shows_levels(csv.table_of(result, ','), hull, 0, hull.level_count())

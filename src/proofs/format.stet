@@ -114,13 +114,3 @@ pub proof fn records_hold_words(text: Str) {
     every word in words { is_word(word) }
   }
 }
-
-// Its first word runs on through the comma, and so is longer than any that begins a record.
-pub proof fn csv_header_is_unknown(text: Str) {
-  require text.starts_with("station,position,")
-  claim records_in(text).size > 0 and not is_known(records_in(text)[0])
-
-  spec text_line = text.bytes.line_list()[0]
-  spec record = text_line.cut('#').0
-  prove record.word_list()[0].size >= 8
-}

@@ -1,4 +1,4 @@
-// Lemmas about `accept` and `keep` records.
+// Lemmas about adding an `accept` record to a table that can be read.
 part of reader
 
 proof fn same_frame_same_correction(a: Hull, b: Hull, words: [[u8]]) {
@@ -87,12 +87,4 @@ pub proof fn names_are_words(text: Str, hull: Hull, place: Place) {
   claim if hull.row_at(place.level) is some(row) { lengths.is_word(hull.rows[row].name) }
 
   format.records_hold_words(text)
-}
-
-// No file that `--csv` may replace can be read as a table of offsets.
-pub proof fn no_table_is_like_a_csv(text: Str) {
-  require text.is_empty() or text.starts_with("station,position,")
-  claim if read_hull(text) returns _ { false }
-
-  if not text.is_empty() { format.csv_header_is_unknown(text) }
 }
