@@ -58,7 +58,7 @@ pub fn accept(text: Str, request: Request, tolerance: Tolerance) -> Text {
 
   hull = reader.read_hull(text)
   place = hull.find_place(request.station, request.level_name) else fail Refused {
-    reason: "the table has no station {request.station} with a {request.level_name.kind()} {request.level_name}",
+    reason: hulls.no_such_place(request.station, request.level_name, "{request.level_name}"),
   }
 
   if hull.cell(place).value() == request.value { return text }

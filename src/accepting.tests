@@ -38,6 +38,7 @@ test "only a suggestion can be accepted" {
   expect outcome(plank, "b", "1-0-0", "2-3-4-") == "station b, height 1-0-0 isn't a suspect"
   expect outcome(plank, "c", "2-0-0", "0-0-0") == "station c, height 2-0-0 isn't a suspect"
   expect outcome(plank, "f", "1-0-0", "2-3-4-") == "the table has no station f with a height 1-0-0"
+  expect outcome(plank, "c", "03-0-0", "2-3-4-") == "the table has no station c with a height 3-0-0"
 }
 
 const keel: Str =

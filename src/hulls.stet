@@ -230,3 +230,8 @@ pub fn Hull.find_place(self, station_name: Str, level_name: LevelName) -> Place?
     },
   }
 }
+
+// What to say when `find_place` finds nothing. `spelling` is how the message writes the level.
+pub fn no_such_place(station_name: Str, level_name: LevelName, spelling: Str) -> Text {
+  "the table has no station {station_name} with a {level_name.kind()} {spelling}"
+}

@@ -20,6 +20,11 @@ pub Unreadable is Shown {
 // What's wrong with a record, before its line number is added.
 data BadRecord { problem: Text }
 
+// Each line of text is a record, even a blank one, so a record's index gives its line number.
+fn BadRecord.at(self, index: Int) -> Unreadable {
+  Unreadable { line_number: index + 1, problem: @problem }
+}
+
 // A row of half-widths whose line has no heights.
 data NoHeights { row: Text }
 
@@ -37,13 +42,17 @@ type Draft {
 // Returns the hull with its accepted corrections in place, and its kept values marked.
 pub fn read_hull(text: Str) -> Hull {
   spec records = records_in(text)
+
+  // The whole meaning of a table, in format's terms alone.
   claim if succeeds {
     any written: Hull {
       is_transcript(written, records) and is_corrected(result, written, records)
     }
   }
 
-  // These follow from that one, and are what the designer relies on.
+  // The next three follow from that one only so long as `is_corrected` is defined rightly. They
+  // don't use it, so they'd catch a slip there that let an `accept` record do harm: move an edge or
+  // fill a dash, make a half-width negative, or change a value when nothing was accepted.
   claim if succeeds {
     format.has_edges(result.edges, records) and format.has_dashes(result, records)
   }
@@ -54,11 +63,14 @@ pub fn read_hull(text: Str) -> Hull {
   }
 
   // A cell is kept just if a `keep` record gives the value that it ends up with, and none is stale.
+  // No other claim covers `kept`.
   claim if succeeds {
     are_kept(result.kept, result, records) and can_be_kept(result, records)
   }
 
-  // Once the other records have been read, only a faulty `accept` or `keep` record is refused.
+  // Once the other records have been read, only a faulty `accept` or `keep` record is refused. This
+  // is the only claim about failure, and the proof of `accept` needs it. It can't replace the
+  // first, since it doesn't say what `as_written` gives.
   claim if records_of(text) returns split and as_written(split) returns written {
     if succeeds {
       can_be_corrected(written, records) and is_corrected(result, written, records)
@@ -83,10 +95,7 @@ fn records_of(text: Str) -> List<List<Str>> {
 
   text_lines = text.trim_prefix("\u{feff}").lines()
   if text_lines.find_where(hides_a_record) is some(index) {
-    fail Unreadable {
-      line_number: index + 1,
-      problem: "the comment has a line break that isn't LF or CR LF",
-    }
+    fail BadRecord { problem: "the comment has a line break that isn't LF or CR LF" }.at(index)
   }
 
   text_lines.map(text_line => text_line.cut('#').0.words().list())
@@ -134,9 +143,7 @@ fn drafted(records: [List<Str>]) -> Draft {
   for index, words in records {
     invariant transcribes(draft.heights, draft.stations, draft.edges, draft.rows, records[..index])
 
-    draft.add(words) catch e {
-      fail Unreadable { line_number: index + 1, problem: e.problem }
-    }
+    draft.add(words) catch e { fail e.at(index) }
   }
 
   if draft.stations.is_empty() {
@@ -174,9 +181,7 @@ fn apply_corrections(edit hull: Hull, records: [List<Str>]) {
 
     if words is not ["accept", ..] { continue }
     proof same_frame_same_correction(hull, old hull, words)
-    apply_correction(edit hull, words) catch e {
-      fail Unreadable { line_number: index + 1, problem: e.problem }
-    }
+    apply_correction(edit hull, words) catch e { fail e.at(index) }
   }
 }
 
@@ -187,10 +192,7 @@ fn kept_places(hull: Hull, records: [List<Str>]) -> Set<Place> {
   var kept = Set<Place>()
   for index, words in records {
     if words is not ["keep", ..] { continue }
-    place = kept_place(hull, words) catch e {
-      fail Unreadable { line_number: index + 1, problem: e.problem }
-    }
-
+    place = kept_place(hull, words) catch e { fail e.at(index) }
     kept.add(place)
   }
 
@@ -438,10 +440,8 @@ fn read_place(hull: Hull, name: Str, level_word: Str) -> (Place, LevelName) {
   claim if succeeds { named == result.0 } else { named is none }
 
   level_name = LevelName.read(level_word) else fail not_a_length(level_word)
-  place = hull.find_place(name, level_name) else fail BadRecord {
-    problem: "the table has no station {name} with a {level_name.kind()} {level_word}",
-  }
-
+  place = hull.find_place(name, level_name)
+    else fail BadRecord { problem: hulls.no_such_place(name, level_name, level_word) }
   (place, level_name)
 }
 

@@ -145,6 +145,8 @@ test "bad accept records are refused" {
     == "line 4: the table has no station c with a height 1-0-0"
   expect accept_problem("b 3-0-0 2-8-4 2-3-4")
     == "line 4: the table has no station b with a height 3-0-0"
+  expect accept_problem("b 03-0-0 2-8-4 2-3-4")
+    == "line 4: the table has no station b with a height 03-0-0"
   expect accept_problem("b 1-0-0 2-8-5 2-3-4")
     == "line 4: station b doesn't have 2-8-5 at height 1-0-0"
   expect accept_problem("b 1-0-0 2-8-4 2-3-8") == "line 4: 2-3-8 is impossible"
