@@ -120,7 +120,7 @@ expect_exit 0 "$PROGRAM" accept ship 700 l0.height 0-6-0
 expect_exit 0 "$PROGRAM" check ship --csv ship.csv
 expect_text ship.csv ',l19.height,l19.half-width'
 
-# The same with a new bump in the edge, and keep lines for it and nearly all of the main table.
+# The same with a new bump in the edge, and keep records for it and nearly all of the main table.
 awk '$2 == "l0.height" { $303 = "0-9-0" } { print }' ship > kept_ship
 expect_exit 1 "$PROGRAM" check kept_ship --csv before.csv
 expect_text out 'station 300, height 99-0-0'
